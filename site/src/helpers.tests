@@ -1,0 +1,9 @@
+import ./field { Camel, Crossing }
+
+// Each camel is written as (caravan, place).
+pub fn between(first: (Int, Int), second: (Int, Int)) -> Crossing {
+  Crossing {
+    first: Camel { caravan: first.0, place: first.1 },
+    second: Camel { caravan: second.0, place: second.1 },
+  }
+}
