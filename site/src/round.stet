@@ -1,0 +1,34 @@
+// A round is a puzzle together with its record.
+import ./field { Crossing, Field }
+import ./solver
+
+// Only `solve` can make one, so these claims hold for any round that the page shows.
+pub type Round {
+  pub readonly start: Field,
+  pub readonly orders: Field,
+  pub readonly record_plan: List<Crossing>,
+}
+  claim @start.is_all_words()
+  claim solver.wins(@start, @orders, @record_plan)
+  claim solver.needs_more_than(@start, @orders, @record_plan.size - 1)
+
+// Returns none unless the caravans start as words and can be brought home within `limit` crossings.
+pub fn solve(start: Field, orders: Field, limit: Size) -> Round? {
+  claim match result {
+    some(round) => round.start == start and round.orders == orders
+    none => not start.is_all_words() or solver.needs_more_than(start, orders, limit)
+  }
+
+  if not start.is_all_words() { return none }
+  Round { start, orders, record_plan: try solver.shortest_plan(start, orders, limit) }
+}
+
+// The number that the page announces. Some plan wins in that many crossings, and none in fewer.
+pub fn Round.record(self) -> Size {
+  claim solver.wins(@start, @orders, @record_plan) and @record_plan.size == result
+  claim every plan: List<Crossing> {
+    if solver.wins(@start, @orders, plan) { plan.size >= result }
+  }
+
+  @record_plan.size
+}
