@@ -1,0 +1,86 @@
+// A run is one attempt at a round. Every crossing that the page makes goes through here.
+import ./field { Crossing, Field }
+import ./round { Round }
+import ./solver
+
+pub type Run {
+  pub readonly round: Round,
+  pub readonly plan: List<Crossing>,
+
+  // The field at the start, and then after each crossing of the plan.
+  pub readonly fields: List<Field>,
+}
+  claim @fields.size == @plan.size + 1 and @fields[0] == @round.start
+  claim every i, crossing in @plan {
+    @fields[i].allows(crossing) and @fields[i + 1] == @fields[i].after(crossing)
+  }
+  // However long the run, every caravan is a word, and the letters are those that set out.
+  claim every stage in @fields {
+    stage.is_all_words() and is_permutation(stage.letters, @round.start.letters)
+  }
+
+pub fn Run.new(round: Round) -> Run {
+  claim result.round == round and result.plan.is_empty()
+
+  Run { round, plan: [], fields: [round.start] }
+}
+
+// Follows a plan for as long as its crossings are allowed.
+pub fn following(round: Round, plan: [Crossing]) -> Run {
+  var run = Run(round)
+  for crossing in plan {
+    if not run.cross(crossing) { break }
+  }
+
+  run
+}
+
+pub fn Run.field(self) -> read Field { @fields[@plan.size] }
+
+// Returns false if the crossing isn't allowed.
+pub fn Run.cross(edit self, crossing: Crossing) -> Bool {
+  spec before = old @field()
+  claim result == (before.can_meet(crossing) and before.after(crossing).is_all_words())
+  claim if result {
+    @field() == before.after(crossing) and @plan == old @plan + [crossing]
+  }
+
+  claim if result { @round == old @round } else { identical(self, old self) }
+
+  if not @field().can_meet(crossing) { return false }
+  proof field.allowed_just_when_all_stay_words(@field(), crossing)
+  if not @field().allows(crossing) { return false }
+  next = @field().after(crossing)
+  @fields.push(next)
+  @plan.push(crossing)
+  true
+}
+
+// Takes back the latest crossing and returns it, or none if there hasn't been one.
+pub fn Run.undo(edit self) -> Crossing? {
+  claim result == (old @plan).last()
+  claim match result {
+    some(crossing) => @plan + [crossing] == old @plan and @round == old @round
+    none => identical(self, old self)
+  }
+
+  if @plan.is_empty() { return none }
+  _ = @fields.pop()
+  @plan.pop()
+}
+
+pub fn Run.is_won(self) -> Bool {
+  // Nobody can ever beat the record.
+  claim if result { @plan.size >= @round.record() }
+
+  proof leads_here(self, 0)
+  @field() == @round.orders
+}
+
+proof fn leads_here(run: Run, from: Size) {
+  require from <= run.plan.size
+  claim solver.wins(run.fields[from], run.field(), run.plan[from..])
+  decreases run.plan.size - from
+
+  if from < run.plan.size { leads_here(run, from + 1) }
+}
