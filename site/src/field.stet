@@ -36,6 +36,8 @@ pub fn Field.word(self, caravan: Caravan) -> [u8] {
   @letters[caravan * camels_in_caravan..(caravan + 1) * camels_in_caravan]
 }
 
+pub fn Field.text(self, caravan: Caravan) -> Text { @word(caravan).utf8_lossy() }
+
 // Whether both camels are on this field, and in different caravans.
 pub fn Field.can_meet(self, crossing: Crossing) -> Bool {
   (first, second) = (crossing.first.caravan, crossing.second.caravan)

@@ -1,0 +1,20 @@
+.strip { display: flex; gap: 2px; overflow: hidden; border-radius: 12px 12px 0 0; color: white }
+ul, dl { display: flex; gap: 2px; margin: 0; padding: 0; list-style: none }
+ul { flex: 1 }
+li, dl div { display: grid; gap: 0; margin: 0; padding: 6px 12px; align-content: center; line-height: 1.2 }
+li { flex: 1; white-space: nowrap }
+li b { font: 700 1.02rem var(--font-letters); letter-spacing: 0.03em }
+li.ready { box-shadow: inset 0 -4px var(--gold) }
+small, dt { color: inherit; font-size: 0.66rem; font-weight: 700; letter-spacing: 0.12em; text-transform: uppercase }
+dl div { background: var(--salt); color: var(--ink); text-align: center }
+dl .record { background: var(--gold) }
+dd { margin: 0; font-size: 1.45rem; font-weight: 800; line-height: 1.05 }
+
+@media (width < 760px) {
+  ul { display: grid; grid-template-columns: 1fr 1fr }
+  li:last-child:nth-child(odd) { grid-column: span 2 }
+  dl { display: grid; grid-template-columns: auto }
+  li, dl div { padding: 4px 8px }
+  li b { font-size: 0.88rem; letter-spacing: 0 }
+  dd { font-size: 1.1rem }
+}
