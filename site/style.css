@@ -27,3 +27,5 @@ html, body { background: var(--studio) }
   max-height: max(360px, 100dvh - 232px);
   user-select: none;
 }
+
+.desk { display: grid; gap: 8px; padding: 12px 12px 8px; border-radius: 0 0 12px 12px; background: var(--panel) }

@@ -1,7 +1,7 @@
 // Trading Letters on the Dunes: a word puzzle that's covered like a championship.
 import ./game
-import ./layout { Scene }
-import ./picture { Picture }
+import ./desk { Desk }
+import ./stage { Stage }
 import ./score_strip { ScoreStrip }
 
 view Page() {
@@ -20,20 +20,8 @@ view Page() {
           crossings={game.attempt.plan.size}
           record={game.attempt.round.record()}
         />
-        <svg
-          class="stage"
-          viewBox="0 0 {layout.width} {layout.height}"
-          role="img"
-          aria-label="The dunes"
-        >
-          <Picture
-            scene={Scene {
-              field: game.carried,
-              poses: layout.resting(game.carried.caravan_count()),
-            }}
-            orders={game.orders}
-          />
-        </svg>
+        <Stage/>
+        <Desk/>
       </div>
     </main>
   </div>

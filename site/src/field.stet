@@ -103,6 +103,13 @@ pub fn Field.allowed_crossings(self) -> List<Crossing> {
   found
 }
 
+// The camels that this one may cross with to get a different letter.
+pub fn Field.partners(self, camel: Camel) -> List<Camel> {
+  List.filled_by(@letters.size, index => camel_at(index)).filter(other => {
+    @allows(Crossing { first: camel, second: other }) and @letter(other) != @letter(camel)
+  })
+}
+
 // Whether `found` has each allowed crossing that comes before this pair of camels' indexes.
 pub spec fn has_all_before(field: Field, found: [Crossing], first: Int, second: Int) -> Bool {
   every crossing: Crossing {

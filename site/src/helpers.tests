@@ -13,3 +13,19 @@ pub fn between(first: (Int, Int), second: (Int, Int)) -> Crossing {
 pub fn slabs(tab: BrowserTab) -> Text {
   tab.texts(css(".slab")).chunks(4).map(letters => letters.join("")).join(" ")
 }
+
+pub fn pick(tab: BrowserTab, camel: (Int, Int)) { tab.click(css("#camel-{camel.0}-{camel.1}")) }
+
+pub fn trade(tab: BrowserTab, first: (Int, Int), second: (Int, Int)) {
+  pick(tab, first)
+  pick(tab, second)
+  tab.click("Cross")
+}
+
+// Where a camel's slab is drawn.
+pub fn spot(tab: BrowserTab, camel: (Int, Int)) -> (F64, F64) {
+  transform =
+    tab.attribute(css(".load-{camel.0 * 4 + camel.1} .slab"), "transform") else panic("no slab")
+  numbers = transform.replace("translate(", "").replace(")", "").split(' ').list()
+  (numbers[0].to_float() else panic("no x"), numbers[1].to_float() else panic("no y"))
+}

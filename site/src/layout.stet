@@ -1,6 +1,6 @@
 // Where things stand in the picture. The caravans face left, toward the market, so that a word
 // reads from its leader to its last camel.
-import ./field { Camel, Field }
+import ./field { Camel, Caravan, Field }
 
 pub const width = 1100.0
 pub const height = 660.0
@@ -8,13 +8,17 @@ pub const camel_spacing = 108.0
 
 // Routes touch at the gate, so the two camels that stand there are the ones that trade.
 pub const gate_x = 700.0
-pub const market_x = 250.0
+
+// How far from the gate a route begins to bend.
+const bend_reach = 170.0
+const market_x = 250.0
 
 pub data Point { x: F64 = 0.0, y: F64 = 0.0 }
 pub Point is vector
 
-// A caravan's leader is at `x`, on a route that runs level at `y`.
-pub data Pose { x: F64, y: F64 }
+// A caravan's leader is at `x`, on a route that runs level at `y`. At the gate, the route bends
+// down by `lean` to meet another.
+pub data Pose { x: F64, y: F64, lean: F64 = 0.0 }
 
 // All that the picture needs to know about one moment.
 pub data Scene { field: Field, poses: List<Pose> }
@@ -24,13 +28,59 @@ pub fn lane_y(lane: Int, lane_count: Int) -> F64 {
 }
 
 // Each caravan in its own lane, with the gate between its middle camels.
-pub fn resting(count: Size) -> List<Pose> {
+fn resting(count: Size) -> List<Pose> {
   List.filled_by(count, lane => Pose { x: gate_x - 1.5 * camel_spacing, y: lane_y(lane, count) })
 }
 
+// Brings the picked camels to the gate. If there are two, their routes meet there.
+pub fn lined_up(count: Size, picked: [Camel]) -> List<Pose> {
+  var poses = resting(count)
+  for camel in picked {
+    poses[camel.caravan].x = gate_x - F64(camel.place) * camel_spacing
+  }
+
+  if picked is [a, b] {
+    bring_together(edit poses, min(a.caravan, b.caravan), max(a.caravan, b.caravan))
+  }
+
+  poses
+}
+
+// Puts two caravans in neighboring lanes. The others keep their order in the lanes that are left.
+fn bring_together(edit poses: List<Pose>, upper: Caravan, lower: Caravan) {
+  count = poses.size
+  var order = List.filled_by(count, i => Int(i)).filter(i => i != upper and i != lower)
+  upper_lane = (upper + lower - 1) / 2
+  order.insert(upper_lane, upper)
+  order.insert(upper_lane + 1, lower)
+  for lane, caravan in order { poses[caravan].y = lane_y(lane, count) }
+
+  half_gap = (poses[lower].y - poses[upper].y) / 2.0
+  poses[upper].lean = half_gap
+  poses[lower].lean = -half_gap
+}
+
+// Goes from 0 to 1 as `t` does, starting and ending gently.
+pub fn smooth(t: F64) -> F64 {
+  part = t.clamp(0.0, 1.0)
+  part * part * (3.0 - 2.0 * part)
+}
+
+// A caravan's route as an SVG path, from the far desert through the gate to its own stall.
+pub fn Scene.route(self, caravan: Caravan) -> Text {
+  Pose { y, lean, .. } = @poses[caravan]
+  (third, to_stall) = (bend_reach / 3.0, lane_y(caravan, @poses.size) - y)
+  "M 2000 {y} H {gate_x + bend_reach}"
+    + " c {-third} 0 {-2.0 * third} {lean} {-bend_reach} {lean}"
+    + " s {-2.0 * third} {-lean} {-bend_reach} {-lean}"
+    + " H {market_x + 100.0} c -60 0 -40 {to_stall} -100 {to_stall}"
+}
+
+// A camel goes half as far as its route bends, so that two stand side by side where routes meet.
 pub fn Scene.feet(self, camel: Camel) -> Point {
   pose = @poses[camel.caravan]
-  Point { x: pose.x + F64(camel.place) * camel_spacing, y: pose.y }
+  x = pose.x + F64(camel.place) * camel_spacing
+  Point { x, y: pose.y + pose.lean / 2.0 * smooth(1.0 - (x - gate_x).abs() / bend_reach) }
 }
 
 // Where a camel's slab sits.

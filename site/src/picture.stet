@@ -13,7 +13,7 @@ pub view Picture(scene: Scene, orders: Field) {
   <Gate/>
   for caravan in @caravans {
     <g style.color={team(caravan).color}>
-      <Route path="M 2000 {scene.poses[caravan].y} H {layout.market_x}"/>
+      <Route path={scene.route(caravan)}/>
       <Stall
         y={layout.lane_y(caravan, scene.poses.size)}
         order={orders.word(caravan)}

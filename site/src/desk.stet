@@ -1,0 +1,61 @@
+// The controls under the picture: the preview of a crossing, and the buttons.
+import icons { Icon }
+import ./field { Camel, Field }
+import ./game
+import ./teams { team }
+import ./words
+
+pub view Desk() {
+  <section class="desk" aria-label="Next crossing">
+    <div class="planning">
+      <div class="previews" role="status">
+        if game.picked.crossing() is some(crossing) {
+          next = game.carried.after(crossing)
+          <Preview camel={crossing.first} next={next}/>
+          <Preview camel={crossing.second} next={next}/>
+        } else {
+          <p class="prompt">{prompt()}</p>
+        }
+      </div>
+      <button class="primary cross" disabled={not game.can_cross} on.click={game.cross()}>
+        <Icon name={icons.shuffle}/>"Cross"
+      </button>
+    </div>
+    <div class="row">
+      <button class="ghost small" disabled={game.attempt.plan.is_empty()} on.click={game.undo()}>
+        <Icon name={icons.undo_2}/>"Undo"
+      </button>
+      <button class="ghost small" on.click={game.start_over()}>
+        <Icon name={icons.rotate_ccw}/>"Start over"
+      </button>
+    </div>
+  </section>
+}
+
+fn prompt() -> Text {
+  camel = game.picked.camels.last()
+    else return "Pick a camel, then one from another caravan, to trade their letters."
+  letter = Char(game.carried.letter(camel))
+  if game.partners.is_empty() {
+    return "No trade of this {letter} makes two new words yet. Try another camel."
+  }
+
+  "Who takes the {letter}? Any camel under a ▼ can."
+}
+
+// What one caravan would walk on as.
+view Preview(camel: Camel, next: Field) {
+  live is_listed = words.is_listed(next.word(camel.caravan))
+
+  <p class="preview" class.refused={not @is_listed} style.border-color={team(camel.caravan).color}>
+    <span class="was">"{game.carried.text(camel.caravan)} → "</span>
+    <b>
+      for place, letter in next.word(camel.caravan) key place {
+        <span class.traded={place == camel.place}>"{Char(letter)}"</span>
+      }
+    </b>
+    <small>
+      if @is_listed { " ✓ on the list" } else { " ✗ not on the list" }
+    </small>
+  </p>
+}

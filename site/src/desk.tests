@@ -1,0 +1,74 @@
+import test_tabs { css, open_tab }
+import ./helpers { pick, slabs, spot, trade }
+
+with test_tabs
+
+test "a crossing is previewed, and changes nothing until it's made" {
+  tab = open_tab("/")
+  pick(tab, (1, 0))
+  expect tab.is_disabled("Cross")
+  pick(tab, (0, 0))
+  expect tab.texts(css(".preview")) == ["SALT → MALT ✓ on the list", "MOLE → SOLE ✓ on the list"]
+  expect slabs(tab) == "SALT MOLE ROPE" and tab.texts(css("#crossings")) == ["0"]
+
+  tab.click("Cross")
+  expect slabs(tab) == "MALT SOLE ROPE" and tab.texts(css("#crossings")) == ["1"]
+  expect tab.texts(css(".strip li b")) == ["MALT ✓", "SOLE → POLE", "ROPE → ROSE"]
+  expect tab.is_disabled("Cross")
+}
+
+test "the preview says which word isn't on the list, and the crossing can't be made" {
+  tab = open_tab("/")
+  pick(tab, (0, 0))
+  pick(tab, (2, 2))
+  expect tab.texts(css(".preview"))
+    == ["SALT → PALT ✗ not on the list", "ROPE → ROSE ✓ on the list"]
+  expect tab.is_disabled("Cross")
+}
+
+test "the camels that could trade with the first pick are marked" {
+  tab = open_tab("/")
+  pick(tab, (0, 0))
+  expect tab.attribute(css(".partner"), "aria-label") == "M, Henna camel 1"
+  expect tab.is_visible("Who takes the S? Any camel under a ▼ can.")
+  pick(tab, (0, 2))
+  expect tab.count(css(".partner")) == 0
+  expect tab.is_visible("No trade of this L makes two new words yet. Try another camel.")
+}
+
+test "a third caravan replaces the one picked longest ago, and a second click lets a camel go" {
+  tab = open_tab("/")
+  for camel in [(0, 0), (1, 0), (0, 3), (2, 2)] { pick(tab, camel) }
+  expect tab.texts(css(".preview b")) == ["SALP", "ROTE"]
+  pick(tab, (2, 2))
+  expect tab.attribute(css("[aria-pressed=true]"), "aria-label") == "T, Indigo camel 4"
+}
+
+test "the two camels meet at the gate, and a caravan that was between them steps aside" {
+  tab = open_tab("/")
+  pick(tab, (0, 3))
+  pick(tab, (2, 1))
+  expect spot(tab, (0, 3)) == (706.0, 243.0) and spot(tab, (2, 1)) == (706.0, 323.0)
+  expect spot(tab, (1, 0)) == (544.0, 523.0)
+}
+
+test "Undo takes back one crossing, and Start over takes back all" {
+  tab = open_tab("/")
+  expect tab.is_disabled("Undo")
+  trade(tab, (0, 0), (1, 0))
+  trade(tab, (0, 1), (1, 1))
+  expect slabs(tab) == "MOLT SALE ROPE"
+  tab.click("Undo")
+  expect slabs(tab) == "MALT SOLE ROPE" and tab.texts(css("#crossings")) == ["1"]
+  pick(tab, (2, 0))
+  tab.click("Start over")
+  expect slabs(tab) == "SALT MOLE ROPE" and tab.texts(css("#crossings")) == ["0"]
+  expect tab.count(css("[aria-pressed=true]")) == 0
+}
+
+test "camels can be picked with Enter and Space" {
+  tab = open_tab("/")
+  tab.press_in("S, Indigo camel 1", "enter")
+  tab.press_in("M, Henna camel 1", "space")
+  expect tab.texts(css(".preview b")) == ["MALT", "SOLE"]
+}
