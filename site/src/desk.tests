@@ -1,4 +1,4 @@
-import test_tabs { css, open_tab }
+import test_tabs { css, open_tab, wait }
 import ./helpers { pick, slabs, spot, trade }
 
 with test_tabs
@@ -48,6 +48,7 @@ test "the two camels meet at the gate, and a caravan that was between them steps
   tab = open_tab("/")
   pick(tab, (0, 3))
   pick(tab, (2, 1))
+  wait(2s)
   expect spot(tab, (0, 3)) == (706.0, 243.0) and spot(tab, (2, 1)) == (706.0, 323.0)
   expect spot(tab, (1, 0)) == (544.0, 523.0)
 }

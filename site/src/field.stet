@@ -119,6 +119,11 @@ pub spec fn has_all_before(field: Field, found: [Crossing], first: Int, second: 
   }
 }
 
+// The camel that has this one's load after the crossing, which is also the one that had it before.
+pub fn Crossing.passes_to(self, camel: Camel) -> Camel {
+  if camel == @first { @second } else if camel == @second { @first } else { camel }
+}
+
 pub fn Crossing.flipped(self) -> Crossing { Crossing { first: @second, second: @first } }
 
 pub proof fn order_of_camels_is_irrelevant(field: Field, crossing: Crossing) {

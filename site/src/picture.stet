@@ -32,8 +32,13 @@ pub view Picture(scene: Scene, orders: Field) {
   // The slabs come last, so that no camel ever hides a letter.
   for index, letter in scene.field.letters key index {
     camel = camel_at(index)
+    is_in_air = scene.toss is some(toss) and toss.crossing.passes_to(camel) != camel
     <g class="load-{index}" style.color={team(camel.caravan).color}>
-      <Slab center={scene.saddle(camel)} letter={letter} is_right={letter == orders.letter(camel)}/>
+      <Slab
+        center={scene.slab(camel)}
+        letter={letter}
+        is_right={letter == orders.letter(camel) and not is_in_air}
+      />
     </g>
   }
 }

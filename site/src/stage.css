@@ -1,4 +1,5 @@
-.handle { cursor: pointer; outline: none; -webkit-tap-highlight-color: transparent }
+.stage { touch-action: pan-y pinch-zoom }
+.handle { cursor: grab; outline: none; -webkit-tap-highlight-color: transparent }
 .reach { fill: transparent }
 .ring { fill: none; stroke: transparent; stroke-width: 5 }
 .pointer { fill: var(--ink); stroke: white; stroke-width: 2.5; stroke-linejoin: round }

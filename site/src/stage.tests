@@ -1,0 +1,88 @@
+import test_tabs { BrowserTab, css, open_blank_tab, open_tab, wait }
+import ./helpers { pick, slabs, spot, trade }
+
+with test_tabs
+
+fn point(tab: BrowserTab, x: F64, y: F64) { tab.point_at(css(".stage"), x, y) }
+
+test "dragging a caravan picks whichever camel is nearest the gate, and previews as it goes" {
+  tab = open_tab("/")
+  wait(2s)
+  pick(tab, (0, 0))
+  point(tab, 544.0, 363.0)
+  tab.pointer_down()
+  point(tab, 690.0, 363.0)
+  expect tab.texts(css(".preview b")) == ["MALT", "SOLE"]
+  point(tab, 480.0, 363.0)
+  expect tab.texts(css(".preview b")) == ["LALT", "MOSE"]
+  tab.pointer_up()
+  point(tab, 800.0, 363.0)
+  wait(2s)
+  expect tab.texts(css(".preview b")) == ["LALT", "MOSE"]
+  expect spot(tab, (1, 2)) == (706.0, 323.0)
+
+  pick(tab, (1, 0))
+  expect tab.texts(css(".preview b")) == ["MALT", "SOLE"]
+}
+
+test "a caravan can't be dragged past its last camel" {
+  tab = open_tab("/")
+  wait(2s)
+  point(tab, 868.0, 203.0)
+  tab.pointer_down()
+  point(tab, 5.0, 600.0)
+  wait(2s)
+  expect spot(tab, (0, 3)) == (706.0, 203.0)
+}
+
+test "a finger slides a caravan too" {
+  tab = open_blank_tab()
+  tab.add_touch_screen()
+  tab.visit("/")
+  wait(2s)
+  tab.finger_down(css(".stage"), 544.0, 203.0)
+  tab.finger_move(css(".stage"), 610.0, 203.0)
+  tab.finger_up()
+  expect tab.attribute(css(".handle[aria-pressed=true]"), "aria-label") == "A, Indigo camel 2"
+  tab.tap(css("#camel-1-1"))
+  expect tab.texts(css(".preview b")) == ["SOLT", "MALE"]
+}
+
+test "the slabs fly between the camels, and then the caravans go back to their lanes" {
+  tab = open_tab("/")
+  pick(tab, (0, 0))
+  pick(tab, (1, 0))
+  wait(2s)
+  tab.click("Cross")
+
+  // Indigo's new M sets off from Henna's camel.
+  expect spot(tab, (0, 0)) == (706.0, 323.0)
+  wait(3s)
+  expect spot(tab, (0, 0)) == (544.0, 203.0) and spot(tab, (1, 0)) == (544.0, 363.0)
+}
+
+test "starting over while the slabs are in the air puts everything back" {
+  tab = open_tab("/")
+  trade(tab, (0, 0), (1, 0))
+  wait(200ms)
+  tab.click("Start over")
+  wait(3s)
+  expect slabs(tab) == "SALT MOLE ROPE" and spot(tab, (0, 0)) == (544.0, 203.0)
+}
+
+test "the caravans walk to market when every order is filled" {
+  tab = open_tab("/")
+  trade(tab, (0, 0), (1, 0))
+  trade(tab, (1, 0), (2, 2))
+  wait(3s)
+  expect spot(tab, (2, 0)) == (382.0, 523.0) and tab.count(css(".handle")) == 0
+}
+
+test "for someone who asks for less motion, things go straight to their places" {
+  tab = open_blank_tab()
+  tab.set_reduced_motion(true)
+  tab.visit("/")
+  trade(tab, (0, 0), (1, 0))
+  wait(150ms)
+  expect spot(tab, (0, 0)) == (544.0, 203.0)
+}
