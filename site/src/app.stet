@@ -1,5 +1,6 @@
 // Trading Letters on the Dunes: a word puzzle that's covered like a championship.
 import ./game
+import ./booth { Booth }
 import ./desk { Desk }
 import ./stage { Stage }
 import ./score_strip { ScoreStrip }
@@ -23,6 +24,7 @@ view Page() {
         <Stage/>
         <Desk/>
       </div>
+      <Booth remark={game.remark} attempt={game.attempt} shown={game.attempt.plan.size}/>
     </main>
   </div>
 }

@@ -1,5 +1,6 @@
 // The state of the game in progress.
 import ./championship
+import ./commentary
 import ./field { Camel, Crossing }
 import ./layout { Toss }
 import ./picks { Picks }
@@ -7,10 +8,14 @@ import ./run { Run }
 
 const toss_milliseconds = 700.0
 
+// What the commentator is talking about.
+type Topic = play | undo
+
 pub var fixture = championship.fixtures[0]
 pub var attempt = Run(championship.fixtures[0].round)
 pub var picked = Picks()
 pub var toss: Toss? = none
+var topic = Topic.play
 
 pub live carried = @attempt.field()
 pub live orders = @attempt.round.orders
@@ -21,6 +26,12 @@ pub live partners: List<Camel> = if @picked.camels is [camel] {
   @carried.partners(camel)
 } else {
   []
+}
+
+pub live remark: Text = match @topic {
+  :undo => "The stewards have had a look, and that crossing is struck from the score."
+  :play if @attempt.plan.is_empty() => commentary.welcome(@fixture.venue, @attempt.round)
+  :play => commentary.call(@attempt, @attempt.plan.size - 1)
 }
 
 pub fn pick(camel: Camel) {
@@ -34,18 +45,21 @@ pub fn toggle(camel: Camel) {
 pub fn cross() {
   crossing = @picked.crossing() else return
   if not @attempt.cross(crossing) { return }
+  @topic = :play
   @picked = Picks()
   toss_slabs(crossing)
 }
 
 pub fn undo() {
   crossing = @attempt.undo() else return
+  @topic = :undo
   @picked = Picks()
   toss_slabs(crossing)
 }
 
 pub fn start_over() {
   @attempt = Run(@fixture.round)
+  @topic = :play
   @picked = Picks()
   toss_slabs.stop()
   @toss = none

@@ -29,3 +29,5 @@ pub fn spot(tab: BrowserTab, camel: (Int, Int)) -> (F64, F64) {
   numbers = transform.replace("translate(", "").replace(")", "").split(' ').list()
   (numbers[0].to_float() else panic("no x"), numbers[1].to_float() else panic("no y"))
 }
+
+pub fn remark(tab: BrowserTab) -> Text { tab.texts(css("#remark")).join("") }

@@ -1,0 +1,104 @@
+// What the commentator says. Each remark depends only on the run, so a replay gets the same ones.
+import ./field { Camel, Crossing }
+import ./journey { Journey }
+import ./round { Round }
+import ./run { Run }
+import ./teams { team }
+
+const patter: List<Text> = [
+  "Lovely soft feet through the exchange.",
+  "Not a grain of salt spilled. That's coaching.",
+  "The crowd, both of them, are on their feet.",
+  "You can't teach that. Well, you can, but it takes ages.",
+  "A little spitting at the handover, but the referee waves play on.",
+  "They'll be talking about that one at the well tonight.",
+  "Textbook. I don't know which textbook.",
+]
+
+pub fn welcome(venue: Str, round: Round) -> Text {
+  "We're live from {venue}! Each caravan has to reach its stall as the word that was ordered."
+    + " The record is {round.record().with_noun("crossing", "crossings")}, and it can't be done in fewer."
+}
+
+// The call of one crossing, which is given by its position in the run's plan.
+pub fn call(attempt: Run, step: Int) -> Text {
+  var notes = [travel_note(attempt, step), order_note(attempt, step)].filter_map(note => note)
+  if blunder_note(attempt, step) is some(note) { notes.insert(0, note) }
+  if notes.is_empty() {
+    notes.push(patter[(step + Int(attempt.round.start.letters[0])) % patter.size])
+  }
+
+  "{play(attempt, step)} {notes.join(" ")}"
+}
+
+fn play(attempt: Run, step: Int) -> Text {
+  (before, after) = (attempt.fields[step], attempt.fields[step + 1])
+  Crossing { first, second } = attempt.plan[step]
+  "{before.text(first.caravan)} and {before.text(second.caravan)} {meeting(first.place, second.place)},"
+    + " and walk on as {after.text(first.caravan)} and {after.text(second.caravan)}."
+}
+
+table meeting(first_place: Int, second_place: Int) -> Str {
+  0      | 0      => "meet nose to nose"
+  3      | 3      => "brush tail to tail"
+  0 or 3 | 0 or 3 => "pass nose to tail"
+  1 or 2 | 1 or 2 => "bump hump to hump"
+  _      | _      => "cut across each other"
+}
+
+fn blunder_note(attempt: Run, step: Int) -> Text? {
+  after = attempt.fields[step + 1]
+  if after == attempt.fields[step] {
+    return "Perfectly legal, perfectly pointless, and it counts."
+  }
+
+  if step > 0 and after == attempt.fields[step - 1] { return "They've traded straight back!" }
+  none
+}
+
+// Speaks of whichever of the two slabs has changed camels more often, once that's worth a mention.
+fn travel_note(attempt: Run, step: Int) -> Text? {
+  crossing = attempt.plan[step]
+  slabs = [crossing.first, crossing.second].map(
+    camel => journey.ending_on(camel, attempt.plan[..step + 1])
+  )
+  slab = try slabs.max_by(one => (one.changes(), one.latest_ride() is not none))
+  if slab.changes() < 2 { return none }
+  letter = Char(attempt.fields[step + 1].letter(slab.carrier()))
+  "The {letter} has now changed camels {times(slab.changes())}{ride_clause(slab)}!"
+}
+
+fn ride_clause(slab: Journey) -> Text {
+  (from, stranger, to) = slab.latest_ride() else return ""
+  ", hitching a ride with {title(stranger)} to get from {title(from)} to {title(to)}"
+}
+
+fn order_note(attempt: Run, step: Int) -> Text? {
+  (before, after, orders) = (attempt.fields[step], attempt.fields[step + 1], attempt.round.orders)
+  if after == orders { return "And that's every order filled!" }
+  if after == before { return none }
+
+  camels = [attempt.plan[step].first, attempt.plan[step].second]
+  match camels.filter(camel => after.word(camel.caravan) == orders.word(camel.caravan)) {
+    [camel] => "That's just what {title(camel)}'s buyer ordered."
+    [_, _] => "Two orders filled in one crossing!"
+    else => {
+      giver =
+        try camels.first_where(camel => before.word(camel.caravan) == orders.word(camel.caravan))
+      "{title(giver)} had the right word, and gave it away. Brave."
+    }
+  }
+}
+
+fn title(camel: Camel) -> Text { team(camel.caravan).title }
+
+pub fn times(count: Int) -> Text {
+  match count {
+    1 => "once"
+    2 => "twice"
+    3 => "three times"
+    4 => "four times"
+    5 => "five times"
+    else => "{count} times"
+  }
+}

@@ -1,0 +1,25 @@
+import ./championship { fixtures }
+import ./field { camel_at }
+import ./run { Run }
+
+test "a journey ends on the camel that really has that slab" (choices: List<u8>) {
+  var attempt = Run(fixtures[11].round)
+  for choice in choices {
+    allowed = attempt.field().allowed_crossings()
+    expect attempt.cross(allowed[Int(choice) % allowed.size])
+  }
+
+  journeys = List.filled_by(16, index => starting_on(camel_at(index), attempt.plan))
+  expect journeys.sum(slab => slab.changes()) == 2 * choices.size
+  for index, slab in journeys {
+    expect attempt.field().letter(slab.carrier()) == attempt.round.start.letters[index]
+    expect ending_on(slab.carrier(), attempt.plan) == slab
+  }
+}
+
+test "in every round's record run, some letter rides with three caravans" {
+  round = fixtures[each(0..fixtures.size)].round
+  journeys =
+    List.filled_by(round.start.letters.size, i => starting_on(camel_at(i), round.record_plan))
+  expect journeys.any(slab => Set.of(slab.camels.map(camel => Int(camel.caravan))).size >= 3)
+}
