@@ -20,6 +20,16 @@ pub fn welcome(venue: Str, round: Round) -> Text {
     + " The record is {round.record().with_noun("crossing", "crossings")}, and it can't be done in fewer."
 }
 
+pub fn directions(crossings_left: Int) -> Text {
+  "A local guide has stepped in and lined up the camels. She says that the market is"
+    + " {crossings_left.with_noun("crossing", "crossings")} away, counting this one."
+}
+
+pub fn lost(range: Int) -> Text {
+  "The guide is shaking her head. The market is more than {range} crossings away,"
+    + " and she advises undoing a few."
+}
+
 // The call of one crossing, which is given by its position in the run's plan.
 pub fn call(attempt: Run, step: Int) -> Text {
   var notes = [travel_note(attempt, step), order_note(attempt, step)].filter_map(note => note)

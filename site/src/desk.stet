@@ -28,6 +28,9 @@ pub view Desk() {
       <button class="ghost small" on.click={game.start_over()}>
         <Icon name={icons.rotate_ccw}/>"Start over"
       </button>
+      <button class="ghost small end" disabled={game.is_won} on.click={game.ask_guide()}>
+        <Icon name={icons.compass}/>"Ask the guide"
+      </button>
     </div>
   </section>
 }

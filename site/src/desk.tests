@@ -1,5 +1,5 @@
 import test_tabs { css, open_tab, wait }
-import ./helpers { pick, slabs, spot, trade }
+import ./helpers { pick, remark, slabs, spot, trade }
 
 with test_tabs
 
@@ -72,4 +72,25 @@ test "camels can be picked with Enter and Space" {
   tab.press_in("S, Indigo camel 1", "enter")
   tab.press_in("M, Henna camel 1", "space")
   expect tab.texts(css(".preview b")) == ["MALT", "SOLE"]
+}
+
+test "the guide lines up a shortest way from wherever the caravans have got to" {
+  tab = open_tab("/")
+  trade(tab, (0, 3), (1, 3))
+  pick(tab, (2, 1))
+  for distance in ["3 crossings", "2 crossings", "1 crossing"] {
+    tab.click("Ask the guide")
+    expect remark(tab).contains("the market is {distance} away")
+    tab.click("Cross")
+  }
+
+  expect slabs(tab) == "MALT POLE ROSE" and tab.is_disabled("Ask the guide")
+}
+
+test "the guide's directions go once her camels are moved" {
+  tab = open_tab("/")
+  tab.click("Ask the guide")
+  expect remark(tab).contains("counting this one")
+  pick(tab, (0, each(0, 1)))
+  expect not remark(tab).contains("counting this one")
 }

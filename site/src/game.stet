@@ -9,7 +9,7 @@ import ./run { Run }
 const toss_milliseconds = 700.0
 
 // What the commentator is talking about.
-type Topic = play | undo
+type Topic = play | undo | directions(crossings_left: Int) | lost
 
 pub var fixture = championship.fixtures[0]
 pub var attempt = Run(championship.fixtures[0].round)
@@ -30,16 +30,38 @@ pub live partners: List<Camel> = if @picked.camels is [camel] {
 
 pub live remark: Text = match @topic {
   :undo => "The stewards have had a look, and that crossing is struck from the score."
+  :directions(crossings_left) => commentary.directions(crossings_left)
+  :lost => commentary.lost(@attempt.guide_range())
   :play if @attempt.plan.is_empty() => commentary.welcome(@fixture.venue, @attempt.round)
   :play => commentary.call(@attempt, @attempt.plan.size - 1)
 }
 
 pub fn pick(camel: Camel) {
-  if not @is_won { @picked.pick(camel) }
+  if @is_won { return }
+  @picked.pick(camel)
+  drop_directions()
 }
 
 pub fn toggle(camel: Camel) {
   if @picked.camels.has(camel) { @picked.release(camel.caravan) } else { pick(camel) }
+  drop_directions()
+}
+
+// The guide's directions are only true of the camels that she lined up.
+fn drop_directions() {
+  if @topic is :directions(_) { @topic = :play }
+}
+
+pub fn ask_guide() {
+  way = @attempt.way_to_market() else {
+    @topic = :lost
+    return
+  }
+
+  next = way.first() else return
+  @picked.pick(next.first)
+  @picked.pick(next.second)
+  @topic = :directions(way.size)
 }
 
 pub fn cross() {

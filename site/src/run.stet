@@ -77,6 +77,20 @@ pub fn Run.is_won(self) -> Bool {
   @field() == @round.orders
 }
 
+// The search gets slow as it gets deep, so the guide only looks a little further than the record.
+pub fn Run.guide_range(self) -> Size { @round.record() + 2 }
+
+// A shortest way to finish from here, or none if that's beyond the guide's range.
+pub fn Run.way_to_market(self) -> List<Crossing>? {
+  claim match result {
+    some(plan) => solver.wins(@field(), @round.orders, plan)
+      and solver.needs_more_than(@field(), @round.orders, plan.size - 1)
+    none => solver.needs_more_than(@field(), @round.orders, @guide_range())
+  }
+
+  solver.shortest_plan(@field(), @round.orders, @guide_range())
+}
+
 proof fn leads_here(run: Run, from: Size) {
   require from <= run.plan.size
   claim solver.wins(run.fields[from], run.field(), run.plan[from..])

@@ -34,3 +34,12 @@ test "a run that wanders keeps its letters" (choices: List<u8>) {
 
   expect run.field().letters.sorted() == "AEEFIIKLLMMNOORT".bytes
 }
+
+test "the guide finds the way from two crossings past the record, but not from three" {
+  var run = Run(fixtures[0].round)
+  far = solver.shortest_plan(run.field(), Field("POLE MALT ROSE"), 9) else panic("no way there")
+  for crossing in far { expect run.cross(crossing) }
+  expect run.way_to_market() is none
+  _ = run.undo()
+  expect run.way_to_market()?.size == 4
+}
