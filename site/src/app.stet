@@ -1,4 +1,5 @@
 // Trading Letters on the Dunes: a word puzzle that's covered like a championship.
+import widgets/tooltips
 import ./game
 import ./booth { Booth }
 import ./desk { Desk }
@@ -26,5 +27,6 @@ view Page() {
       </div>
       <Booth remark={game.remark} attempt={game.attempt} shown={game.attempt.plan.size}/>
     </main>
+    <tooltips.Tooltips/>
   </div>
 }

@@ -2,6 +2,7 @@
 import icons { Icon }
 import ./field { Camel, Field }
 import ./game
+import ./medals { Medal }
 import ./teams { team }
 import ./words
 
@@ -28,14 +29,28 @@ pub view Desk() {
       <button class="ghost small" on.click={game.start_over()}>
         <Icon name={icons.rotate_ccw}/>"Start over"
       </button>
-      <button class="ghost small end" disabled={game.is_won} on.click={game.ask_guide()}>
+      <button
+        class="ghost small end"
+        data-tip="She lines up a best crossing, but this run can't then win gold."
+        disabled={game.is_won}
+        on.click={game.ask_guide()}
+      >
         <Icon name={icons.compass}/>"Ask the guide"
       </button>
     </div>
   </section>
 }
 
+fn verdict(medal: Medal) -> Text {
+  crossings = game.attempt.plan.size
+  extra = crossings - game.attempt.round.record()
+  standing = if extra == 0 { "which equals the record" } else { "{extra} more than the record" }
+  help = if game.was_guided { ", with the guide's help" } else { "" }
+  "{medal.title}! Home in {crossings} crossings, {standing}{help}."
+}
+
 fn prompt() -> Text {
+  if game.medal is some(medal) { return verdict(medal) }
   camel = game.picked.camels.last()
     else return "Pick a camel, then one from another caravan, to trade their letters."
   letter = Char(game.carried.letter(camel))

@@ -3,6 +3,7 @@ import ./championship
 import ./commentary
 import ./field { Camel, Crossing }
 import ./layout { Toss }
+import ./medals { Medal }
 import ./picks { Picks }
 import ./run { Run }
 
@@ -15,12 +16,19 @@ pub var fixture = championship.fixtures[0]
 pub var attempt = Run(championship.fixtures[0].round)
 pub var picked = Picks()
 pub var toss: Toss? = none
+pub var was_guided = false
 var topic = Topic.play
 
 pub live carried = @attempt.field()
 pub live orders = @attempt.round.orders
 pub live is_won = @attempt.is_won()
 pub live can_cross = @picked.crossing() is some(crossing) and @carried.allows(crossing)
+
+pub live medal: Medal? = if @is_won {
+  medals.earned(@attempt.plan.size, @attempt.round.record(), @was_guided)
+} else {
+  none
+}
 
 pub live partners: List<Camel> = if @picked.camels is [camel] {
   @carried.partners(camel)
@@ -62,6 +70,7 @@ pub fn ask_guide() {
   @picked.pick(next.first)
   @picked.pick(next.second)
   @topic = :directions(way.size)
+  @was_guided = true
 }
 
 pub fn cross() {
@@ -81,6 +90,7 @@ pub fn undo() {
 
 pub fn start_over() {
   @attempt = Run(@fixture.round)
+  @was_guided = false
   @topic = :play
   @picked = Picks()
   toss_slabs.stop()

@@ -31,3 +31,8 @@ pub fn spot(tab: BrowserTab, camel: (Int, Int)) -> (F64, F64) {
 }
 
 pub fn remark(tab: BrowserTab) -> Text { tab.texts(css("#remark")).join("") }
+
+pub fn win_first_round(tab: BrowserTab) {
+  trade(tab, (0, 0), (1, 0))
+  trade(tab, (1, 0), (2, 2))
+}

@@ -1,4 +1,5 @@
 // The live picture, in which camels are picked and caravans are slid along their routes.
+import ./ceremony { Ceremony }
 import ./field { Camel, camel_at }
 import ./game
 import ./layout { Point, Pose, Scene }
@@ -80,7 +81,9 @@ pub view Stage() {
     on.pointercancel={let_go(event)}
   >
     <g aria-hidden="true"><Picture scene={@scene} orders={game.orders}/></g>
-    if not game.is_won {
+    if game.medal is some(medal) {
+      <Ceremony medal={medal} crossings={game.attempt.plan.size}/>
+    } else {
       for index in 0..game.carried.letters.size {
         camel = camel_at(index)
         <Handle
