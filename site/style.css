@@ -29,3 +29,6 @@ html, body { background: var(--studio) }
 }
 
 .desk { display: grid; gap: 8px; padding: 12px 12px 8px; border-radius: 0 0 12px 12px; background: var(--panel) }
+
+dialog.wide-dialog { width: min(52rem, 100vw - 16px); max-width: none; background: var(--panel) }
+.wide-dialog > header { display: flex; align-items: start; justify-content: space-between }

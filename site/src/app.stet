@@ -1,18 +1,30 @@
 // Trading Letters on the Dunes: a word puzzle that's covered like a championship.
+import icons { Icon }
 import widgets/tooltips
 import ./game
 import ./booth { Booth }
+import ./championship
+import ./round_list { RoundList }
 import ./desk { Desk }
 import ./stage { Stage }
 import ./score_strip { ScoreStrip }
 
 view Page() {
+  var shows_rounds = false
+
   <div class="page dark">
     <header>
       <hgroup>
         <h1>"Trading Letters " <em>"on the Dunes"</em></h1>
-        <p id="fixture">{game.fixture.venue}</p>
+        <p id="fixture">
+          "Round {game.round_index + 1} of {championship.fixtures.size} · {game.fixture.venue}"
+        </p>
       </hgroup>
+      <div class="row">
+        <button class="ghost small" on.click={@shows_rounds = true}>
+          <Icon name={icons.trophy}/>"Rounds"
+        </button>
+      </div>
     </header>
     <main class="sky-{game.fixture.sky.name}">
       <div class="broadcast">
@@ -22,11 +34,12 @@ view Page() {
           crossings={game.attempt.plan.size}
           record={game.attempt.round.record()}
         />
-        <Stage/>
+        <Stage key={game.fixture.venue}/>
         <Desk/>
       </div>
       <Booth remark={game.remark} attempt={game.attempt} shown={game.attempt.plan.size}/>
     </main>
+    if @shows_rounds { <RoundList on.close={@shows_rounds = false}/> }
     <tooltips.Tooltips/>
   </div>
 }

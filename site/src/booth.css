@@ -10,7 +10,10 @@ h2 small { display: block; font: 0.85rem/1.6 var(--font-sans); color: var(--mute
 #remark::before { content: ""; position: absolute; top: -6px; left: 29px; width: 14px; height: 14px; background: inherit; rotate: 45deg }
 
 h3 { margin-top: 6px; font-size: 0.72rem; letter-spacing: 0.14em; text-transform: uppercase; color: var(--gold) }
-ol { display: grid; gap: 5px; align-content: start; max-height: 16rem; padding: 0; overflow-y: auto; counter-reset: play }
+
+/* A reversed column starts out scrolled to its end, where the latest crossing is. */
+.plays { display: flex; flex-direction: column-reverse; max-height: 16rem; overflow-y: auto }
+ol { display: grid; gap: 5px; padding: 0; counter-reset: play }
 .play { display: grid; grid-template-columns: 1.3rem 1fr 1fr; gap: 4px; align-items: center; counter-increment: play }
 .play::before { content: counter(play); font-weight: 700; color: var(--muted-foreground) }
 .change { padding: 4px 0; border-radius: 5px; color: white; font-size: 0.8rem; text-align: center; white-space: nowrap }
@@ -18,7 +21,7 @@ ol { display: grid; gap: 5px; align-content: start; max-height: 16rem; padding: 
 /* Beside the picture, the box takes the picture's height however long its list grows. */
 @media (width >= 1100px) {
   aside { contain: size }
-  ol { flex: 1; max-height: none }
+  .plays { max-height: none }
 }
 
 @media (prefers-reduced-motion: no-preference) {

@@ -15,15 +15,17 @@ pub view Booth(remark: Str, attempt: Run, shown: Int) {
     if shown == 0 {
       <p class="muted">"No crossings yet. The camels are stretching."</p>
     }
-    <ol follow={shown}>
-      for step, crossing in attempt.plan[..shown] key step {
-        <li class="play">
-          for camel in [crossing.first, crossing.second] key camel.caravan {
-            <Change camel={camel} before={attempt.fields[step]} after={attempt.fields[step + 1]}/>
-          }
-        </li>
-      }
-    </ol>
+    <div class="plays">
+      <ol>
+        for step, crossing in attempt.plan[..shown] key step {
+          <li class="play">
+            for camel in [crossing.first, crossing.second] key camel.caravan {
+              <Change camel={camel} before={attempt.fields[step]} after={attempt.fields[step + 1]}/>
+            }
+          </li>
+        }
+      </ol>
+    </div>
   </aside>
 }
 

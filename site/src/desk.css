@@ -7,7 +7,7 @@
 .traded { color: var(--gold); text-decoration: underline 2px; text-underline-offset: 4px }
 .preview small { margin-left: auto; font-weight: 700; color: #7fe3b4 }
 .refused small, .refused .traded { color: #ff9b8f }
-.cross { height: auto; min-height: 52px; padding-inline: 28px; font-size: 1.15rem; font-weight: 800 }
+.big { height: auto; min-height: 52px; padding-inline: 28px; font-size: 1.15rem; font-weight: 800 }
 
 @media (width < 760px) {
   .planning { flex-direction: column }

@@ -18,9 +18,15 @@ pub view Desk() {
           <p class="prompt">{prompt()}</p>
         }
       </div>
-      <button class="primary cross" disabled={not game.can_cross} on.click={game.cross()}>
-        <Icon name={icons.shuffle}/>"Cross"
-      </button>
+      if game.is_won {
+        <button class="primary big" autofocus on.click={game.open_next()}>
+          "Next round" <Icon name={icons.arrow_right}/>
+        </button>
+      } else {
+        <button class="primary big" disabled={not game.can_cross} on.click={game.cross()}>
+          <Icon name={icons.shuffle}/>"Cross"
+        </button>
+      }
     </div>
     <div class="row">
       <button class="ghost small" disabled={game.attempt.plan.is_empty()} on.click={game.undo()}>

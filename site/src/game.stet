@@ -12,12 +12,16 @@ const toss_milliseconds = 700.0
 // What the commentator is talking about.
 type Topic = play | undo | directions(crossings_left: Int) | lost
 
+pub var round_index = 0
 pub var fixture = championship.fixtures[0]
 pub var attempt = Run(championship.fixtures[0].round)
 pub var picked = Picks()
 pub var toss: Toss? = none
 pub var was_guided = false
 var topic = Topic.play
+
+// The best medal that has been won at each venue.
+pub var cabinet = Map<Text, Medal>()
 
 pub live carried = @attempt.field()
 pub live orders = @attempt.round.orders
@@ -79,6 +83,9 @@ pub fn cross() {
   @topic = :play
   @picked = Picks()
   toss_slabs(crossing)
+  if @medal is some(medal) {
+    @cabinet[@fixture.venue] = medals.best(@cabinet.get(@fixture.venue), medal)
+  }
 }
 
 pub fn undo() {
@@ -87,6 +94,14 @@ pub fn undo() {
   @picked = Picks()
   toss_slabs(crossing)
 }
+
+pub fn open(index: Int) {
+  @round_index = index
+  @fixture = championship.fixtures[index]
+  start_over()
+}
+
+pub fn open_next() { open((@round_index + 1) % championship.fixtures.size) }
 
 pub fn start_over() {
   @attempt = Run(@fixture.round)

@@ -1,0 +1,52 @@
+// The dialog in which a round is chosen, which is also the medal cabinet.
+import widgets/dialog
+import ./championship { Fixture, fixtures }
+import ./game
+
+pub view RoundList(on.close) {
+  live medals = fixtures.filter_map(fixture => game.cabinet.get(fixture.venue))
+
+  <dialog.Dialog class="wide-dialog" aria-label="The championship" on.close={on.close()}>
+    <header>
+      <hgroup>
+        <h2>"The championship"</h2>
+        <p id="tally">
+          "{@medals.size} of {fixtures.size} rounds won, {@medals.count(medal => medal == :gold)} with gold"
+        </p>
+      </hgroup>
+      <button class="ghost" on.click={on.close()}>"Close"</button>
+    </header>
+    <div class="rounds">
+      for index, fixture in fixtures key index {
+        <RoundCard
+          number={index + 1}
+          fixture={fixture}
+          on.choose={
+            game.open(index)
+            on.close()
+          }
+        />
+      }
+    </div>
+  </dialog.Dialog>
+}
+
+view RoundCard(number: Int, fixture: Fixture, on.choose) {
+  <button
+    id="round-{number}"
+    class="plain round sky-{fixture.sky.name}"
+    aria-current={fixture.venue == game.fixture.venue}
+    on.click={on.choose()}
+  >
+    <span class="postcard">
+      <span class="numeral">"{number}"</span>
+      if game.cabinet.get(fixture.venue) is some(medal) {
+        <span class="won" style.background-color={medal.color}>{medal.title}</span>
+      }
+    </span>
+    <b>{fixture.venue}</b>
+    <small>
+      "{fixture.round.start.caravan_count()} caravans · record {fixture.round.record()}"
+    </small>
+  </button>
+}

@@ -1,0 +1,49 @@
+import test_tabs { css, open_tab, wait }
+import ./helpers { pick, slabs, trade, win_first_round }
+
+with test_tabs
+
+test "each round can be played to the end in as many crossings as its record says" {
+  set_time_limit(120s)
+  tab = open_tab("/")
+  for index, record in [2, 3, 3, 4, 4, 5, 3, 4, 5, 6, 7, 8] {
+    if index > 0 { tab.click("Next round") }
+    expect tab.has_text(css("#fixture"), "Round {index + 1} of 12")
+    for _ in 0..record {
+      tab.click("Ask the guide")
+      tab.click("Cross")
+    }
+
+    expect tab.texts(css("#crossings, #record")) == ["{record}", "{record}"]
+    expect tab.texts(css(".slab")) == tab.texts(css(".wanted"))
+  }
+
+  tab.click("Rounds")
+  expect tab.is_visible("12 of 12 rounds won, 0 with gold")
+}
+
+test "a round keeps its best medal" {
+  tab = open_tab("/")
+  win_first_round(tab)
+  tab.click("Start over")
+  trade(tab, (0, 2), (1, 2))
+  win_first_round(tab)
+  tab.click("Rounds")
+  expect tab.texts(css("#round-1 .won")) == ["Gold"] and tab.count(css(".won")) == 1
+  expect tab.is_visible("1 of 12 rounds won, 1 with gold")
+  expect tab.texts(css("#round-12 small")) == ["4 caravans · record 8"]
+}
+
+test "leaving four caravans for three, in the middle of a crossing, leaves nothing behind" {
+  tab = open_tab("/")
+  tab.click("Rounds")
+  tab.click(css("#round-8"))
+  trade(tab, (0, 3), (3, 2))
+  pick(tab, (3, 0))
+  expect slabs(tab) == "RAIL HEAT POOL SINK"
+  tab.click("Rounds")
+  tab.click(css("#round-2"))
+  wait(1s)
+  expect slabs(tab) == "BEAD TALE RICE" and tab.texts(css("#crossings, #record")) == ["0", "3"]
+  expect tab.count(css(".handle[aria-pressed=true]")) == 0
+}
