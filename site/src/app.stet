@@ -3,7 +3,6 @@ import icons { Icon }
 import widgets/tooltips
 import ./game
 import ./booth { Booth }
-import ./championship
 import ./round_list { RoundList }
 import ./desk { Desk }
 import ./stage { Stage }
@@ -16,9 +15,7 @@ view Page() {
     <header>
       <hgroup>
         <h1>"Trading Letters " <em>"on the Dunes"</em></h1>
-        <p id="fixture">
-          "Round {game.round_index + 1} of {championship.fixtures.size} · {game.fixture.venue}"
-        </p>
+        <p id="fixture">"{game.entered.title()} · {game.fixture.venue}"</p>
       </hgroup>
       <div class="row">
         <button class="ghost small" on.click={@shows_rounds = true}>

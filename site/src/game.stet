@@ -1,6 +1,8 @@
 // The state of the game in progress.
 import ./championship
 import ./commentary
+import ./entry { Entry }
+import ./wild_card { CaravanCount }
 import ./field { Camel, Crossing }
 import ./layout { Toss }
 import ./medals { Medal }
@@ -12,7 +14,7 @@ const toss_milliseconds = 700.0
 // What the commentator is talking about.
 type Topic = play | undo | directions(crossings_left: Int) | lost
 
-pub var round_index = 0
+pub var entered = Entry.championship(0)
 pub var fixture = championship.fixtures[0]
 pub var attempt = Run(championship.fixtures[0].round)
 pub var picked = Picks()
@@ -83,7 +85,7 @@ pub fn cross() {
   @topic = :play
   @picked = Picks()
   toss_slabs(crossing)
-  if @medal is some(medal) {
+  if @medal is some(medal) and @entered is :championship(_) {
     @cabinet[@fixture.venue] = medals.best(@cabinet.get(@fixture.venue), medal)
   }
 }
@@ -95,13 +97,17 @@ pub fn undo() {
   toss_slabs(crossing)
 }
 
-pub fn open(index: Int) {
-  @round_index = index
-  @fixture = championship.fixtures[index]
+pub fn open(chosen: Entry) {
+  @entered = chosen
+  @fixture = chosen.fixture()
   start_over()
 }
 
-pub fn open_next() { open((@round_index + 1) % championship.fixtures.size) }
+pub fn open_next() { open(@entered.next(Random.below(wild_card.seed_count))) }
+
+pub fn open_wild_card(caravans: CaravanCount) {
+  open(:wild_card(Random.below(wild_card.seed_count), caravans))
+}
 
 pub fn start_over() {
   @attempt = Run(@fixture.round)

@@ -20,3 +20,5 @@
 
 .numeral { width: 32px; border-radius: 50%; background: var(--studio); font-weight: 800; line-height: 32px; text-align: center }
 .won { padding: 2px 10px; border: 2px solid var(--ink); border-radius: 1rem; color: var(--ink); font-weight: 800 }
+
+.wild-cards p { flex: 1 1 16rem; margin: 0 }

@@ -1,4 +1,5 @@
 // The dialog in which a round is chosen, which is also the medal cabinet.
+import icons { Icon }
 import widgets/dialog
 import ./championship { Fixture, fixtures }
 import ./game
@@ -22,10 +23,23 @@ pub view RoundList(on.close) {
           number={index + 1}
           fixture={fixture}
           on.choose={
-            game.open(index)
+            game.open(:championship(index))
             on.close()
           }
         />
+      }
+    </div>
+    <div class="row wild-cards">
+      <p><b>"Wild cards. "</b>"A freshly drawn round, just for the glory."</p>
+      for caravans in 3..=4 {
+        <button
+          on.click={
+            game.open_wild_card(caravans)
+            on.close()
+          }
+        >
+          <Icon name={icons.dices}/>"Draw {caravans} caravans"
+        </button>
       }
     </div>
   </dialog.Dialog>

@@ -18,6 +18,8 @@ test "each round can be played to the end in as many crossings as its record say
     expect tab.texts(css(".slab")) == tab.texts(css(".wanted"))
   }
 
+  tab.click("Next round")
+  expect tab.has_text(css("#fixture"), "Wild card")
   tab.click("Rounds")
   expect tab.is_visible("12 of 12 rounds won, 0 with gold")
 }
@@ -46,4 +48,22 @@ test "leaving four caravans for three, in the middle of a crossing, leaves nothi
   wait(1s)
   expect slabs(tab) == "BEAD TALE RICE" and tab.texts(css("#crossings, #record")) == ["0", "3"]
   expect tab.count(css(".handle[aria-pressed=true]")) == 0
+}
+
+test "a wild card can be won in its record, and leads to another of its size" {
+  caravans = each(3, 4)
+  tab = open_tab("/")
+  tab.click("Rounds")
+  tab.click("Draw {caravans} caravans")
+  first = slabs(tab)
+  record = tab.texts(css("#record"))[0].to_int() else panic("no record")
+  for _ in 0..record {
+    tab.click("Ask the guide")
+    tab.click("Cross")
+  }
+
+  tab.click("Next round")
+  expect slabs(tab) != first and tab.count(css(".slab")) == 4 * caravans
+  tab.click("Rounds")
+  expect tab.is_visible("0 of 12 rounds won, 0 with gold")
 }
