@@ -1,4 +1,5 @@
 // Says which round is being played.
+import json { Json }
 import ./championship { Fixture, fixtures }
 import ./wild_card { CaravanCount, Seed }
 
@@ -6,6 +7,7 @@ const round_count = fixtures.size
 
 pub type RoundIndex = Int where 0 <= it < round_count
 pub type Entry = championship(RoundIndex) | wild_card(seed: Seed, caravans: CaravanCount)
+pub Entry is Json
 
 pub fn Entry.fixture(self) -> Fixture {
   match self {

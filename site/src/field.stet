@@ -1,4 +1,5 @@
 // The caravans on the dunes, and the one move of the game, which is a crossing.
+import json { Json }
 import ./words
 
 pub const camels_in_caravan = 4
@@ -10,9 +11,11 @@ pub type Caravan = Int where 0 <= it < max_caravans
 pub type Place = Int where 0 <= it < camels_in_caravan
 
 pub data Camel { caravan: Caravan, place: Place }
+pub Camel is Json
 
 // The two camels that touch, and so exchange their loads.
 pub data Crossing { first: Camel, second: Camel }
+pub Crossing is Json
 
 // What every camel is carrying, a caravan at a time. There are three caravans or four.
 pub data Field { letters: List<u8> } where letters.size == 12 or letters.size == 16

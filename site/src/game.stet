@@ -1,5 +1,5 @@
 // The state of the game in progress.
-import ./championship
+import ./saves { Bookmark }
 import ./commentary
 import ./entry { Entry }
 import ./wild_card { CaravanCount }
@@ -14,16 +14,13 @@ const toss_milliseconds = 700.0
 // What the commentator is talking about.
 type Topic = play | undo | directions(crossings_left: Int) | lost
 
-pub var entered = Entry.championship(0)
-pub var fixture = championship.fixtures[0]
-pub var attempt = Run(championship.fixtures[0].round)
+pub var entered = saves.bookmark().entered
+pub var fixture = @entered.fixture()
+pub var attempt = run.following(@fixture.round, saves.bookmark().plan)
 pub var picked = Picks()
 pub var toss: Toss? = none
-pub var was_guided = false
+pub var was_guided = saves.bookmark().was_guided
 var topic = Topic.play
-
-// The best medal that has been won at each venue.
-pub var cabinet = Map<Text, Medal>()
 
 pub live carried = @attempt.field()
 pub live orders = @attempt.round.orders
@@ -77,6 +74,7 @@ pub fn ask_guide() {
   @picked.pick(next.second)
   @topic = :directions(way.size)
   @was_guided = true
+  save()
 }
 
 pub fn cross() {
@@ -85,9 +83,8 @@ pub fn cross() {
   @topic = :play
   @picked = Picks()
   toss_slabs(crossing)
-  if @medal is some(medal) and @entered is :championship(_) {
-    @cabinet[@fixture.venue] = medals.best(@cabinet.get(@fixture.venue), medal)
-  }
+  save()
+  if @medal is some(medal) and @entered is :championship(_) { saves.award(@fixture.venue, medal) }
 }
 
 pub fn undo() {
@@ -95,9 +92,12 @@ pub fn undo() {
   @topic = :undo
   @picked = Picks()
   toss_slabs(crossing)
+  save()
 }
 
+// Choosing the round that's already under way doesn't throw its run away.
 pub fn open(chosen: Entry) {
+  if chosen == @entered and not @is_won { return }
   @entered = chosen
   @fixture = chosen.fixture()
   start_over()
@@ -116,6 +116,11 @@ pub fn start_over() {
   @picked = Picks()
   toss_slabs.stop()
   @toss = none
+  save()
+}
+
+fn save() {
+  saves.set_bookmark(Bookmark { entered: @entered, plan: @attempt.plan, was_guided: @was_guided })
 }
 
 pub fn prefers_stillness() -> Bool { Window.matches_media("(prefers-reduced-motion: reduce)") }

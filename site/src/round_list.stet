@@ -3,9 +3,10 @@ import icons { Icon }
 import widgets/dialog
 import ./championship { Fixture, fixtures }
 import ./game
+import ./saves
 
 pub view RoundList(on.close) {
-  live medals = fixtures.filter_map(fixture => game.cabinet.get(fixture.venue))
+  live medals = fixtures.filter_map(fixture => saves.medal_at(fixture.venue))
 
   <dialog.Dialog class="wide-dialog" aria-label="The championship" on.close={on.close()}>
     <header>
@@ -54,7 +55,7 @@ view RoundCard(number: Int, fixture: Fixture, on.choose) {
   >
     <span class="postcard">
       <span class="numeral">"{number}"</span>
-      if game.cabinet.get(fixture.venue) is some(medal) {
+      if saves.medal_at(fixture.venue) is some(medal) {
         <span class="won" style.background-color={medal.color}>{medal.title}</span>
       }
     </span>

@@ -67,3 +67,11 @@ test "a wild card can be won in its record, and leads to another of its size" {
   tab.click("Rounds")
   expect tab.is_visible("0 of 12 rounds won, 0 with gold")
 }
+
+test "choosing the round that's under way goes back to it" {
+  tab = open_tab("/")
+  trade(tab, (0, 0), (1, 0))
+  tab.click("Rounds")
+  tab.click(css("#round-1"))
+  expect slabs(tab) == "MALT SOLE ROPE" and tab.count(css("dialog")) == 0
+}

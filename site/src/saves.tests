@@ -1,0 +1,67 @@
+import test_tabs { css, open_tab }
+import ./helpers { between, slabs, trade, win_first_round }
+
+with test_tabs
+
+test "a reload resumes the run, and remembers that the guide helped" {
+  tab = open_tab("/")
+  trade(tab, (0, 0), (1, 0))
+  tab.click("Ask the guide")
+  tab.reload()
+  expect slabs(tab) == "MALT SOLE ROPE"
+  trade(tab, (1, 0), (2, 2))
+  tab.reload()
+  expect tab.has_text(css(".medal"), "Silver")
+}
+
+test "a reload doesn't bring back what was undone" {
+  tab = open_tab("/")
+  trade(tab, (0, 0), (1, 0))
+  tab.click(each("Undo", "Start over"))
+  tab.reload()
+  expect slabs(tab) == "SALT MOLE ROPE"
+}
+
+test "a wild card is the same after a reload" {
+  tab = open_tab("/")
+  tab.click("Rounds")
+  tab.click("Draw 4 caravans")
+  teams = tab.texts(css(".strip li b"))
+  tab.reload()
+  expect tab.texts(css(".strip li b")) == teams and teams.size == 4
+}
+
+test "medals that are won in two tabs at once are both kept" {
+  (first, second) = (open_tab("/"), open_tab("/"))
+  second.click("Rounds")
+  second.click(css("#round-2"))
+  trade(second, (1, 1), (2, 1))
+  win_first_round(first)
+  trade(second, (1, 2), (2, 0))
+  trade(second, (0, 3), (1, 2))
+  first.reload()
+  first.click("Rounds")
+  expect first.is_visible("2 of 12 rounds won, 2 with gold")
+}
+
+test "a saved crossing that isn't allowed is dropped" {
+  forged = each(between((0, 1), (2, 0)), between((0, 0), (3, 0)))
+  tab = open_tab("/")
+  tab.store(:local, "dunes.bookmark", json.encode(Bookmark {
+    plan: [between((0, 0), (1, 0)), forged],
+  }))
+
+  tab.reload()
+  expect slabs(tab) == "MALT SOLE ROPE" and tab.texts(css("#crossings")) == ["1"]
+}
+
+test "a save of a round that doesn't exist gives the first round" {
+  tab = open_tab("/")
+  tab.store(
+    :local,
+    "dunes.bookmark",
+    json.encode(Bookmark { entered: :championship(11) }).replace("11", "12"),
+  )
+  tab.reload()
+  expect slabs(tab) == "SALT MOLE ROPE"
+}
