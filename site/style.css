@@ -19,6 +19,8 @@ html, body { background: var(--studio) }
 .sky-dusk { --zenith: #4b2f7e; --horizon: #ff9757; --distance: #a5525a; --crest: #f8c288; --hollow: #dd955f; --sun: 440px 100px; --starlight: 0.35 }
 .sky-night { --zenith: #0d1038; --horizon: #3c4088; --distance: #554e8c; --crest: #cbbfd9; --hollow: #9c90bd; --sun: 920px 54px; --starlight: 1 }
 
+.screen { position: relative; overflow: clip }
+
 /* The picture always fills the stage's height, so that alone gives its scale. */
 .stage {
   display: block;

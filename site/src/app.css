@@ -4,7 +4,7 @@ hgroup { display: flex; flex-wrap: wrap; gap: 0 18px; align-items: baseline }
 h1 { margin: 0; font: 700 1.55rem var(--font-letters); color: var(--salt) }
 h1 em { font-weight: 400; color: var(--gold) }
 hgroup p { margin: 0; color: var(--muted-foreground); font-weight: 600 }
-main { display: grid; grid-template-columns: minmax(0, 1fr) 300px; gap: 16px }
+main { display: grid; grid-template-columns: minmax(0, 1fr) 300px; gap: 16px; outline: none }
 
 @media (width < 1100px) {
   main { grid-template-columns: minmax(0, 1fr) }

@@ -2,6 +2,7 @@
 import icons { Icon }
 import widgets/tooltips
 import ./game
+import ./replay { Replay }
 import ./booth { Booth }
 import ./round_list { RoundList }
 import ./desk { Desk }
@@ -23,20 +24,28 @@ view Page() {
         </button>
       </div>
     </header>
-    <main class="sky-{game.fixture.sky.name}">
-      <div class="broadcast">
-        <ScoreStrip
-          carried={game.carried}
-          orders={game.orders}
-          crossings={game.attempt.plan.size}
-          record={game.attempt.round.record()}
-        />
-        <Stage key={game.fixture.venue}/>
-        <Desk/>
-      </div>
-      <Booth remark={game.remark} attempt={game.attempt} shown={game.attempt.plan.size}/>
+    <main tabindex="-1" class="sky-{game.fixture.sky.name}">
+      if game.replayed is some(attempt) {
+        <Replay attempt={attempt} on.close={game.end_replay()}/>
+      } else {
+        <Live/>
+      }
     </main>
     if @shows_rounds { <RoundList on.close={@shows_rounds = false}/> }
     <tooltips.Tooltips/>
   </div>
+}
+
+view Live() {
+  <div>
+    <ScoreStrip
+      carried={game.carried}
+      orders={game.orders}
+      crossings={game.attempt.plan.size}
+      record={game.attempt.round.record()}
+    />
+    <div class="screen"><Stage key={game.fixture.venue}/></div>
+    <Desk/>
+  </div>
+  <Booth remark={game.remark} attempt={game.attempt} shown={game.attempt.plan.size}/>
 }

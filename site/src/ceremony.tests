@@ -1,5 +1,5 @@
 import test_tabs { css, open_tab }
-import ./helpers { trade, win_first_round }
+import ./helpers { pick, trade, win_first_round }
 
 with test_tabs
 
@@ -28,5 +28,15 @@ test "the guide's help costs the gold, even after Undo, until the round is start
   )
   tab.click("Start over")
   win_first_round(tab)
+  expect tab.has_text(css(".medal"), "Gold")
+}
+
+test "a double click on the last Cross doesn't skip the medal" {
+  tab = open_tab("/")
+  trade(tab, (0, 0), (1, 0))
+  pick(tab, (1, 0))
+  pick(tab, (2, 2))
+  tab.point_at("Cross", 60.0, 20.0)
+  tab.double_click("Cross")
   expect tab.has_text(css(".medal"), "Gold")
 }

@@ -1,4 +1,4 @@
-.planning, .previews { display: flex; gap: 10px }
+.planning, .previews, .onward { display: flex; gap: 10px }
 .previews { flex: 1; min-height: 52px; align-items: stretch }
 .prompt { margin: 0; align-self: center; padding-inline: 8px; font-size: 1.08rem }
 .preview { display: flex; flex: 1; flex-wrap: wrap; gap: 0 10px; align-items: center; margin: 0; padding: 2px 14px; border-left: 8px solid; border-radius: 8px; background: var(--studio) }
@@ -11,6 +11,9 @@
 
 @media (width < 760px) {
   .planning { flex-direction: column }
+  .onward .big { flex: 1; padding-inline: 8px }
+  .tools { gap: 0 }
+  .tools :global(svg) { display: none }
   .previews { min-height: 76px; gap: 6px }
   .preview { flex-direction: column; align-items: start; justify-content: center; line-height: 1.2 }
   .preview small { margin: 0 }

@@ -7,44 +7,74 @@ import ./teams { team }
 import ./words
 
 pub view Desk() {
-  <section class="desk" aria-label="Next crossing">
+  <section class="desk" aria-label="Controls">
     <div class="planning">
-      <div class="previews" role="status">
-        if game.picked.crossing() is some(crossing) {
-          next = game.carried.after(crossing)
-          <Preview camel={crossing.first} next={next}/>
-          <Preview camel={crossing.second} next={next}/>
-        } else {
-          <p class="prompt">{prompt()}</p>
-        }
-      </div>
-      if game.is_won {
-        <button class="primary big" autofocus on.click={game.open_next()}>
-          "Next round" <Icon name={icons.arrow_right}/>
-        </button>
-      } else {
-        <button class="primary big" disabled={not game.can_cross} on.click={game.cross()}>
-          <Icon name={icons.shuffle}/>"Cross"
-        </button>
-      }
+      if game.medal is some(medal) { <Result medal={medal}/> } else { <NextCrossing/> }
     </div>
-    <div class="row">
-      <button class="ghost small" disabled={game.attempt.plan.is_empty()} on.click={game.undo()}>
-        <Icon name={icons.undo_2}/>"Undo"
-      </button>
-      <button class="ghost small" on.click={game.start_over()}>
-        <Icon name={icons.rotate_ccw}/>"Start over"
+    <Tools/>
+  </section>
+}
+
+view NextCrossing() {
+  <div class="previews" role="status">
+    if game.picked.crossing() is some(crossing) {
+      next = game.carried.after(crossing)
+      <Preview camel={crossing.first} next={next}/>
+      <Preview camel={crossing.second} next={next}/>
+    } else {
+      <p class="prompt">{prompt()}</p>
+    }
+  </div>
+  <button class="primary big" disabled={not game.can_cross} on.click={game.cross()}>
+    <Icon name={icons.shuffle}/>"Cross"
+  </button>
+}
+
+// These buttons appear where Cross was, so they ignore the second half of a double click.
+view Result(medal: Medal) {
+  <div class="previews"><p class="prompt" id="verdict">{verdict(medal)}</p></div>
+  <div class="onward">
+    <button class="big" on.click={if event.click_count < 2 { game.replay() }}>
+      <Icon name={icons.clapperboard}/>"Slow replay"
+    </button>
+    <button
+      class="primary big"
+      autofocus
+      aria-describedby="verdict"
+      on.click={if event.click_count < 2 { game.open_next() }}
+    >
+      "Next round"<Icon name={icons.arrow_right}/>
+    </button>
+  </div>
+}
+
+view Tools() {
+  live is_at_start = game.attempt.plan.is_empty()
+
+  <div class="row tools">
+    <button class="ghost small" disabled={@is_at_start} on.click={game.undo()}>
+      <Icon name={icons.undo_2}/>"Undo"
+    </button>
+    <button class="ghost small" on.click={game.start_over()}>
+      <Icon name={icons.rotate_ccw}/>"Start over"
+    </button>
+    if not game.is_won {
+      <button class="ghost small" disabled={@is_at_start} on.click={game.replay()}>
+        <Icon name={icons.clapperboard}/>"Slow replay"
       </button>
       <button
         class="ghost small end"
         data-tip="She lines up a best crossing, but this run can't then win gold."
-        disabled={game.is_won}
         on.click={game.ask_guide()}
       >
         <Icon name={icons.compass}/>"Ask the guide"
       </button>
-    </div>
-  </section>
+    } else if game.attempt.plan.size > game.attempt.round.record() {
+      <button class="ghost small end" on.click={game.replay_record()}>
+        <Icon name={icons.trophy}/>"Watch the record run"
+      </button>
+    }
+  </div>
 }
 
 fn verdict(medal: Medal) -> Text {
@@ -56,7 +86,6 @@ fn verdict(medal: Medal) -> Text {
 }
 
 fn prompt() -> Text {
-  if game.medal is some(medal) { return verdict(medal) }
   camel = game.picked.camels.last()
     else return "Pick a camel, then one from another caravan, to trade their letters."
   letter = Char(game.carried.letter(camel))

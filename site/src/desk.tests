@@ -84,7 +84,7 @@ test "the guide lines up a shortest way from wherever the caravans have got to" 
     tab.click("Cross")
   }
 
-  expect slabs(tab) == "MALT POLE ROSE" and tab.is_disabled("Ask the guide")
+  expect slabs(tab) == "MALT POLE ROSE" and not tab.is_visible("Ask the guide")
 }
 
 test "the guide's directions go once her camels are moved" {

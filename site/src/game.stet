@@ -22,6 +22,9 @@ pub var toss: Toss? = none
 pub var was_guided = saves.bookmark().was_guided
 var topic = Topic.play
 
+// The run that's being shown in place of the live picture.
+pub var replayed: Run? = none
+
 pub live carried = @attempt.field()
 pub live orders = @attempt.round.orders
 pub live is_won = @attempt.is_won()
@@ -97,6 +100,7 @@ pub fn undo() {
 
 // Choosing the round that's already under way doesn't throw its run away.
 pub fn open(chosen: Entry) {
+  end_replay()
   if chosen == @entered and not @is_won { return }
   @entered = chosen
   @fixture = chosen.fixture()
@@ -118,6 +122,16 @@ pub fn start_over() {
   @toss = none
   save()
 }
+
+pub fn replay() {
+  if not @attempt.plan.is_empty() { @replayed = @attempt }
+}
+
+pub fn replay_record() {
+  @replayed = run.following(@fixture.round, @fixture.round.record_plan)
+}
+
+pub fn end_replay() { @replayed = none }
 
 fn save() {
   saves.set_bookmark(Bookmark { entered: @entered, plan: @attempt.plan, was_guided: @was_guided })

@@ -1,0 +1,89 @@
+// The slow replay of a run, which takes the place of the live picture.
+import icons { Icon }
+import ./booth { Booth }
+import ./commentary
+import ./footage
+import ./layout
+import ./picture { Picture }
+import ./run { Run }
+import ./score_strip { ScoreStrip }
+
+const milliseconds_a_crossing = 6000.0
+const ticks_a_crossing = 100
+
+pub view Replay(attempt: Run, on.close) {
+  var time = 0.0
+  var is_playing = true
+
+  live length = F64(attempt.plan.size)
+  live frame = footage.frame_at(attempt, @time)
+  live last_tick = attempt.plan.size * ticks_a_crossing
+  live tick = (@time * F64(ticks_a_crossing)).round().to_int_clamped(0, @last_tick)
+  live remark = commentary.call(attempt, @frame.step)
+
+  task roll {
+    run while @is_playing
+
+    var last_frame = await Window.next_frame()
+    while @time < @length {
+      now = await Window.next_frame()
+
+      // A hidden tab gets no frames, and shouldn't miss the replay.
+      @time = min(@time + min(now - last_frame, 250.0) / milliseconds_a_crossing, @length)
+      last_frame = now
+    }
+
+    @is_playing = false
+  }
+
+  fn play_or_pause() {
+    if @time >= @length { @time = 0.0 }
+    @is_playing = not @is_playing
+  }
+
+  fn wind_to(chosen_tick: Int) {
+    @time = F64(chosen_tick) / F64(ticks_a_crossing)
+    @is_playing = false
+  }
+
+  <div>
+    <ScoreStrip
+      carried={@frame.scene.field}
+      orders={attempt.round.orders}
+      crossings={@frame.made}
+      record={attempt.round.record()}
+    />
+    <div class="screen">
+      <svg
+        class="stage"
+        viewBox="0 0 {layout.width} {layout.height}"
+        role="img"
+        aria-label="The replay"
+      >
+        <Picture scene={@frame.scene} orders={attempt.round.orders}/>
+      </svg>
+      <p class="caption">"Replay · crossing {@frame.step + 1} of {attempt.plan.size}"</p>
+    </div>
+    <section class="desk" aria-label="Replay controls">
+      <div class="row transport">
+        <button class="play" autofocus on.click={play_or_pause()}>
+          if @is_playing {
+            <Icon name={icons.pause}/>"Pause"
+          } else {
+            <Icon name={icons.play}/>"Play"
+          }
+        </button>
+        <input
+          type="range"
+          aria-label="Moment"
+          min="0"
+          max={@last_tick}
+          value={@tick}
+          on.input={wind_to(value)}
+        />
+        <button class="primary" on.click={on.close()}>"Back to live"</button>
+      </div>
+    </section>
+  </div>
+  <Booth remark={@remark} attempt={attempt} shown={@frame.made}/>
+}

@@ -1,0 +1,54 @@
+import test_tabs { css, open_tab, wait }
+import ./helpers { remark, slabs, spot, trade, win_first_round }
+
+with test_tabs
+
+test "the replay goes through the run, can be paused, and stops at its end" {
+  tab = open_tab("/")
+  tab.set_frame_rate(5)
+  expect tab.is_disabled("Slow replay")
+  win_first_round(tab)
+  tab.click("Slow replay")
+  expect slabs(tab) == "SALT MOLE ROPE" and tab.texts(css("#crossings")) == ["0"]
+  wait(5s)
+  tab.click("Pause")
+  wait(20s)
+  expect slabs(tab) == "MALT SOLE ROPE" and tab.texts(css("#crossings")) == ["1"]
+  expect remark(tab).starts_with("SALT and MOLE") and tab.count(css(".change")) == 2
+
+  tab.click("Play")
+  wait(9s)
+  expect slabs(tab) == "MALT POLE ROSE"
+  tab.click("Play")
+  expect slabs(tab) == "SALT MOLE ROPE"
+}
+
+test "winding to the middle of a crossing shows its two camels at the gate" {
+  tab = open_tab("/")
+  win_first_round(tab)
+  tab.click("Slow replay")
+  tab.type("Moment", "140")
+  wait(5s)
+  expect tab.is_visible("Replay · crossing 2 of 2") and slabs(tab) == "MALT SOLE ROPE"
+  expect spot(tab, (1, 0)) == (706.0, 403.0) and spot(tab, (2, 2)) == (706.0, 483.0)
+}
+
+test "the record run can be watched after a slower win, and leaves that win as it was" {
+  tab = open_tab("/")
+  trade(tab, (0, 2), (1, 2))
+  expect not tab.is_visible("Watch the record run")
+  win_first_round(tab)
+  tab.click("Watch the record run")
+  expect tab.is_visible("Replay · crossing 1 of 2")
+  tab.click("Back to live")
+  expect tab.texts(css(".medal text")) == ["Silver", "3", "crossings"]
+}
+
+test "choosing a round ends the replay" {
+  tab = open_tab("/")
+  trade(tab, (0, 0), (1, 0))
+  tab.click("Slow replay")
+  tab.click("Rounds")
+  tab.click(css("#round-{each(1, 7)}"))
+  expect tab.is_visible("Ask the guide")
+}
