@@ -30,6 +30,12 @@ pub fn lost(range: Int) -> Text {
     + " and she advises undoing a few."
 }
 
+pub fn summing_up(attempt: Run, slab: Journey) -> Text {
+  letter = Char(attempt.round.start.letter(slab.origin()))
+  "Just look at the route of that {letter}: from {slab.camels.map(title).join(" to ")}."
+    + " It changed camels {times(slab.changes())}, and never once complained."
+}
+
 // The call of one crossing, which is given by its position in the run's plan.
 pub fn call(attempt: Run, step: Int) -> Text {
   var notes = [travel_note(attempt, step), order_note(attempt, step)].filter_map(note => note)
@@ -102,7 +108,7 @@ fn order_note(attempt: Run, step: Int) -> Text? {
 
 fn title(camel: Camel) -> Text { team(camel.caravan).title }
 
-pub fn times(count: Int) -> Text {
+fn times(count: Int) -> Text {
   match count {
     1 => "once"
     2 => "twice"

@@ -23,3 +23,8 @@ test "in every round's record run, some letter rides with three caravans" {
     List.filled_by(round.start.letters.size, i => starting_on(camel_at(i), round.record_plan))
   expect journeys.any(slab => Set.of(slab.camels.map(camel => Int(camel.caravan))).size >= 3)
 }
+
+test "a hop is a repeat only if it goes the same way" {
+  slab = Journey { camels: [0, 4, 0, 4].map(camel_at) }
+  expect slab.times_made_before(1) == 0 and slab.times_made_before(2) == 1
+}

@@ -105,11 +105,15 @@ pub fn Scene.route(self, caravan: Caravan) -> Text {
     + " H {market_x + 100.0} c -60 0 -40 {to_stall} -100 {to_stall}"
 }
 
+pub fn Pose.route_y(self, x: F64) -> F64 {
+  @y + @lean * smooth(1.0 - (x - gate_x).abs() / bend_reach)
+}
+
 // A camel goes half as far as its route bends, so that two stand side by side where routes meet.
 pub fn Scene.feet(self, camel: Camel) -> Point {
   pose = @poses[camel.caravan]
   x = pose.x + F64(camel.place) * camel_spacing
-  Point { x, y: pose.y + pose.lean / 2.0 * smooth(1.0 - (x - gate_x).abs() / bend_reach) }
+  Point { x, y: (pose.y + pose.route_y(x)) / 2.0 }
 }
 
 // Where a camel's slab sits.

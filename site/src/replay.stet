@@ -2,6 +2,10 @@
 import icons { Icon }
 import ./booth { Booth }
 import ./commentary
+import ./field { Camel }
+import ./journey
+import ./scribbles { JourneyScribbles, RouteScribbles }
+import ./teams { team }
 import ./footage
 import ./layout
 import ./picture { Picture }
@@ -15,11 +19,18 @@ pub view Replay(attempt: Run, on.close) {
   var time = 0.0
   var is_playing = true
 
+  // The slab that the commentator is following, known by the camel that it set out on.
+  var followed = journey.travelers(attempt.plan)[0].origin()
+
   live length = F64(attempt.plan.size)
   live frame = footage.frame_at(attempt, @time)
   live last_tick = attempt.plan.size * ticks_a_crossing
   live tick = (@time * F64(ticks_a_crossing)).round().to_int_clamped(0, @last_tick)
-  live remark = commentary.call(attempt, @frame.step)
+  live remark = if @time < @length {
+    commentary.call(attempt, @frame.step)
+  } else {
+    commentary.summing_up(attempt, journey.starting_on(@followed, attempt.plan))
+  }
 
   task roll {
     run while @is_playing
@@ -61,6 +72,14 @@ pub view Replay(attempt: Run, on.close) {
         aria-label="The replay"
       >
         <Picture scene={@frame.scene} orders={attempt.round.orders}/>
+        if @frame.is_meeting {
+          <RouteScribbles scene={@frame.scene} crossing={attempt.plan[@frame.step]}/>
+        }
+        <JourneyScribbles
+          key={@followed.index()}
+          scene={@frame.scene}
+          slab={journey.starting_on(@followed, attempt.plan[..@frame.made])}
+        />
       </svg>
       <p class="caption">"Replay · crossing {@frame.step + 1} of {attempt.plan.size}"</p>
     </div>
@@ -83,7 +102,25 @@ pub view Replay(attempt: Run, on.close) {
         />
         <button class="primary" on.click={on.close()}>"Back to live"</button>
       </div>
+      <LetterChoice attempt={attempt} followed={edit @followed}/>
     </section>
   </div>
   <Booth remark={@remark} attempt={attempt} shown={@frame.made}/>
+}
+
+view LetterChoice(attempt: Run, edit followed: Camel) {
+  <div class="row follow" role="group" aria-label="Follow a letter">
+    <span class="muted">"Follow a letter"</span>
+    for origin in journey.travelers(attempt.plan).map(slab => slab.origin()) key origin.index() {
+      letter = Char(attempt.round.start.letter(origin))
+      <button
+        class="small"
+        aria-label="{letter} from {team(origin.caravan).title} camel {origin.place + 1}"
+        aria-pressed={origin == @followed}
+        on.click={@followed = origin}
+      >
+        "{letter}"
+      </button>
+    }
+  </div>
 }
