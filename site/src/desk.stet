@@ -30,19 +30,13 @@ view NextCrossing() {
   </button>
 }
 
-// These buttons appear where Cross was, so they ignore the second half of a double click.
 view Result(medal: Medal) {
   <div class="previews"><p class="prompt" id="verdict">{verdict(medal)}</p></div>
   <div class="onward">
-    <button class="big" on.click={if event.click_count < 2 { game.replay() }}>
+    <button class="big" on.click={game.replay()}>
       <Icon name={icons.clapperboard}/>"Slow replay"
     </button>
-    <button
-      class="primary big"
-      autofocus
-      aria-describedby="verdict"
-      on.click={if event.click_count < 2 { game.open_next() }}
-    >
+    <button class="primary big" autofocus aria-describedby="verdict" on.click={game.open_next()}>
       "Next round"<Icon name={icons.arrow_right}/>
     </button>
   </div>
