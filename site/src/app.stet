@@ -1,7 +1,9 @@
 // Trading Letters on the Dunes: a word puzzle that's covered like a championship.
 import icons { Icon }
+import widgets/shortcuts
 import widgets/tooltips
 import ./game
+import ./keys
 import ./replay { Replay }
 import ./booth { Booth }
 import ./round_list { RoundList }
@@ -11,8 +13,12 @@ import ./score_strip { ScoreStrip }
 
 view Page() {
   var shows_rounds = false
+  var listener = shortcuts.Listener()
 
-  <div class="page dark">
+  <div
+    class="page dark"
+    on.keydown={if @listener.press(event, keys.commands()) is some(shortcut) { keys.run(shortcut) }}
+  >
     <header>
       <hgroup>
         <h1>"Trading Letters " <em>"on the Dunes"</em></h1>

@@ -61,6 +61,11 @@ pub fn toggle(camel: Camel) {
   drop_directions()
 }
 
+pub fn clear_picks() {
+  @picked = Picks()
+  drop_directions()
+}
+
 // The guide's directions are only true of the camels that she lined up.
 fn drop_directions() {
   if @topic is :directions(_) { @topic = :play }

@@ -1,0 +1,55 @@
+// The keyboard's shortcuts.
+import widgets/shortcuts { Command }
+import ./field { Camel, Caravan, Place }
+import ./game
+import ./teams { team }
+
+pub type Shortcut = choose(Caravan) | slide(places: Int) | cross | clear | undo | guide
+
+pub fn commands() -> List<Command<Shortcut>> {
+  choices = List.filled_by(game.carried.caravan_count(), caravan => {
+    Command {
+      id: Shortcut.choose(caravan),
+      label: "Choose {team(caravan).title}",
+      keys: "{caravan + 1}",
+    }
+  })
+
+  choices + [
+    Command { id: Shortcut.slide(1), label: "Slide it left", keys: "left" },
+    Command { id: Shortcut.slide(-1), label: "Slide it right", keys: "right" },
+    Command { id: Shortcut.cross, label: "Cross", keys: "c" },
+    Command { id: Shortcut.clear, label: "Let both caravans go", keys: "escape" },
+    Command { id: Shortcut.undo, label: "Undo", keys: "u" },
+    Command { id: Shortcut.guide, label: "Ask the guide", keys: "g" },
+  ]
+}
+
+// During a replay, no key may change the run that's hidden behind it.
+pub fn run(shortcut: Shortcut) {
+  if game.replayed is not none {
+    if shortcut == :clear { game.end_replay() }
+    return
+  }
+
+  match shortcut {
+    :choose(caravan) => choose(caravan)
+    :slide(places) => slide(places)
+    :cross => game.cross()
+    :clear => game.clear_picks()
+    :undo => game.undo()
+    :guide => game.ask_guide()
+  }
+}
+
+// A caravan that's already at the gate stays as it is, and becomes the one that the arrows slide.
+fn choose(caravan: Caravan) {
+  at_gate = game.picked.camels.first_where(camel => camel.caravan == caravan)
+  game.pick(at_gate else Camel { caravan, place: 0 })
+}
+
+fn slide(places: Int) {
+  camel = game.picked.camels.last() else return
+  place = Place.of(camel.place + places) else return
+  game.pick(Camel { ..camel, place })
+}

@@ -1,0 +1,33 @@
+import test_tabs { css, open_tab }
+import ./helpers { slabs }
+
+with test_tabs
+
+test "a round can be won with the keys, and a slide stops at each end of a caravan" {
+  tab = open_tab("/")
+  for key in ["left", "c", "u", "4", "1", "right", "2", "c"] { tab.press(key) }
+  expect slabs(tab) == "MALT SOLE ROPE"
+  for key in ["3", "left", "left", "left", "left", "2", "3", "right", "c"] { tab.press(key) }
+  expect tab.has_text(css(".medal"), "Gold")
+
+  for key in ["1", "left", "2", "left", "c", "g"] { tab.press(key) }
+  expect tab.texts(css(".medal text")) == ["Gold", "2", "crossings"]
+}
+
+test "a key can't make a crossing that isn't allowed" {
+  tab = open_tab("/")
+  for key in ["1", "3", "c"] { tab.press(key) }
+  expect slabs(tab) == "SALT MOLE ROPE" and tab.count(css(".preview")) == 2
+  tab.press("escape")
+  expect tab.count(css(".preview")) == 0
+}
+
+test "keys leave the run alone during a replay, and Escape ends it" {
+  tab = open_tab("/")
+  for key in ["g", "c"] { tab.press(key) }
+  tab.click("Slow replay")
+  for key in ["u", "escape"] { tab.press(key) }
+  expect tab.is_visible("Ask the guide") and slabs(tab) == "MALT SOLE ROPE"
+  tab.press("u")
+  expect slabs(tab) == "SALT MOLE ROPE"
+}
