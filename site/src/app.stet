@@ -3,6 +3,7 @@ import icons { Icon }
 import widgets/shortcuts
 import widgets/tooltips
 import ./game
+import ./help { Help }
 import ./keys
 import ./replay { Replay }
 import ./booth { Booth }
@@ -13,6 +14,7 @@ import ./score_strip { ScoreStrip }
 
 view Page() {
   var shows_rounds = false
+  var help_topic: help.Topic? = none
   var listener = shortcuts.Listener()
 
   <div
@@ -28,6 +30,12 @@ view Page() {
         <button class="ghost small" on.click={@shows_rounds = true}>
           <Icon name={icons.trophy}/>"Rounds"
         </button>
+        <button class="ghost small" on.click={@help_topic = :words}>
+          <Icon name={icons.book_open}/>"Word list"
+        </button>
+        <button class="ghost small" on.click={@help_topic = :rules}>
+          <Icon name={icons.info}/>"How to play"
+        </button>
       </div>
     </header>
     <main tabindex="-1" class="sky-{game.fixture.sky.name}">
@@ -38,6 +46,9 @@ view Page() {
       }
     </main>
     if @shows_rounds { <RoundList on.close={@shows_rounds = false}/> }
+    if @help_topic is some(topic) {
+      <Help first_topic={topic} on.close={@help_topic = none}/>
+    }
     <tooltips.Tooltips/>
   </div>
 }

@@ -1,0 +1,25 @@
+import test_tabs { css, open_tab }
+
+with test_tabs
+
+test "the word list can be read and searched" {
+  tab = open_tab("/")
+  tab.click("Word list")
+  expect tab.has_text(css(".words"), "ZONE ZOOM ZOOS")
+  tab.type("Find a word", " s?lt ")
+  expect tab.texts(css(".words")) == ["SALT SILT"]
+  expect tab.texts(css("dialog [role=status]"))[0].starts_with("2 of ")
+  tab.type("Find a word", each("salty", "é"))
+  expect tab.is_visible("Nothing on the list starts like that.")
+}
+
+test "the handbook has the rules and the keys, which do nothing while it's open" {
+  tab = open_tab("/")
+  tab.click("How to play")
+  expect tab.has_text(css("dialog"), "Both words have to be on the list.")
+  tab.click("Keys")
+  expect tab.is_visible("Slide it left")
+  tab.press("g")
+  tab.click("Close")
+  expect tab.count(css("dialog")) == 0 and tab.is_disabled("Cross")
+}
