@@ -30,6 +30,17 @@ html, body { background: var(--studio) }
   user-select: none;
 }
 
+/* A phone leaves out the market, since the score strip has the orders too. */
+@media (width < 760px) {
+  .stage { width: 138%; max-width: none; max-height: none; margin-left: -38% }
+}
+
+button:not(.primary, .ghost, .plain, [role="tab"], [aria-pressed="true"]) {
+  background: #3d3872;
+
+  &:hover { background: #4d478c }
+}
+
 .desk { display: grid; gap: 8px; padding: 12px 12px 8px; border-radius: 0 0 12px 12px; background: var(--panel) }
 
 dialog.wide-dialog { width: min(52rem, 100vw - 16px); max-width: none; background: var(--panel) }

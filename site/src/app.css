@@ -13,4 +13,5 @@ main { display: grid; grid-template-columns: minmax(0, 1fr) 300px; gap: 16px; ou
 @media (width < 760px) {
   .page { padding-inline: 8px }
   h1 { font-size: 1.3rem }
+  main { gap: 8px }
 }

@@ -1,5 +1,5 @@
-import test_tabs { css, open_tab }
-import ./helpers { slabs }
+import test_tabs { css, open_tab, wait }
+import ./helpers { pick, slabs }
 
 with test_tabs
 
@@ -15,4 +15,24 @@ test "letters that are already in their places are gold, on the camels and at th
   tab = open_tab("/")
   expect tab.texts(css(".slab.right")).join("") == "ALTOLEROE"
   expect tab.texts(css(".wanted.right")).join("") == "ALTOLEROE"
+}
+
+test "on a phone, the page fits and the camels stay on the screen however they're slid" {
+  tab = open_tab("/")
+  tab.resize(360, 740)
+  tab.click("Rounds")
+  tab.click(css("#round-12"))
+  pick(tab, (0, 3))
+  pick(tab, (3, 0))
+  wait(2s)
+  expect not tab.overflows_horizontally(css("html"))
+  expect not tab.overflows_horizontally(css(".strip, .strip li"))
+  (leftmost, rightmost) = (tab.bounding_box(css("#camel-0-0")), tab.bounding_box(css("#camel-3-3")))
+  expect leftmost.x >= 8.0 and rightmost.x + rightmost.width <= 352.0
+}
+
+test "random clicks, keys and reloads never break the page" {
+  set_time_limit(5m)
+  tab = open_tab("/")
+  tab.run_random_steps(120)
 }

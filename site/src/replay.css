@@ -8,3 +8,7 @@
 .follow span { margin-right: 6px }
 .follow button { min-width: 2rem; font-family: var(--font-letters); font-weight: 700 }
 .follow button[aria-pressed="true"] { background: #e0106a; color: white }
+
+@media (width < 760px) {
+  .caption { top: 0; left: 0; padding-block: 0; font-size: 0.66rem; transform: none }
+}

@@ -15,6 +15,7 @@ dd { margin: 0; font-size: 1.45rem; font-weight: 800; line-height: 1.05 }
   li:last-child:nth-child(odd) { grid-column: span 2 }
   dl { display: grid; grid-template-columns: auto }
   li, dl div { padding: 4px 8px }
-  li b { font-size: 0.88rem; letter-spacing: 0 }
+  li b { font: 700 0.88rem var(--font-sans); letter-spacing: 0 }
+  dt { letter-spacing: 0 }
   dd { font-size: 1.1rem }
 }
