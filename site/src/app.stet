@@ -19,7 +19,9 @@ view Page() {
 
   <div
     class="page dark"
-    on.keydown={if @listener.press(event, keys.commands()) is some(shortcut) { keys.run(shortcut) }}
+    on.keydown={
+      if @listener.press(event, keys.available()) is some(shortcut) { keys.run(shortcut) }
+    }
   >
     <header>
       <hgroup>

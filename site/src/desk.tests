@@ -94,3 +94,13 @@ test "the guide's directions go once her camels are moved" {
   pick(tab, (0, each(0, 1)))
   expect not remark(tab).contains("counting this one")
 }
+
+test "the guide says when the market is beyond her range, and lines nothing up" {
+  tab = open_tab("/")
+  trade(tab, (1, 0), (2, 0))
+  trade(tab, (1, 2), (2, 2))
+  trade(tab, (1, 0), (2, 2))
+  expect slabs(tab) == "SALT LOPE MORE"
+  tab.click("Ask the guide")
+  expect remark(tab).contains("more than 4 crossings away") and tab.is_disabled("Cross")
+}

@@ -4,7 +4,7 @@ import ./field { Camel, Caravan, Place }
 import ./game
 import ./teams { team }
 
-pub type Shortcut = choose(Caravan) | slide(places: Int) | cross | clear | undo | guide
+pub type Shortcut = choose(Caravan) | slide(places: Int) | cross | clear | undo | guide | end_replay
 
 pub fn commands() -> List<Command<Shortcut>> {
   choices = List.filled_by(game.carried.caravan_count(), caravan => {
@@ -25,13 +25,13 @@ pub fn commands() -> List<Command<Shortcut>> {
   ]
 }
 
-// During a replay, no key may change the run that's hidden behind it.
-pub fn run(shortcut: Shortcut) {
-  if game.replayed is not none {
-    if shortcut == :clear { game.end_replay() }
-    return
-  }
+// A replay takes only Escape, so the arrows reach its slider and the run behind it can't change.
+pub fn available() -> List<Command<Shortcut>> {
+  if game.replayed is none { return commands() }
+  [Command { id: Shortcut.end_replay, label: "Back to live", keys: "escape" }]
+}
 
+pub fn run(shortcut: Shortcut) {
   match shortcut {
     :choose(caravan) => choose(caravan)
     :slide(places) => slide(places)
@@ -39,6 +39,7 @@ pub fn run(shortcut: Shortcut) {
     :clear => game.clear_picks()
     :undo => game.undo()
     :guide => game.ask_guide()
+    :end_replay => game.end_replay()
   }
 }
 

@@ -31,3 +31,12 @@ test "keys leave the run alone during a replay, and Escape ends it" {
   tab.press("u")
   expect slabs(tab) == "SALT MOLE ROPE"
 }
+
+test "during a replay, the arrow keys belong to its slider" {
+  tab = open_tab("/")
+  for key in ["g", "c"] { tab.press(key) }
+  tab.click("Slow replay")
+  tab.type("Moment", "40")
+  tab.press_in("Moment", "right")
+  expect tab.value("Moment") == "41"
+}

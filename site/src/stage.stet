@@ -37,6 +37,13 @@ pub view Stage() {
     }
   }
 
+  // A key can make a crossing, or take one back, while a caravan is being held.
+  task end_drag {
+    restart on game.attempt.plan.size
+
+    @grip = none
+  }
+
   fn press(camel: Camel, event: PointerEvent) {
     if event.button != 0 { return }
     @was_dragged = false

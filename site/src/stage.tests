@@ -86,3 +86,16 @@ test "for someone who asks for less motion, things go straight to their places" 
   wait(150ms)
   expect spot(tab, (0, 0)) == (544.0, 203.0)
 }
+
+test "a crossing that's made in the middle of a drag ends the drag" {
+  tab = open_tab("/")
+  wait(2s)
+  pick(tab, (0, 0))
+  point(tab, 544.0, 363.0)
+  tab.pointer_down()
+  point(tab, 690.0, 363.0)
+  tab.press("c")
+  point(tab, 480.0, 363.0)
+  tab.pointer_up()
+  expect slabs(tab) == "MALT SOLE ROPE" and tab.count(css(".handle[aria-pressed=true]")) == 0
+}
