@@ -5,7 +5,8 @@ import ./layout { Scene }
 import ./scenery { Scenery }
 import ./teams { team }
 
-pub view Picture(scene: Scene, orders: Field) {
+// `overlay` is drawn over the camels, but under their letters.
+pub view Picture(scene: Scene, orders: Field, overlay: view() = view() {}) {
   live caravans = List.filled_by(scene.poses.size, i => Int(i))
   live back_to_front = @caravans.sorted_by(caravan => scene.poses[caravan].y)
 
@@ -28,6 +29,7 @@ pub view Picture(scene: Scene, orders: Field) {
       }
     </g>
   }
+  overlay()
 
   // The slabs come last, so that no camel ever hides a letter.
   for index, letter in scene.field.letters key index {

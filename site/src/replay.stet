@@ -71,10 +71,13 @@ pub view Replay(attempt: Run, on.close) {
         role="img"
         aria-label="The replay"
       >
-        <Picture scene={@frame.scene} orders={attempt.round.orders}/>
-        if @frame.is_meeting {
-          <RouteScribbles scene={@frame.scene} crossing={attempt.plan[@frame.step]}/>
-        }
+        <Picture scene={@frame.scene} orders={attempt.round.orders}>
+          view overlay() {
+            if @frame.is_meeting {
+              <RouteScribbles scene={@frame.scene} crossing={attempt.plan[@frame.step]}/>
+            }
+          }
+        </Picture>
         <JourneyScribbles
           key={@followed.index()}
           scene={@frame.scene}
