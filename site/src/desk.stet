@@ -80,6 +80,11 @@ fn verdict(medal: Medal) -> Text {
 }
 
 fn prompt() -> Text {
+  is_first_move = game.entered == :championship(0) and game.attempt.plan.is_empty()
+  if is_first_move and game.picked.camels.is_empty() {
+    return "The market wants MALT. Pick the S of SALT and the M of MOLE, and cross them."
+  }
+
   camel = game.picked.camels.last()
     else return "Pick a camel, then one from another caravan, to trade their letters."
   letter = Char(game.carried.letter(camel))

@@ -104,3 +104,10 @@ test "the guide says when the market is beyond her range, and lines nothing up" 
   tab.click("Ask the guide")
   expect remark(tab).contains("more than 4 crossings away") and tab.is_disabled("Cross")
 }
+
+test "the first round suggests its first crossing, and no more" {
+  tab = open_tab("/")
+  expect tab.has_text(css(".prompt"), "Pick the S of SALT and the M of MOLE")
+  trade(tab, (0, 0), (1, 0))
+  expect tab.has_text(css(".prompt"), "Pick a camel, then one from another caravan")
+}
