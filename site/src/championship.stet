@@ -5,7 +5,23 @@ import ./round { Round }
 
 pub type Sky = dawn | noon | dusk | night
 
-pub data Fixture { venue: Text, sky: Sky, round: Round }
+// A round as it's billed. The prover can't follow a Round's claims through a constant, so this
+// keeps just the puzzle and its record, and the Round is solved afresh when it's played.
+pub type Fixture {
+  pub readonly venue: Text,
+  pub readonly sky: Sky,
+  pub readonly start: Field,
+  orders: Field,
+  pub readonly record: Size,
+}
+
+pub fn Fixture.new(venue: Str, sky: Sky, solved: Round) -> Fixture {
+  Fixture { venue, sky, start: solved.start, orders: solved.orders, record: solved.record() }
+}
+
+pub fn Fixture.round(self) -> Round {
+  round.solve(@start, @orders, @record) else panic("a fixture is made from a solved round")
+}
 
 const longest_record = 8
 
@@ -26,5 +42,5 @@ pub const fixtures: List<Fixture> = [
 
 fn fixture(venue: Str, sky: Sky, start: Str, orders: Str) -> Fixture {
   solved = round.solve(Field(start), Field(orders), longest_record)
-  Fixture { venue, sky, round: solved else panic("this round can't be won") }
+  Fixture(venue, sky, solved else panic("this round can't be won"))
 }

@@ -5,7 +5,7 @@ import ./run
 const noses = between((0, 0), (1, 0))
 
 fn last_call(round_index: Int, plan: [Crossing]) -> Text {
-  call(run.following(fixtures[round_index].round, plan), plan.size - 1)
+  call(run.following(fixtures[round_index].round(), plan), plan.size - 1)
 }
 
 test "the M has now changed camels three times" {

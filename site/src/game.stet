@@ -16,7 +16,7 @@ type Topic = play | undo | directions(crossings_left: Int) | lost
 
 pub var entered = saves.bookmark().entered
 pub var fixture = @entered.fixture()
-pub var attempt = run.following(@fixture.round, saves.bookmark().plan)
+pub var attempt = run.following(@fixture.round(), saves.bookmark().plan)
 pub var picked = Picks()
 pub var toss: Toss? = none
 pub var was_guided = saves.bookmark().was_guided
@@ -119,7 +119,7 @@ pub fn open_wild_card(caravans: CaravanCount) {
 }
 
 pub fn start_over() {
-  @attempt = Run(@fixture.round)
+  @attempt = Run(@fixture.round())
   @was_guided = false
   @topic = :play
   @picked = Picks()
@@ -133,7 +133,7 @@ pub fn replay() {
 }
 
 pub fn replay_record() {
-  @replayed = run.following(@fixture.round, @fixture.round.record_plan)
+  @replayed = run.following(@attempt.round, @attempt.round.record_plan)
 }
 
 pub fn end_replay() { @replayed = none }

@@ -3,7 +3,7 @@ import ./field { camel_at }
 import ./run { Run }
 
 test "a journey ends on the camel that really has that slab" (choices: List<u8>) {
-  var attempt = Run(fixtures[11].round)
+  var attempt = Run(fixtures[11].round())
   for choice in choices {
     allowed = attempt.field().allowed_crossings()
     expect attempt.cross(allowed[Int(choice) % allowed.size])
@@ -18,7 +18,7 @@ test "a journey ends on the camel that really has that slab" (choices: List<u8>)
 }
 
 test "in every round's record run, some letter rides with three caravans" {
-  round = fixtures[each(0..fixtures.size)].round
+  round = fixtures[each(0..fixtures.size)].round()
   journeys =
     List.filled_by(round.start.letters.size, i => starting_on(camel_at(i), round.record_plan))
   expect journeys.any(slab => Set.of(slab.camels.map(camel => Int(camel.caravan))).size >= 3)

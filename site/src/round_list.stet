@@ -60,8 +60,6 @@ view RoundCard(number: Int, fixture: Fixture, on.choose) {
       }
     </span>
     <b>{fixture.venue}</b>
-    <small>
-      "{fixture.round.start.caravan_count()} caravans · record {fixture.round.record()}"
-    </small>
+    <small>"{fixture.start.caravan_count()} caravans · record {fixture.record}"</small>
   </button>
 }

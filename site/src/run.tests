@@ -5,7 +5,7 @@ import ./helpers { between }
 const noses = between((0, 0), (1, 0))
 
 test "the first round is won in two crossings, and undo takes them back in turn" {
-  var run = Run(fixtures[0].round)
+  var run = Run(fixtures[0].round())
   expect run.cross(noses) and not run.is_won()
   expect run.cross(between((1, 0), (2, 2))) and run.is_won()
   expect run.undo() == between((1, 0), (2, 2))
@@ -16,17 +16,17 @@ test "the first round is won in two crossings, and undo takes them back in turn"
 }
 
 test "following a plan stops at its first crossing that isn't allowed" {
-  run = following(fixtures[0].round, [noses, between((0, 1), (1, 0)), noses])
+  run = following(fixtures[0].round(), [noses, between((0, 1), (1, 0)), noses])
   expect run.plan == [noses]
 }
 
 test "every round's record plan wins it" {
-  round = fixtures[each(0..fixtures.size)].round
+  round = fixtures[each(0..fixtures.size)].round()
   expect following(round, round.record_plan).is_won()
 }
 
 test "a run that wanders keeps its letters" (choices: List<u8>) {
-  var run = Run(fixtures[11].round)
+  var run = Run(fixtures[11].round())
   for choice in choices {
     allowed = run.field().allowed_crossings()
     expect run.cross(allowed[Int(choice) % allowed.size])
@@ -36,7 +36,7 @@ test "a run that wanders keeps its letters" (choices: List<u8>) {
 }
 
 test "the guide finds the way from two crossings past the record, but not from three" {
-  var run = Run(fixtures[0].round)
+  var run = Run(fixtures[0].round())
   far = solver.shortest_plan(run.field(), Field("POLE MALT ROSE"), 9) else panic("no way there")
   for crossing in far { expect run.cross(crossing) }
   expect run.way_to_market() is none

@@ -11,11 +11,8 @@ pub type Seed = Int where 0 <= it < seed_count
 pub type CaravanCount = Int where 3 <= it <= 4
 
 pub fn fixture(seed: Seed, caravans: CaravanCount) -> Fixture {
-  Fixture {
-    venue: "Uncharted Dune {caravans}-{seed}",
-    sky: Sky.all[seed % Sky.all.size],
-    round: draw(seed, caravans),
-  }
+  sky = Sky.all[seed % Sky.all.size]
+  Fixture("Uncharted Dune {caravans}-{seed}", sky, draw(seed, caravans))
 }
 
 // Most random words can hardly trade at all, so this tries until it has a round worth playing.

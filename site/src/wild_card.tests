@@ -8,5 +8,5 @@ test "a wild card has the caravans that were asked for, takes some thought, and 
 }
 
 test "the seed decides the round" {
-  expect draw(7, 3) == fixture(7, 3).round and draw(7, 3) != draw(8, 3)
+  expect draw(7, 3) == fixture(7, 3).round() and draw(7, 3) != draw(8, 3)
 }
