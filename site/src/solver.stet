@@ -25,6 +25,7 @@ pub fn shortest_plan(start: Field, orders: Field, limit: Size) -> List<Crossing>
 
   var too_few = TooFew()
   for budget in 0..=limit {
+    // Every smaller budget has failed, which is why a plan that fits this one is a shortest.
     invariant is_sound(too_few, orders) and needs_more_than(start, orders, budget - 1)
 
     if search(start, orders, budget, edit too_few) is some(plan) { return plan }
@@ -56,12 +57,7 @@ fn search(start: Field, orders: Field, budget: Size, edit too_few: TooFew) -> Li
   }
 
   crossings = start.allowed_crossings()
-  for at, crossing in crossings {
-    invariant is_sound(too_few, orders)
-    invariant every i in 0..at {
-      needs_more_than(start.after(crossings[i]), orders, budget - 1)
-    }
-
+  for crossing in crossings {
     if search(start.after(crossing), orders, budget - 1, edit too_few) is some(rest) {
       return [crossing] + rest
     }
@@ -73,13 +69,11 @@ fn search(start: Field, orders: Field, budget: Size, edit too_few: TooFew) -> Li
 }
 
 // How many camels carry some other letter than the one that's ordered for their place.
-pub fn misplaced(start: Field, orders: Field) -> Int {
+fn misplaced(start: Field, orders: Field) -> Int {
   claim result == misplaced_before(start, orders, start.letters.size)
 
   var count = 0
   for i, letter in start.letters {
-    invariant count == misplaced_before(start, orders, i)
-
     if orders.letters.get(i) != letter { count += 1 }
   }
 

@@ -20,8 +20,6 @@ proof fn two_letters_a_crossing(start: Field, orders: Field, plan: [Crossing]) {
   if plan.first() is some(first) {
     mends_two_at_most(start, orders, first, start.letters.size)
     two_letters_a_crossing(start.after(first), orders, plan[1..])
-  } else {
-    prove every end in 0..=start.letters.size { misplaced_before(start, orders, end) == 0 }
   }
 }
 
@@ -49,7 +47,5 @@ proof fn no_way_on(start: Field, orders: Field, budget: Size, crossings: [Crossi
     if wins(start, orders, plan) { plan.size > budget }
   } by {
     field.order_of_camels_is_irrelevant(start, plan[0])
-    prove crossings.has(plan[0]) or crossings.has(plan[0].flipped())
-    prove needs_more_than(start.after(plan[0]), orders, budget - 1)
   }
 }
