@@ -3,7 +3,10 @@ import json { Json }
 import ./championship { Fixture, fixtures }
 import ./wild_card { CaravanCount, Seed }
 
-const round_count = fixtures.size
+// An Entry is saved, so this is written out, to keep its layout from depending on the word list.
+const round_count = 12
+
+expect round_count == fixtures.size
 
 pub type RoundIndex = Int where 0 <= it < round_count
 pub type Entry = championship(RoundIndex) | wild_card(seed: Seed, caravans: CaravanCount)
