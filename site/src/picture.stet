@@ -14,7 +14,7 @@ pub view Picture(scene: Scene, orders: Field, overlay: view() = view() {}) {
   <Gate/>
   for caravan in @caravans {
     <g style.color={team(caravan).color}>
-      <Route path={scene.route(caravan)}/>
+      <Route caravan={caravan} path={scene.route(caravan)}/>
       <Stall
         y={layout.lane_y(caravan, scene.poses.size)}
         order={orders.word(caravan)}
@@ -45,9 +45,9 @@ pub view Picture(scene: Scene, orders: Field, overlay: view() = view() {}) {
   }
 }
 
-view Route(path: Str) {
+view Route(caravan: Int, path: Str) {
   <path class="track" d={path}/>
-  <path class="route" d={path}/>
+  <path id="route-{caravan}" class="route" d={path}/>
 }
 
 view Gate() {

@@ -7,7 +7,9 @@ import ./marker
 
 pub view RouteScribbles(scene: Scene, crossing: Crossing) {
   for caravan in [crossing.first.caravan, crossing.second.caravan] {
-    <g class="scribbled-route"><Stroke path={marker.route(scene, caravan)}/></g>
+    <g class="scribbled-route" id="scribbled-route-{caravan}">
+      <Stroke path={marker.route(scene, caravan)}/>
+    </g>
   }
 }
 

@@ -8,11 +8,16 @@ fn is_beside(point: Str, slab: (F64, F64)) -> Bool {
   (numbers[0] - slab.0).abs() < 48.0 and (numbers[1] - slab.1).abs() < 48.0
 }
 
-// Whether the shaft of the numbered arrow runs from one camel's slab to another's.
+// The points of an arrow, without those of its head.
+fn shaft(tab: BrowserTab, arrow: Str) -> List<Text> {
+  path = tab.attribute(css("{arrow} .line"), "d") else panic("no path")
+  path.split('M').list()[1].split('L').list().map(point => "{point}")
+}
+
+// Whether the numbered arrow runs from one camel's slab to another's.
 fn points(tab: BrowserTab, number: Int, from: (Int, Int), to: (Int, Int)) -> Bool {
-  path = tab.attribute(css("#hop-{number} .line"), "d") else panic("no path")
-  shaft = path.split('M').list()[1].split('L').list()
-  is_beside(shaft[0], spot(tab, from)) and is_beside(shaft[shaft.size - 1], spot(tab, to))
+  hop = shaft(tab, "#hop-{number}")
+  is_beside(hop[0], spot(tab, from)) and is_beside(hop[hop.size - 1], spot(tab, to))
 }
 
 test "the most traveled letter's route is drawn a hop at a time, from camel to camel" {
@@ -38,4 +43,16 @@ test "any letter that moved can be followed" {
   tab.click("P from Jade camel 3")
   tab.type("Moment", "200")
   expect tab.count(css(".hop")) == 1 and points(tab, 1, (2, 2), (1, 0))
+}
+
+test "the scribbled routes are those of the two caravans that meet" {
+  tab = open_tab("/")
+  win_first_round(tab)
+  tab.click("Slow replay")
+  tab.type("Moment", "140")
+  for (caravan, lane_y) in [(1, 445.0), (2, 605.0)] {
+    route = shaft(tab, "#scribbled-route-{caravan}")
+    expect is_beside(route[0], (1060.0, lane_y))
+    expect is_beside(route[route.size / 2], (700.0, 525.0))
+  }
 }

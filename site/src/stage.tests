@@ -99,3 +99,42 @@ test "a crossing that's made in the middle of a drag ends the drag" {
   tab.pointer_up()
   expect slabs(tab) == "MALT SOLE ROPE" and tab.count(css(".handle[aria-pressed=true]")) == 0
 }
+
+test "a dragged camel stays under the pointer, however small the picture is" {
+  tab = open_tab("/")
+  tab.resize(390, 800)
+  wait(2s)
+  point(tab, 544.0, 203.0)
+  tab.pointer_down()
+  point(tab, 684.0, 203.0)
+  wait(2s)
+  expect (spot(tab, (0, 0)).0 - 684.0).abs() < 3.0
+}
+
+test "a finger that goes on to scroll the page lets go of its caravan" {
+  tab = open_blank_tab()
+  tab.add_touch_screen()
+  tab.resize(390, 600)
+  tab.visit("/")
+  wait(2s)
+  tab.finger_down(css(".stage"), 544.0, 523.0)
+
+  // This is enough to start a drag, but too little for the browser to rule out a scroll.
+  tab.finger_move(css(".stage"), 562.0, 523.0)
+  tab.finger_move(css(".stage"), 570.0, 420.0)
+  tab.finger_move(css(".stage"), 570.0, 300.0)
+  tab.finger_up()
+  wait(2s)
+  expect spot(tab, (2, 1)).0 == 706.0
+}
+
+test "each route ends at its own stall, even when its caravan has changed lanes" {
+  tab = open_tab("/")
+  pick(tab, (0, 0))
+  pick(tab, (2, 0))
+  wait(2s)
+
+  // Jade has moved up to the lane at 445, and its stall is 160 below that.
+  route = tab.attribute(css("#route-2"), "d") else panic("no route")
+  expect route.starts_with("M 2000 445 ") and route.ends_with(" -100 160")
+}
