@@ -14,10 +14,45 @@
 html, body { background: var(--studio) }
 
 /* The light on the dunes, at each time of day. */
-.sky-dawn { --zenith: #7d8fd6; --horizon: #ffd3ae; --distance: #d99a8c; --crest: #fbdcaa; --hollow: #e9b47f; --sun: 900px 92px; --starlight: 0 }
-.sky-noon { --zenith: #3fa2dd; --horizon: #d5f0f2; --distance: #dfb277; --crest: #fde6ae; --hollow: #edc077; --sun: 500px 40px; --starlight: 0 }
-.sky-dusk { --zenith: #4b2f7e; --horizon: #ff9757; --distance: #a5525a; --crest: #f8c288; --hollow: #dd955f; --sun: 440px 100px; --starlight: 0.35 }
-.sky-night { --zenith: #0d1038; --horizon: #3c4088; --distance: #554e8c; --crest: #cbbfd9; --hollow: #9c90bd; --sun: 920px 54px; --starlight: 1 }
+.sky-dawn {
+  --zenith: #7d8fd6;
+  --horizon: #ffd3ae;
+  --distance: #d99a8c;
+  --crest: #fbdcaa;
+  --hollow: #e9b47f;
+  --sun: 900px 92px;
+  --starlight: 0;
+}
+
+.sky-noon {
+  --zenith: #3fa2dd;
+  --horizon: #d5f0f2;
+  --distance: #dfb277;
+  --crest: #fde6ae;
+  --hollow: #edc077;
+  --sun: 500px 40px;
+  --starlight: 0;
+}
+
+.sky-dusk {
+  --zenith: #4b2f7e;
+  --horizon: #ff9757;
+  --distance: #a5525a;
+  --crest: #f8c288;
+  --hollow: #dd955f;
+  --sun: 440px 100px;
+  --starlight: 0.35;
+}
+
+.sky-night {
+  --zenith: #0d1038;
+  --horizon: #3c4088;
+  --distance: #554e8c;
+  --crest: #cbbfd9;
+  --hollow: #9c90bd;
+  --sun: 920px 54px;
+  --starlight: 1;
+}
 
 .screen { position: relative; overflow: clip }
 
@@ -41,7 +76,13 @@ button:not(.primary, .ghost, .plain, [role="tab"], [aria-pressed="true"]) {
   &:hover { background: #4d478c }
 }
 
-.desk { display: grid; gap: 8px; padding: 12px 12px 8px; border-radius: 0 0 12px 12px; background: var(--panel) }
+.desk {
+  display: grid;
+  gap: 8px;
+  padding: 12px 12px 8px;
+  border-radius: 0 0 12px 12px;
+  background: var(--panel);
+}
 
 dialog.wide-dialog { width: min(52rem, 100vw - 16px); max-width: none; background: var(--panel) }
 .wide-dialog > header { display: flex; align-items: start; justify-content: space-between }

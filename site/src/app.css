@@ -1,5 +1,14 @@
 .page { max-width: 1560px; margin: auto; padding: 0 20px 16px; background: none }
-header { display: flex; flex-wrap: wrap; gap: 6px 16px; align-items: center; justify-content: space-between; padding: 10px 0 }
+
+header {
+  display: flex;
+  flex-wrap: wrap;
+  gap: 6px 16px;
+  align-items: center;
+  justify-content: space-between;
+  padding: 10px 0;
+}
+
 hgroup { display: flex; flex-wrap: wrap; gap: 0 18px; align-items: baseline }
 h1 { margin: 0; font: 700 1.55rem var(--font-letters); color: var(--salt) }
 h1 em { font-weight: 400; color: var(--gold) }

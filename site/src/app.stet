@@ -2,15 +2,15 @@
 import icons { Icon }
 import widgets/shortcuts
 import widgets/tooltips
+import ./booth { Booth }
+import ./desk { Desk }
 import ./game
 import ./help { Help }
 import ./keys
 import ./replay { Replay }
-import ./booth { Booth }
 import ./round_list { RoundList }
-import ./desk { Desk }
-import ./stage { Stage }
 import ./score_strip { ScoreStrip }
+import ./stage { Stage }
 
 view Page() {
   var shows_rounds = false

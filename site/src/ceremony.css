@@ -1,6 +1,21 @@
 .disc { stroke: #38231f70; stroke-width: 5 }
-.beading { fill: none; stroke: #38231f70; stroke-width: 4; stroke-dasharray: 0 9.74; stroke-linecap: round }
-text { font: 800 16px var(--font-sans); letter-spacing: 2px; text-anchor: middle; text-transform: uppercase; fill: var(--ink) }
+
+.beading {
+  fill: none;
+  stroke: #38231f70;
+  stroke-width: 4;
+  stroke-dasharray: 0 9.74;
+  stroke-linecap: round;
+}
+
+text {
+  font: 800 16px var(--font-sans);
+  letter-spacing: 2px;
+  text-anchor: middle;
+  text-transform: uppercase;
+  fill: var(--ink);
+}
+
 .count { font: 700 84px var(--font-letters); letter-spacing: 0 }
 .confetti { transform-box: fill-box; transform-origin: center }
 

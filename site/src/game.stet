@@ -1,13 +1,13 @@
 // The state of the game in progress.
-import ./saves { Bookmark }
 import ./commentary
 import ./entry { Entry }
-import ./wild_card { CaravanCount }
 import ./field { Camel, Crossing }
 import ./layout { Toss }
 import ./medals { Medal }
 import ./picks { Picks }
 import ./run { Run }
+import ./saves { Bookmark }
+import ./wild_card { CaravanCount }
 
 const toss_milliseconds = 700.0
 

@@ -1,5 +1,20 @@
 .screen::before { content: ""; position: absolute; inset: 0; box-shadow: inset 0 0 70px #14122b80 }
-.caption { position: absolute; top: 10px; left: 10px; margin: 0; padding: 2px 12px; background: var(--gold); color: var(--ink); font-size: 0.8rem; font-weight: 800; letter-spacing: 0.1em; text-transform: uppercase; transform: skewX(-10deg) }
+
+.caption {
+  position: absolute;
+  top: 10px;
+  left: 10px;
+  margin: 0;
+  padding: 2px 12px;
+  background: var(--gold);
+  color: var(--ink);
+  font-size: 0.8rem;
+  font-weight: 800;
+  letter-spacing: 0.1em;
+  text-transform: uppercase;
+  transform: skewX(-10deg);
+}
+
 .transport { min-height: 52px }
 .transport input { flex: 1; width: 4rem }
 .play { min-width: 6rem }

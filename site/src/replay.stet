@@ -3,14 +3,14 @@ import icons { Icon }
 import ./booth { Booth }
 import ./commentary
 import ./field { Camel }
-import ./journey
-import ./scribbles { JourneyScribbles, RouteScribbles }
-import ./teams { team }
 import ./footage
+import ./journey
 import ./layout
 import ./picture { Picture }
 import ./run { Run }
 import ./score_strip { ScoreStrip }
+import ./scribbles { JourneyScribbles, RouteScribbles }
+import ./teams { team }
 
 const milliseconds_a_crossing = 6000.0
 const ticks_a_crossing = 100

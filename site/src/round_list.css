@@ -1,5 +1,21 @@
-.rounds { display: grid; grid-template-columns: repeat(auto-fill, minmax(min(170px, 45%), 1fr)); gap: 10px }
-.round { display: grid; grid-template-columns: 100%; gap: 0; align-content: start; overflow: hidden; padding: 0 0 8px; border-radius: 10px; background: var(--studio); text-align: left }
+.rounds {
+  display: grid;
+  grid-template-columns: repeat(auto-fill, minmax(min(170px, 45%), 1fr));
+  gap: 10px;
+}
+
+.round {
+  display: grid;
+  grid-template-columns: 100%;
+  gap: 0;
+  align-content: start;
+  overflow: hidden;
+  padding: 0 0 8px;
+  border-radius: 10px;
+  background: var(--studio);
+  text-align: left;
+}
+
 .round:hover { filter: brightness(1.15) }
 .round[aria-current="true"] { box-shadow: 0 0 0 3px var(--gold) }
 .round b, .round small { padding-inline: 10px }
@@ -18,7 +34,21 @@
     linear-gradient(var(--zenith), var(--horizon) 75%);
 }
 
-.numeral { width: 32px; border-radius: 50%; background: var(--studio); font-weight: 800; line-height: 32px; text-align: center }
-.won { padding: 2px 10px; border: 2px solid var(--ink); border-radius: 1rem; color: var(--ink); font-weight: 800 }
+.numeral {
+  width: 32px;
+  border-radius: 50%;
+  background: var(--studio);
+  font-weight: 800;
+  line-height: 32px;
+  text-align: center;
+}
+
+.won {
+  padding: 2px 10px;
+  border: 2px solid var(--ink);
+  border-radius: 1rem;
+  color: var(--ink);
+  font-weight: 800;
+}
 
 .wild-cards p { flex: 1 1 16rem; margin: 0 }
