@@ -31,11 +31,20 @@ pub fn camel_at(index: Int) -> Camel {
   Camel { caravan: index / camels_in_caravan, place: index % camels_in_caravan }
 }
 
-pub fn Field.caravan_count(self) -> Int { @letters.size / camels_in_caravan }
+pub fn Field.caravan_count(self) -> Int {
+  // Every letter is in some caravan.
+  claim 4 * result == @letters.size
+
+  @letters.size / camels_in_caravan
+}
 
 pub fn Field.letter(self, camel: Camel) -> u8 { @letters[camel.index()] }
 
 pub fn Field.word(self, caravan: Caravan) -> [u8] {
+  // A caravan's word is its own four camels' letters, from the leader back.
+  claim result.size == 4
+  claim every place: Place { result[place] == @letter(Camel { caravan, place }) }
+
   @letters[caravan * camels_in_caravan..(caravan + 1) * camels_in_caravan]
 }
 
@@ -154,6 +163,20 @@ pub proof fn can_trade_back(field: Field, crossing: Crossing) {
 
   is_word(field, crossing.first.caravan)
   is_word(field, crossing.second.caravan)
+}
+
+// A field has nothing in it but its caravans' words.
+pub proof fn words_decide_the_field(one: Field, other: Field) {
+  require one.caravan_count() == other.caravan_count()
+  claim (one == other) == every caravan in 0..one.caravan_count() {
+    one.word(caravan) == other.word(caravan)
+  }
+
+  if every caravan in 0..one.caravan_count() { one.word(caravan) == other.word(caravan) } {
+    prove every index in 0..one.letters.size { one.letters[index] == other.letters[index] } by {
+      prove one.word(index / 4)[index % 4] == other.word(index / 4)[index % 4]
+    }
+  }
 }
 
 proof fn is_word(field: Field, caravan: Caravan) {

@@ -8,7 +8,8 @@ pub type Round {
   pub readonly orders: Field,
   pub readonly record_plan: List<Crossing>,
 }
-  claim @start.is_all_words()
+  claim @start.is_all_words() and @orders.is_all_words()
+  claim is_permutation(@orders.letters, @start.letters)
   claim solver.wins(@start, @orders, @record_plan)
   claim solver.needs_more_than(@start, @orders, @record_plan.size - 1)
 
@@ -20,7 +21,9 @@ pub fn solve(start: Field, orders: Field, limit: Size) -> Round? {
   }
 
   if not start.is_all_words() { return none }
-  Round { start, orders, record_plan: try solver.shortest_plan(start, orders, limit) }
+  record_plan = try solver.shortest_plan(start, orders, limit)
+  proof keeps_words_and_letters(start, orders, record_plan)
+  Round { start, orders, record_plan }
 }
 
 // The number that the page announces. Some plan wins in that many crossings, and none in fewer.
@@ -31,4 +34,14 @@ pub fn Round.record(self) -> Size {
   }
 
   @record_plan.size
+}
+
+proof fn keeps_words_and_letters(start: Field, orders: Field, plan: [Crossing]) {
+  require start.is_all_words() and solver.wins(start, orders, plan)
+  claim orders.is_all_words() and is_permutation(orders.letters, start.letters)
+
+  if plan.first() is some(first) {
+    field.allowed_just_when_all_stay_words(start, first)
+    keeps_words_and_letters(start.after(first), orders, plan[1..])
+  }
 }

@@ -70,9 +70,15 @@ pub fn Run.undo(edit self) -> Crossing? {
 }
 
 pub fn Run.is_won(self) -> Bool {
+  // A run is won exactly when each caravan carries its own order.
+  claim result == every caravan in 0..@field().caravan_count() {
+    @field().word(caravan) == @round.orders.word(caravan)
+  }
+
   // Nobody can ever beat the record.
   claim if result { @plan.size >= @round.record() }
 
+  proof field.words_decide_the_field(@field(), @round.orders)
   proof leads_here(self, 0)
   @field() == @round.orders
 }

@@ -43,3 +43,10 @@ test "the guide finds the way from two crossings past the record, but not from t
   _ = run.undo()
   expect run.way_to_market()?.size == 4
 }
+
+test "the ordered words don't win while they're on the wrong caravans" {
+  swapped = round.solve(Field("SALT MALT ROPE"), Field("MALT SALT ROPE"), 1) else panic("no round")
+  var run = Run(swapped)
+  expect not run.is_won()
+  expect run.cross(noses) and run.is_won()
+}
