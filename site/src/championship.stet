@@ -16,11 +16,31 @@ pub type Fixture {
 }
 
 pub fn Fixture.new(venue: Str, sky: Sky, solved: Round) -> Fixture {
+  claim result.bills(solved)
+
   Fixture { venue, sky, start: solved.start, orders: solved.orders, record: solved.record() }
 }
 
+// Whether this has the round's own words, orders and record.
+pub spec fn Fixture.bills(self, played: Round) -> Bool {
+  @start == played.start and @orders == played.orders and @record == played.record()
+}
+
 pub fn Fixture.round(self) -> Round {
-  round.solve(@start, @orders, @record) else panic("a fixture is made from a solved round")
+  claim @bills(result)
+
+  @solve_again() else panic("a fixture is made from a solved round")
+}
+
+// Returns none if the billed record is too low or too high.
+fn Fixture.solve_again(self) -> Round? {
+  // That never happens to a fixture that was made from a round.
+  claim every solved: Round {
+    if @bills(solved) { result is not none }
+  }
+
+  again = try round.solve(@start, @orders, @record)
+  if again.record() == @record { again } else { none }
 }
 
 const longest_record = 8

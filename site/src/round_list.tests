@@ -1,5 +1,5 @@
 import test_tabs { css, open_tab, wait }
-import ./helpers { pick, slabs, trade, win_first_round }
+import ./helpers { pick, remark, slabs, trade, win_first_round }
 
 with test_tabs
 
@@ -22,6 +22,21 @@ test "each round can be played to the end in as many crossings as its record say
   expect tab.has_text(css("#fixture"), "Wild card")
   tab.click("Rounds")
   expect tab.is_visible("12 of 12 rounds won, 0 with gold")
+}
+
+test "every card has the caravans and the record of the round that it opens" {
+  tab = open_tab("/")
+  for index, record in [2, 3, 3, 4, 4, 5, 3, 4, 5, 6, 7, 8] {
+    (card, caravans) = ("#round-{index + 1}", if index < 6 { 3 } else { 4 })
+    tab.click("Rounds")
+    expect tab.texts(css("{card} small")) == ["{caravans} caravans · record {record}"]
+    venue = tab.texts(css("{card} b")).join("")
+
+    tab.click(css(card))
+    expect tab.texts(css("#fixture, #record")) == ["Round {index + 1} of 12 · {venue}", "{record}"]
+    expect tab.count(css(".strip li")) == caravans
+    expect remark(tab).contains("The record is {record} crossings,")
+  }
 }
 
 test "a round keeps its best medal" {
