@@ -36,6 +36,26 @@ test "the camels that could trade with the first pick are marked" {
   expect tab.is_visible("No trade of this L makes two new words yet. Try another camel.")
 }
 
+test "a ▼ is over each camel whose trade makes two new words, and over no other" {
+  // Each case has a camel of SALT MOLE ROPE, and all of its partners.
+  cases: List<((Int, Int), List<(Int, Int)>)> = [
+    ((1, 0), [(0, 0), (2, 0)]),  // MALT and SOLE, or ROLE and MOPE
+    ((2, 0), [(1, 0), (1, 2)]),  // ROLE and MOPE, or MORE and LOPE
+    ((2, 3), []),                // This E can only be traded for its twin.
+  ]
+  (camel, partners) = cases[each(0..cases.size)]
+  tab = open_tab("/")
+  pick(tab, camel)
+  expect tab.count(css(".pointer")) == partners.size
+  expect tab.has_text(css(".prompt"), "Any camel under a ▼ can.") == (partners.size > 0)
+  for (caravan, place) in partners {
+    expect tab.count(css("#camel-{caravan}-{place} .pointer")) == 1
+  }
+
+  pick(tab, (0, 0))
+  expect tab.count(css(".pointer")) == 0
+}
+
 test "a third caravan replaces the one picked longest ago, and a second click lets a camel go" {
   tab = open_tab("/")
   for camel in [(0, 0), (1, 0), (0, 3), (2, 2)] { pick(tab, camel) }

@@ -115,9 +115,28 @@ pub fn Field.allowed_crossings(self) -> List<Crossing> {
 
 // The camels that this one may cross with to get a different letter.
 pub fn Field.partners(self, camel: Camel) -> List<Camel> {
+  claim every other: Camel {
+    result.has(other)
+      == (@allows(Crossing { first: camel, second: other }) and @letter(other) != @letter(camel))
+  }
+
+  // This is what the prompt promises, whichever of the two camels the crossing names first.
+  claim every other: Camel {
+    crossing = Crossing { first: camel, second: other }
+    result.has(other) == makes_two_new_words(self, crossing)
+      and result.has(other) == makes_two_new_words(self, crossing.flipped())
+  }
+
   List.filled_by(@letters.size, index => camel_at(index)).filter(other => {
     @allows(Crossing { first: camel, second: other }) and @letter(other) != @letter(camel)
   })
+}
+
+pub spec fn makes_two_new_words(field: Field, crossing: Crossing) -> Bool {
+  (first, second) = (crossing.first.caravan, crossing.second.caravan)
+  field.allows(crossing)
+    and field.after(crossing).word(first) != field.word(first)
+    and field.after(crossing).word(second) != field.word(second)
 }
 
 // Whether `found` has each allowed crossing that comes before this pair of camels' indexes.
@@ -168,9 +187,8 @@ pub proof fn can_trade_back(field: Field, crossing: Crossing) {
 // A field has nothing in it but its caravans' words.
 pub proof fn words_decide_the_field(one: Field, other: Field) {
   require one.caravan_count() == other.caravan_count()
-  claim (one == other) == every caravan in 0..one.caravan_count() {
-    one.word(caravan) == other.word(caravan)
-  }
+  claim (one == other)
+    == every caravan in 0..one.caravan_count() { one.word(caravan) == other.word(caravan) }
 
   if every caravan in 0..one.caravan_count() { one.word(caravan) == other.word(caravan) } {
     prove every index in 0..one.letters.size { one.letters[index] == other.letters[index] } by {
