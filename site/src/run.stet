@@ -27,8 +27,14 @@ pub fn Run.new(round: Round) -> Run {
 
 // Follows a plan for as long as its crossings are allowed.
 pub fn following(round: Round, plan: [Crossing]) -> Run {
+  claim result.round == round
+  claim result.plan.size <= plan.size and result.plan == plan[..result.plan.size]
+  claim if plan.get(result.plan.size) is some(refused) { not result.field().allows(refused) }
+
   var run = Run(round)
-  for crossing in plan {
+  for made, crossing in plan {
+    invariant run.round == round and run.plan == plan[..made]
+
     if not run.cross(crossing) { break }
   }
 
@@ -95,6 +101,38 @@ pub fn Run.way_to_market(self) -> List<Crossing>? {
   }
 
   solver.shortest_plan(@field(), @round.orders, @guide_range())
+}
+
+// A run that's saved as its crossings comes back whole.
+pub proof fn resumes_as_saved(saved: Run) {
+  claim following(saved.round, saved.plan) == saved
+
+  resumed = following(saved.round, saved.plan)
+  same_fields(resumed, saved, resumed.plan.size)
+}
+
+proof fn same_fields(one: Run, other: Run, made: Size) {
+  require one.round == other.round and made <= min(one.plan.size, other.plan.size)
+  require one.plan[..made] == other.plan[..made]
+  claim every i in 0..=made { one.fields[i] == other.fields[i] }
+
+  if made > 0 { same_fields(one, other, made - 1) }
+}
+
+// The record isn't only the solver's: a player who makes those crossings wins in that many.
+pub proof fn record_can_be_played(round: Round) {
+  spec played = following(round, round.record_plan)
+  claim played.is_won() and played.plan.size == round.record()
+
+  stays_on_course(played, round.record_plan, played.plan.size)
+}
+
+proof fn stays_on_course(run: Run, plan: [Crossing], made: Size) {
+  require made <= min(run.plan.size, plan.size) and run.plan[..made] == plan[..made]
+  require solver.wins(run.round.start, run.round.orders, plan)
+  claim solver.wins(run.fields[made], run.round.orders, plan[made..])
+
+  if made > 0 { stays_on_course(run, plan, made - 1) }
 }
 
 proof fn leads_here(run: Run, from: Size) {
