@@ -72,16 +72,37 @@ fn blunder_note(attempt: Run, step: Int) -> Text? {
   none
 }
 
-// Speaks of whichever of the two slabs has changed camels more often, once that's worth a mention.
+// Speaks of one of the crossing's slabs, once its changes of camel are worth a mention.
 fn travel_note(attempt: Run, step: Int) -> Text? {
-  crossing = attempt.plan[step]
-  slabs = [crossing.first, crossing.second].map(
-    camel => journey.ending_on(camel, attempt.plan[..step + 1])
-  )
-  slab = try slabs.max_by(one => (one.changes(), one.latest_ride() is not none))
+  require 0 <= step < attempt.plan.size
+
+  // The letter and the count are both that slab's.
+  spec subject = busier_slab(attempt.plan[..step + 1])
+  spec name = Char(attempt.round.start.letter(subject.origin()))
+  claim match result {
+    some(note) => note.starts_with("The {name} has now changed camels {times(subject.changes())}")
+    none => subject.changes() < 2
+  }
+
+  so_far = attempt.plan[..step + 1]
+  slab = busier_slab(so_far)
+  proof journey.carrier_has_the_letter(attempt, so_far, slab.origin(), so_far.size)
   if slab.changes() < 2 { return none }
   letter = Char(attempt.fields[step + 1].letter(slab.carrier()))
   "The {letter} has now changed camels {times(slab.changes())}{ride_clause(slab)}!"
+}
+
+// Whichever slab of the plan's last crossing has changed camels more often.
+fn busier_slab(plan: [Crossing]) -> Journey {
+  require not plan.is_empty()
+
+  spec latest = plan[plan.size - 1]
+  claim result.is_true_of(plan)
+  claim result.carrier() == latest.first or result.carrier() == latest.second
+
+  crossing = plan[plan.size - 1]
+  slabs = [journey.ending_on(crossing.first, plan), journey.ending_on(crossing.second, plan)]
+  slabs.max_by(one => (one.changes(), one.latest_ride() is not none)) else panic("there are two")
 }
 
 fn ride_clause(slab: Journey) -> Text {
