@@ -35,8 +35,8 @@ pub fn Picks.release(edit self, caravan: Caravan) {
 // The earlier caravan comes first, whichever was picked first.
 pub fn Picks.crossing(self) -> Crossing? {
   claim match result {
-    some(Crossing { first, second }) => first.caravan < second.caravan
-      and (@camels == [first, second] or @camels == [second, first])
+    some(Crossing { first, second }) =>
+      first.caravan < second.caravan and (@camels == [first, second] or @camels == [second, first])
     none => @camels.size < 2
   }
 
