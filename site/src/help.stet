@@ -72,7 +72,7 @@ view WordList() {
     <input type="search" placeholder="S?LT" autocomplete="off" value={edit @pattern}/>
   </label>
   <p class="muted" role="status">
-    "{@found.size.with_commas()} of {words.all.size.with_commas()} words. A ? stands for any letter."
+    "{@found.size.with_commas()} of {words.all().size.with_commas()} words. A ? stands for any letter."
   </p>
   <p class="words">
     if @found.is_empty() { "Nothing on the list starts like that." } else { {@found.join(" ")} }

@@ -19,7 +19,7 @@ test "there's no plan for letters that nobody carries, or for another number of 
 
 // A plain breadth-first search over text, which shares nothing with the solver but the word list.
 fn distances_from(start: Str) -> Map<Text, Int> {
-  listed = Set.of(words.all)
+  listed = Set.of(words.all())
   var distances = Map<Text, Int>(), queue = Deque<Text>()
   distances[start] = 0
   queue.push_back(start)

@@ -41,7 +41,7 @@ fn draw(seed: Seed, caravans: CaravanCount) -> Round {
   longest = 2 * caravans - 1
   var rng = random.new(seed)
   loop {
-    start = Field(rng.sample(words.all, caravans).join(" "))
+    start = Field(rng.sample(words.all(), caravans).join(" "))
     if start.caravan_count() != caravans { panic("every word has four letters") }
     orders = wander(start, longest, edit rng) else continue
     if not are_all_different(start, orders) { continue }

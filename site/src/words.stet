@@ -2,17 +2,38 @@
 
 const file: [u8] = embed "words.txt"
 
+// The words, with a set in which to look them up quickly.
+type Lexicon { listed: List<Text>, spellings: Set<List<u8>> }
+  claim every letters: List<u8> {
+    @spellings.has(letters) == any word in @listed { word.bytes == letters }
+  }
+
+fn Lexicon.new(take listed: List<Text>) -> Lexicon {
+  spellings = Set.of(listed.map(word => word.into_bytes()))
+  Lexicon { listed, spellings }
+}
+
+fn Lexicon.has(self, letters: [u8]) -> Bool {
+  claim result == any word in @listed { word.bytes == letters }
+
+  @spellings.has(letters)
+}
+
+const lexicon = Lexicon(file.words().list().map(word => word.utf8_lossy()))
+
 // Every word on the list, in capitals and in alphabetical order.
-pub const all: List<Text> = file.words().list().map(word => word.utf8_lossy())
+pub fn all() -> [Text] { lexicon.listed }
 
-const spellings: Set<List<u8>> = Set.of(all.map(word => word.into_bytes()))
+pub fn is_listed(letters: [u8]) -> Bool {
+  claim result == any word in all() { word.bytes == letters }
 
-pub fn is_listed(letters: [u8]) -> Bool { spellings.has(letters) }
+  lexicon.has(letters)
+}
 
 // The words that start as the pattern does, where a question mark stands for any letter.
 pub fn matching(pattern: Str) -> List<Text> {
   wanted = pattern.trim().upper_ascii()
-  all.filter(word => fits(word, wanted))
+  all().filter(word => fits(word, wanted))
 }
 
 fn fits(word: [u8], pattern: [u8]) -> Bool {
