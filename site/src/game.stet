@@ -3,7 +3,6 @@ import ./commentary
 import ./entry { Entry }
 import ./field { Camel, Crossing }
 import ./layout { Toss }
-import ./medals { Medal }
 import ./picks { Picks }
 import ./run { Run }
 import ./saves { Bookmark }
@@ -29,12 +28,7 @@ pub live carried = @attempt.field()
 pub live orders = @attempt.round.orders
 pub live is_won = @attempt.is_won()
 pub live can_cross = @picked.crossing() is some(crossing) and @carried.allows(crossing)
-
-pub live medal: Medal? = if @is_won {
-  medals.earned(@attempt.plan.size, @attempt.round.record(), @was_guided)
-} else {
-  none
-}
+pub live medal = @attempt.medal(@was_guided)
 
 pub live partners: List<Camel> = if @picked.camels is [camel] {
   @carried.partners(camel)

@@ -1,5 +1,6 @@
 // A run is one attempt at a round. Every crossing that the page makes goes through here.
 import ./field { Crossing, Field }
+import ./medals { Medal }
 import ./round { Round }
 import ./solver
 
@@ -41,7 +42,11 @@ pub fn following(round: Round, plan: [Crossing]) -> Run {
   run
 }
 
-pub fn Run.field(self) -> read Field { @fields[@plan.size] }
+pub fn Run.field(self) -> read Field {
+  claim @fields.last() == result
+
+  @fields[@plan.size]
+}
 
 // Returns false if the crossing isn't allowed.
 pub fn Run.cross(edit self, crossing: Crossing) -> Bool {
@@ -89,8 +94,25 @@ pub fn Run.is_won(self) -> Bool {
   @field() == @round.orders
 }
 
+pub fn Run.medal(self, was_guided: Bool) -> Medal? {
+  claim (result is not none) == @is_won()
+  claim (result == :gold) == (@is_won() and @plan.size == @round.record() and not was_guided)
+  claim (result == :bronze) == (@is_won() and @plan.size > @round.record() + 2)
+
+  // Gold never goes to a run that could have been shorter.
+  claim if result == :gold {
+    solver.needs_more_than(@round.start, @round.orders, @plan.size - 1)
+  }
+
+  if @is_won() { medals.earned(@plan.size, @round.record(), was_guided) } else { none }
+}
+
 // The search gets slow as it gets deep, so the guide only looks a little further than the record.
-pub fn Run.guide_range(self) -> Size { @round.record() + 2 }
+pub fn Run.guide_range(self) -> Size {
+  claim result == @round.record() + 2
+
+  @round.record() + 2
+}
 
 // A shortest way to finish from here, or none if that's beyond the guide's range.
 pub fn Run.way_to_market(self) -> List<Crossing>? {
