@@ -44,6 +44,16 @@ pub live remark: Text = match @topic {
   :play => commentary.call(@attempt, @attempt.plan.size - 1)
 }
 
+// The round that's played is the one that's billed.
+tested claim @attempt.round.start == @fixture.start and @attempt.round.record() == @fixture.record
+
+// Only camels that are on the dunes are lined up, and none once they've reached market.
+tested claim @picked.camels.all(camel => camel.caravan < @carried.caravan_count())
+tested claim if @is_won { @picked.camels.is_empty() }
+
+// While the guide's directions stand, her crossing can be made, and her help has been noted.
+tested claim if @topic is :directions(_) { @can_cross and @was_guided }
+
 pub fn pick(camel: Camel) {
   if @is_won { return }
   @picked.pick(camel)
