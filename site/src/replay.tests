@@ -33,6 +33,22 @@ test "winding to the middle of a crossing shows its two camels at the gate" {
   expect spot(tab, (1, 0)) == (706.0, 403.0) and spot(tab, (2, 2)) == (706.0, 483.0)
 }
 
+test "the replay of a slower run has the round's record, and each crossing's own call" {
+  tab = open_tab("/")
+  var calls = List<Text>()
+  for (first, second) in [((0, 2), (1, 2)), ((0, 0), (1, 0)), ((1, 0), (2, 2))] {
+    trade(tab, first, second)
+    calls.push(remark(tab))
+  }
+
+  tab.click("Slow replay")
+  for step, live_call in calls {
+    tab.type("Moment", "{100 * step + 80}")
+    expect remark(tab) == live_call
+    expect tab.texts(css("#crossings, #record")) == ["{step + 1}", "2"]
+  }
+}
+
 test "the record run can be watched after a slower win, and leaves that win as it was" {
   tab = open_tab("/")
   trade(tab, (0, 2), (1, 2))

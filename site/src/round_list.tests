@@ -51,6 +51,17 @@ test "a round keeps its best medal" {
   expect tab.texts(css("#round-12 small")) == ["4 caravans · record 8"]
 }
 
+test "a better run improves a round's medal" {
+  tab = open_tab("/")
+  for (wasted, medal) in [(3, "Bronze"), (1, "Silver"), (0, "Gold")] {
+    for _ in 0..wasted { trade(tab, (0, 2), (1, 2)) }
+    win_first_round(tab)
+    tab.click("Rounds")
+    expect tab.texts(css("#round-1 .won")) == [medal]
+    tab.click(css("#round-1"))
+  }
+}
+
 test "leaving four caravans for three, in the middle of a crossing, leaves nothing behind" {
   tab = open_tab("/")
   tab.click("Rounds")

@@ -43,6 +43,9 @@ test "any letter that moved can be followed" {
   tab.click("P from Jade camel 3")
   tab.type("Moment", "200")
   expect tab.count(css(".hop")) == 1 and points(tab, 1, (2, 2), (1, 0))
+  expect remark(tab)
+    == "Just look at the route of that P: from Jade to Henna."
+      + " It changed camels once, and never once complained."
 }
 
 test "the scribbled routes are those of the two caravans that meet" {
