@@ -165,13 +165,6 @@ pub proof fn order_of_camels_is_irrelevant(field: Field, crossing: Crossing) {
 pub proof fn allowed_just_when_all_stay_words(field: Field, crossing: Crossing) {
   require field.is_all_words() and field.can_meet(crossing)
   claim field.allows(crossing) == field.after(crossing).is_all_words()
-
-  next = field.after(crossing)
-  (first, second) = (crossing.first.caravan, crossing.second.caravan)
-  if next.is_all_words() {
-    is_word(next, first)
-    is_word(next, second)
-  }
 }
 
 // No crossing is a dead end, since the same two camels can always trade back.
@@ -179,9 +172,6 @@ pub proof fn can_trade_back(field: Field, crossing: Crossing) {
   require field.is_all_words() and field.allows(crossing)
   claim field.after(crossing).after(crossing) == field
   claim field.after(crossing).allows(crossing)
-
-  is_word(field, crossing.first.caravan)
-  is_word(field, crossing.second.caravan)
 }
 
 // A field has nothing in it but its caravans' words.
@@ -195,9 +185,4 @@ pub proof fn words_decide_the_field(one: Field, other: Field) {
       prove one.word(index / 4)[index % 4] == other.word(index / 4)[index % 4]
     }
   }
-}
-
-proof fn is_word(field: Field, caravan: Caravan) {
-  require field.is_all_words() and caravan < field.caravan_count()
-  claim words.is_listed(field.word(caravan))
 }

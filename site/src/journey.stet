@@ -33,6 +33,8 @@ pub fn starting_on(origin: Camel, plan: [Crossing]) -> Journey {
   for made, crossing in plan {
     invariant camels.first() == origin and camels.last() == carrier
     invariant carrier == carrier_after(origin, plan, made)
+
+    // The list has the origin, and one more camel for each change.
     invariant camels.size == 1 + changes_after(origin, plan, made)
 
     next = crossing.passes_to(carrier)

@@ -41,7 +41,6 @@ proof fn keeps_words_and_letters(start: Field, orders: Field, plan: [Crossing]) 
   claim orders.is_all_words() and is_permutation(orders.letters, start.letters)
 
   if plan.first() is some(first) {
-    field.allowed_just_when_all_stay_words(start, first)
     keeps_words_and_letters(start.after(first), orders, plan[1..])
   }
 }
