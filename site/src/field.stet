@@ -52,6 +52,9 @@ pub fn Field.text(self, caravan: Caravan) -> Text { @word(caravan).utf8_lossy() 
 
 // Whether both camels are on this field, and in different caravans.
 pub fn Field.can_meet(self, crossing: Crossing) -> Bool {
+  spec have_loads = max(crossing.first.index(), crossing.second.index()) < @letters.size
+  claim result == (have_loads and crossing.first.caravan != crossing.second.caravan)
+
   (first, second) = (crossing.first.caravan, crossing.second.caravan)
   first != second and first < @caravan_count() and second < @caravan_count()
 }
