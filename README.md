@@ -24,24 +24,40 @@ Click a camel in each of two caravans, or drag the caravans along their routes. 
 
 These are proved:
 
-- **A crossing is allowed exactly when both caravans come away as words on the list.** It exchanges the two camels' letters and no others, and one that's refused changes nothing (`Field.after`, `Run.cross`).
+- **A crossing is allowed exactly when both caravans come away as words on the list.** It exchanges the two camels' letters and no others, and one that's refused changes nothing (`Field.after`, `Run.cross`). That includes cutting the letters into words, and looking them up (`Field.word`, `words.is_listed`).
 - **No letter is ever gained or lost,** through any number of crossings and undos (`Run`).
-- **Every round can be won** (`Round`), and any crossing can be traded back, so there are no dead ends (`can_trade_back`).
+- **Every round can be won** (`Round`, `record_can_be_played`), and any crossing can be traded back, so there are no dead ends (`can_trade_back`).
+- **A run is won exactly when each caravan carries its own order** (`Run.is_won`).
 - **The record is the fewest crossings possible.** Some plan wins in that many, and none wins in fewer (`Round.record`, `Run.is_won`). That covers wild cards too.
-- The way that the guide finds is a shortest one, and she finds one whenever it's within her range (`Run.way_to_market`).
-- The medal for a number of crossings is the one given above (`medals.earned`).
+- A round's card has the words, orders and record of the round that was solved, and of the round that it opens (`Fixture.new`, `Fixture.round`).
+- The camels that get a ▼ are exactly those whose trade with the picked camel is allowed, and gives both caravans a new word (`Field.partners`). So a letter's twin gets none, though that trade is allowed.
+- The crossing is between the two camels that were picked, and picking two from different caravans lines up just those, whatever was picked before (`Picks.crossing`, `last_two_picks_cross`).
+- A resumed run has the saved crossings, up to the first that's refused. So one that was really played comes back whole, given the same round (`run.following`, `resumes_as_saved`).
+- When the commentator says that a letter has now changed camels so many times, that's the letter and the true count of a slab in that crossing (`travel_note`, `busier_slab`). A journey that the replay follows has the true count too (`journey.starting_on`). Spelling the number is only tested.
+- A wild card's record is at least its number of caravans, and it has no word twice among its starts and orders (`wild_card.fixture`).
+- The way that the guide finds is a shortest one, and she finds one whenever it's within the record plus two (`Run.way_to_market`).
+- A run has a medal exactly when it's won, and it's the one given above (`Run.medal`). Of two medals, `medals.best` gives the better.
+
+The proofs stop at the rules. They don't reach the handlers, the views or the browser's storage, and say nothing of a call that panics or never ends.
+
+These are checked as the code runs:
+
+- Each of the twelve rounds is solved as the page is built, and one that can't be won stops the build.
+- A card's record is compared with its round's each time that it's opened, since the prover can't follow a round's claims through a constant. It's proved that a card that was made from a solved round passes (`Fixture.solve_again`).
+- Each wild card is checked to have the number of caravans that was asked for.
 
 These are only tested:
 
-- Reading the word list, looking a word up in it, and cutting the camels' letters into words. The claims rely on all three.
-- That the page shows what the rules work out: the slabs, the preview, the score and the record, the win and its medal, the commentary, the replay and its scribbles.
-- That drawing a wild card comes to an end. It tries random words until it has a good round, and 40 draws are tested.
+- Reading words.txt into the list, which the claims rely on.
+- That the page gives the rules the right values, and shows what they work out: the slabs, the picks, the ▼ marks, the preview, the score and the record, the guide's help, and the medal and its place in the cabinet. game.tests compares those with a plain model, and game.stet has four claims about the page's state that are tested after each event.
+- What the twelve cards show, the rest of the commentary, the replay and its scribbles.
+- That drawing a wild card comes to an end. It tries random words until it has a good round. The tests make 40 draws, and `stet run slow/every_wild_card.stet` makes all 200,000 in about two minutes, so run that after changing the words or the draw.
 - That in each of the twelve record runs, some letter hitches a ride with a third caravan.
-- Clicks, drags, touch, keys, saving, and the fit on a phone.
+- Clicks, drags, touch, keys, writing and reading the saves, and the fit on a phone.
 
 ## The code
 
-It's all in site/src, with tests and styles beside the files that they belong to.
+The page is all in site/src, with tests and styles beside the files that they belong to.
 
 | Part | Files |
 |-|-|
