@@ -31,6 +31,26 @@ test "on a phone, the page fits and the camels stay on the screen however they'r
   expect leftmost.x >= 8.0 and rightmost.x + rightmost.width <= 352.0
 }
 
+test "at every width, the whole score shows and nothing spills sideways" {
+  set_time_limit(5m)
+  tab = open_tab("/")
+  tab.set_reduced_motion(true)
+  tab.click("Rounds")
+  tab.click(css("#round-{each(6, 12)}"))
+  for key in ["g", "c", "g"] { tab.press(key) }
+  if each(false, true) { tab.click("Slow replay") }
+
+  var too_narrow = List<Int>()
+  for width in 320..=1400 by 20 {
+    tab.resize(width, 800)
+    if tab.overflows_horizontally(css("html, .strip, .strip *, .desk, .preview, aside")) {
+      too_narrow.push(width)
+    }
+  }
+
+  expect too_narrow == []
+}
+
 test "random clicks, keys and reloads never break the page" {
   set_time_limit(5m)
   tab = open_tab("/")
