@@ -11,7 +11,7 @@ li, dl div {
   line-height: 1.2;
 }
 
-li { flex: 1; white-space: nowrap }
+li { flex: 1 }
 li b { font: 700 1.02rem var(--font-letters); letter-spacing: 0.03em }
 li.ready { box-shadow: inset 0 -4px var(--gold) }
 
@@ -27,12 +27,16 @@ dl div { background: var(--salt); color: var(--ink); text-align: center }
 dl .record { background: var(--gold) }
 dd { margin: 0; font-size: 1.45rem; font-weight: 800; line-height: 1.05 }
 
+/* Smaller type keeps an order beside its word. If there's still no room, it goes underneath. */
+@media (width < 1280px) {
+  li, dl div { padding: 4px 8px }
+  li b { font: 700 0.88rem var(--font-sans); letter-spacing: 0 }
+}
+
 @media (width < 760px) {
   ul { display: grid; grid-template-columns: 1fr 1fr }
   li:last-child:nth-child(odd) { grid-column: span 2 }
   dl { display: grid; grid-template-columns: auto }
-  li, dl div { padding: 4px 8px }
-  li b { font: 700 0.88rem var(--font-sans); letter-spacing: 0 }
   dt { letter-spacing: 0 }
   dd { font-size: 1.1rem }
 }
