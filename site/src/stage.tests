@@ -48,6 +48,23 @@ test "a finger slides a caravan too" {
   expect tab.texts(css(".preview b")) == ["SOLT", "MALE"]
 }
 
+fn open_on_phone() -> BrowserTab {
+  tab = open_blank_tab()
+  tab.add_touch_screen()
+  tab.resize(390, 600)
+  tab.visit("/")
+  wait(2s)
+  tab
+}
+
+test "a tap on the T picks the T, though the finger rolls a little" {
+  tab = open_on_phone()
+  tab.finger_down(css(".stage"), 868.0, 203.0)
+  tab.finger_move(css(".stage"), 883.0, 203.0)
+  tab.finger_up()
+  expect tab.attribute(css(".handle[aria-pressed=true]"), "aria-label") == "T, Indigo camel 4"
+}
+
 test "the slabs fly between the camels, and then the caravans go back to their lanes" {
   tab = open_tab("/")
   pick(tab, (0, 0))
