@@ -65,6 +65,33 @@ test "a tap on the T picks the T, though the finger rolls a little" {
   expect tab.attribute(css(".handle[aria-pressed=true]"), "aria-label") == "T, Indigo camel 4"
 }
 
+// On this phone, 28 of the picture's units are 13 pixels, which Chromium still takes for a tap.
+test "a press that only wobbles picks the camel that was pressed, and no other" {
+  set_time_limit(120s)
+  is_finger = each(true, false)
+  tab = open_on_phone()
+  tab.set_reduced_motion(true)
+  for place in 0..4 {
+    for wobble in [-28.0, -14.0, 4.0, 20.0, 28.0] {
+      (x, y) = spot(tab, (1, place))
+      if is_finger {
+        tab.finger_down(css(".stage"), x, y)
+        tab.finger_move(css(".stage"), x + wobble, y)
+        tab.finger_up()
+      } else {
+        point(tab, x, y)
+        tab.pointer_down()
+        point(tab, x + wobble, y)
+        tab.pointer_up()
+      }
+
+      expect tab.attribute(css(".handle[aria-pressed=true]"), "id") == "camel-1-{place}"
+      tab.press("escape")
+      wait(600ms)
+    }
+  }
+}
+
 test "the slabs fly between the camels, and then the caravans go back to their lanes" {
   tab = open_tab("/")
   pick(tab, (0, 0))
