@@ -6,8 +6,8 @@ import ./layout { Point, Pose, Scene }
 import ./picture { Picture }
 import ./teams { team }
 
-// A press that moves fewer pixels than this is a click.
-const drag_threshold = 6.0
+// A press that moves fewer pixels than this is a click. Chromium lets a tap wander this far.
+const drag_threshold = 15.0
 
 // A camel that a pointer is holding. `leader_x` is where its caravan was when it was pressed, and
 // `slid_to` is none until the press has become a drag.

@@ -155,19 +155,24 @@ test "a dragged camel stays under the pointer, however small the picture is" {
   expect (spot(tab, (0, 0)).0 - 684.0).abs() < 3.0
 }
 
-test "a finger that goes on to scroll the page lets go of its caravan" {
-  tab = open_blank_tab()
-  tab.add_touch_screen()
-  tab.resize(390, 600)
-  tab.visit("/")
-  wait(2s)
+test "a finger that goes on to scroll the page picks nothing" {
+  tab = open_on_phone()
   tab.finger_down(css(".stage"), 544.0, 523.0)
 
-  // This is enough to start a drag, but too little for the browser to rule out a scroll.
+  // This is too little for the browser to rule out a scroll.
   tab.finger_move(css(".stage"), 562.0, 523.0)
   tab.finger_move(css(".stage"), 570.0, 420.0)
   tab.finger_move(css(".stage"), 570.0, 300.0)
   tab.finger_up()
+  wait(2s)
+  expect spot(tab, (2, 0)).0 == 544.0 and tab.count(css(".handle[aria-pressed=true]")) == 0
+}
+
+test "a drag that's interrupted lets go of its caravan" {
+  tab = open_on_phone()
+  tab.finger_down(css(".stage"), 544.0, 523.0)
+  tab.finger_move(css(".stage"), 624.0, 523.0)
+  tab.cancel_touch()
   wait(2s)
   expect spot(tab, (2, 1)).0 == 706.0
 }
