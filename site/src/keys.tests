@@ -40,3 +40,21 @@ test "during a replay, the arrow keys belong to its slider" {
   tab.press_in("Moment", "right")
   expect tab.value("Moment") == "41"
 }
+
+test "holding U a moment too long takes back just one crossing" {
+  tab = open_tab("/")
+  for key in ["1", "2", "c", "1", "left", "2", "left", "c"] { tab.press(key) }
+  tab.key_down("u")
+  tab.key_repeat("u")
+  tab.key_up("u")
+  expect slabs(tab) == "MALT SOLE ROPE"
+}
+
+test "holding Enter on a camel leaves it picked" {
+  tab = open_tab("/")
+  tab.focus("S, Indigo camel 1")
+  tab.key_down("enter")
+  tab.key_repeat("enter")
+  tab.key_up("enter")
+  expect tab.attribute("S, Indigo camel 1", "aria-pressed") == "true"
+}
