@@ -58,3 +58,18 @@ test "holding Enter on a camel leaves it picked" {
   tab.key_up("enter")
   expect tab.attribute("S, Indigo camel 1", "aria-pressed") == "true"
 }
+
+test "only the arrows do more when they're held than when they're pressed" {
+  key = each("1", "2", "3", "left", "right", "c", "u", "g", "escape", "enter", "space")
+  tab = open_tab("/")
+  for earlier in ["1", "2", "c", "1", "2", "c", "1", "2", "left"] { tab.press(earlier) }
+  if key == "right" { tab.press("left") }
+  is_replay = each(false, true)
+  if is_replay { tab.click("Slow replay") } else { tab.focus(css("#camel-2-0")) }
+
+  shown = css(".slab, .previews, #crossings, .caption")
+  tab.key_down(key)
+  once = tab.texts(shown)
+  tab.key_repeat(key)
+  expect (tab.texts(shown) != once) == (not is_replay and (key == "left" or key == "right"))
+}
