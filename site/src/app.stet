@@ -20,7 +20,10 @@ view Page() {
   <div
     class="page dark"
     on.keydown={
-      if @listener.press(event, keys.available()) is some(shortcut) { keys.run(shortcut) }
+      shortcut = @listener.press(event, keys.available()) else return
+
+      // A key that's held acts once, unless it's sliding a caravan.
+      if not event.repeat or shortcut is :slide(_) { keys.run(shortcut) }
     }
   >
     <header>

@@ -130,8 +130,8 @@ view Handle(camel: Camel, center: Point, ...g) {
     tabindex="0"
     aria-label="{Char(game.carried.letter(camel))}, {team(camel.caravan).title} camel {camel.place + 1}"
     aria-pressed={game.picked.camels.has(camel)}
-    on.keydown.enter={game.toggle(camel)}
-    on.keydown.space.prevent={game.toggle(camel)}
+    on.keydown.enter={if not event.repeat { game.toggle(camel) }}
+    on.keydown.space.prevent={if not event.repeat { game.toggle(camel) }}
     ...
   >
     <rect class="reach" x="-64" y="-38" width={layout.camel_spacing} height="128"/>
