@@ -36,3 +36,8 @@ pub fn win_first_round(tab: BrowserTab) {
   trade(tab, (0, 0), (1, 0))
   trade(tab, (1, 0), (2, 2))
 }
+
+pub fn open_round(tab: BrowserTab, number: Int) {
+  tab.click("Rounds")
+  tab.click(css("#round-{number}"))
+}

@@ -1,5 +1,5 @@
 import test_tabs { css, open_tab }
-import ./helpers { between, slabs, trade, win_first_round }
+import ./helpers { between, open_round, slabs, trade, win_first_round }
 
 with test_tabs
 
@@ -64,4 +64,29 @@ test "a save of a round that doesn't exist gives the first round" {
   )
   tab.reload()
   expect slabs(tab) == "SALT MOLE ROPE"
+}
+
+test "a look at another round doesn't cost the run that was under way" {
+  tab = open_tab("/")
+  trade(tab, (0, 0), (1, 0))
+  open_round(tab, 2)
+  open_round(tab, 1)
+  expect slabs(tab) == "MALT SOLE ROPE"
+}
+
+test "a tab that was left open doesn't erase the run that another tab saved" {
+  (idle, busy) = (open_tab("/"), open_tab("/"))
+  open_round(busy, 2)
+  trade(busy, (1, 1), (2, 1))
+  busy.close()
+  open_round(idle, 2)
+  idle.reload()
+  expect slabs(idle) == "BEAD TILE RACE"
+}
+
+test "the guide's help in one tab counts in another" {
+  (first, second) = (open_tab("/"), open_tab("/"))
+  second.click("Ask the guide")
+  win_first_round(first)
+  expect first.has_text(css(".medal"), "Silver")
 }
