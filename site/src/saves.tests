@@ -90,3 +90,61 @@ test "the guide's help in one tab counts in another" {
   win_first_round(first)
   expect first.has_text(css(".medal"), "Silver")
 }
+
+type Move = cross | undo | ask_guide | start_over | change_round | reload
+data Turn { is_second_tab: Bool, move: Move }
+type Turns = List<Turn> where it.size <= 10
+
+// The first two rounds each have a crossing that can be made over and over without winning.
+const to_and_fro: List<List<Text>> = [
+  ["escape", "1", "2", "c"],
+  ["escape", "2", "left", "3", "left", "c"],
+]
+
+test "each round has one run, in every tab, which only play in that round changes" (turns: Turns) {
+  set_time_limit(120s)
+  tabs = [open_tab("/"), open_tab("/")]
+  var showing = [0, 0], crossings = [0, 0], had_help = [false, false]
+  for turn in turns {
+    which = if turn.is_second_tab { 1 } else { 0 }
+    (tab, round) = (tabs[which], showing[which])
+    match turn.move {
+      :cross => {
+        for key in to_and_fro[round] { tab.press(key) }
+        crossings[round] += 1
+      }
+      :undo => {
+        tab.press("u")
+        crossings[round] = max(crossings[round] - 1, 0)
+      }
+      :ask_guide => {
+        tab.press("g")
+        had_help[round] = true
+      }
+      :start_over => {
+        tab.click("Start over")
+        crossings[round] = 0
+        had_help[round] = false
+      }
+      :change_round => {
+        showing[which] = 1 - round
+        open_round(tab, showing[which] + 1)
+      }
+      :reload => {
+        tab.reload()
+        showing[which] = if tab.has_text(css("#fixture"), "Round 1 of") { 0 } else { 1 }
+      }
+    }
+
+    for i, shown in showing {
+      expect tabs[i].texts(css("#crossings")) == ["{crossings[shown]}"]
+    }
+  }
+
+  // Only a medal shows whether the guide's help was remembered.
+  open_round(tabs[0], 1)
+  for _ in 0..crossings[0] { tabs[0].press("u") }
+  tabs[0].press("escape")
+  win_first_round(tabs[0])
+  expect tabs[0].has_text(css(".medal"), if had_help[0] { "Silver" } else { "Gold" })
+}
