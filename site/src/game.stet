@@ -3,9 +3,10 @@ import ./commentary
 import ./entry { Entry }
 import ./field { Camel, Crossing }
 import ./layout { Toss }
+import ./logbook { Bookmark }
 import ./picks { Picks }
 import ./run { Run }
-import ./saves { Bookmark }
+import ./saves
 import ./wild_card { CaravanCount }
 
 const toss_milliseconds = 700.0

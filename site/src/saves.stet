@@ -1,19 +1,8 @@
 // What the browser keeps between visits.
 import json { Json }
 import storage
-import ./entry { Entry }
-import ./field { Crossing }
+import ./logbook { Bookmark }
 import ./medals { Medal }
-
-// The run in progress. It's saved as its crossings, which are put through the rules again when
-// it's resumed, so no save can bring in a field that play couldn't reach.
-pub data Bookmark {
-  entered: Entry = :championship(0),
-  plan: List<Crossing> = [],
-  was_guided: Bool = false,
-}
-
-Bookmark is Json
 
 // The best medal that has been won at each venue.
 data Cabinet { best: Map<Text, Medal> = Map() }
