@@ -17,7 +17,8 @@ Click a camel in each of two caravans, or drag the caravans along their routes. 
 - Equal the record for gold, come within two for silver, or just finish for bronze. Undo is free. Trading a letter for the same letter is allowed, and counts.
 - **Ask the guide** lines up a best next crossing, and that run can then win silver at most. If you're further from market than the record plus two, she only says so.
 - **Slow replay** scribbles the routes over your run, and follows whichever letter you choose.
-- The browser keeps your best medal for each of the twelve rounds, and the run that you played last. Opening another round abandons that run.
+- The browser keeps your best medal for each of the twelve rounds, and one run for each round that you've begun, with any help from the guide. A run goes when you start it over, or move on after winning it. Unfinished wild cards are listed under **Rounds**.
+- Tabs that show the same round share its run. The page opens at the round that you played last, in any tab.
 - A phone doesn't show the market's stalls. The orders are in the score strip.
 
 ## The rules, and what's proved
@@ -33,6 +34,7 @@ These are proved:
 - The camels that get a ▼ are exactly those whose trade with the picked camel is allowed, and gives both caravans a new word (`Field.partners`). So a letter's twin gets none, though that trade is allowed.
 - The crossing is between the two camels that were picked, and picking two from different caravans lines up just those, whatever was picked before (`Picks.crossing`, `last_two_picks_cross`).
 - A resumed run has the saved crossings, up to the first that's refused. So one that was really played comes back whole, given the same round (`run.following`, `resumes_as_saved`).
+- Noting a run in the logbook keeps exactly that run for its round, and changes no other round's (`Logbook.note`).
 - When the commentator says that a letter has now changed camels so many times, that's the letter and the true count of a slab in that crossing (`travel_note`, `busier_slab`). A journey that the replay follows has the true count too (`journey.starting_on`). Spelling the number is only tested.
 - A wild card's record is at least its number of caravans, and it has no word twice among its starts and orders (`wild_card.fixture`).
 - The way that the guide finds is a shortest one, and she finds one whenever it's within the record plus two (`Run.way_to_market`).
@@ -53,7 +55,8 @@ These are only tested:
 - What the twelve cards show, the rest of the commentary, the replay and its scribbles.
 - That drawing a wild card comes to an end. It tries random words until it has a good round. The tests make 40 draws, and `stet run slow/every_wild_card.stet` makes all 200,000 in about two minutes, so run that after changing the words or the draw.
 - That in each of the twelve record runs, some letter hitches a ride with a third caravan.
-- Clicks, drags, touch, keys, writing and reading the saves, and the fit on a phone.
+- Writing and reading the saves, and keeping two tabs in step.
+- Clicks, drags, touch, keys, and the fit at widths from 320 to 1400 pixels.
 
 ## The code
 
@@ -61,7 +64,7 @@ The page is all in site/src, with tests and styles beside the files that they be
 
 | Part | Files |
 |-|-|
-| The rules | words, field, solver (with its lemmas in proofs/), round, run, picks, medals |
+| The rules | words, field, solver (with its lemmas in proofs/), round, run, picks, medals, logbook |
 | The rounds | championship, wild_card, entry |
 | Patter and geometry | journey, commentary, teams, layout, footage, marker |
 | The state | game, saves, keys |

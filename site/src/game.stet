@@ -14,16 +14,19 @@ const toss_milliseconds = 700.0
 // What the commentator is talking about.
 type Topic = play | undo | directions(crossings_left: Int) | lost
 
-pub var entered = saves.bookmark().entered
+pub var entered = saves.runs.last_played
 pub var fixture = @entered.fixture()
-pub var attempt = run.following(@fixture.round(), saves.bookmark().plan)
+pub var attempt = run.following(@fixture.round(), saves.runs.bookmark(@entered).plan)
 pub var picked = Picks()
 pub var toss: Toss? = none
-pub var was_guided = saves.bookmark().was_guided
+pub var was_guided = saves.runs.bookmark(@entered).was_guided
 var topic = Topic.play
 
 // The run that's being shown in place of the live picture.
 pub var replayed: Run? = none
+
+live bookmark = Bookmark { entered: @entered, plan: @attempt.plan, was_guided: @was_guided }
+live saved_bookmark = saves.runs.bookmark(@entered)
 
 pub live carried = @attempt.field()
 pub live orders = @attempt.round.orders
@@ -108,13 +111,15 @@ pub fn undo() {
   save()
 }
 
-// Choosing the round that's already under way doesn't throw its run away.
+// A run waits in the logbook until the player comes back to it, unless it's been won.
 pub fn open(chosen: Entry) {
   end_replay()
-  if chosen == @entered and not @is_won { return }
+  if @is_won { start_over() }
+  if chosen == @entered { return }
   @entered = chosen
   @fixture = chosen.fixture()
-  start_over()
+  resume(@saved_bookmark)
+  save()
 }
 
 pub fn open_next() { open(@entered.next(Random.below(wild_card.seed_count))) }
@@ -124,13 +129,24 @@ pub fn open_wild_card(caravans: CaravanCount) {
 }
 
 pub fn start_over() {
-  @attempt = Run(@fixture.round())
-  @was_guided = false
+  resume(Bookmark { entered: @entered })
+  save()
+}
+
+// Another tab may be playing this round too, and a move from a stale run would erase its crossings.
+task follow_other_tabs {
+  restart on @saved_bookmark
+
+  if @saved_bookmark != @bookmark and not saves.has_unsaved_run { resume(@saved_bookmark) }
+}
+
+fn resume(from: Bookmark) {
+  @attempt = run.following(@fixture.round(), from.plan)
+  @was_guided = from.was_guided
   @topic = :play
   @picked = Picks()
   toss_slabs.stop()
   @toss = none
-  save()
 }
 
 pub fn replay() {
@@ -143,9 +159,7 @@ pub fn replay_record() {
 
 pub fn end_replay() { @replayed = none }
 
-fn save() {
-  saves.set_bookmark(Bookmark { entered: @entered, plan: @attempt.plan, was_guided: @was_guided })
-}
+fn save() { saves.note(@bookmark) }
 
 pub fn prefers_stillness() -> Bool { Window.matches_media("(prefers-reduced-motion: reduce)") }
 

@@ -22,6 +22,9 @@ data Model {
   lined_up: List<Int> = [],
   had_help: Bool = false,
   cabinet: List<Int> = [0, 0],
+
+  // The other puzzle's `history` and `had_help`.
+  set_aside: (List<Text>, Bool) = ([], false),
 }
 
 fn Model.now(self) -> Text { @history.last() else @puzzle.start }
@@ -64,6 +67,10 @@ fn Model.cross(edit self, tab: BrowserTab) {
   @cabinet[Int(@puzzle)] = max(@cabinet[Int(@puzzle)], @medal())
 }
 
+fn Model.start_over(edit self) {
+  self = Model { ..self, history: [], lined_up: [], had_help: false }
+}
+
 // Takes a step on both the page and the model.
 fn Model.play(edit self, tab: BrowserTab, step: Step) {
   camels = @camels()
@@ -98,7 +105,7 @@ fn Model.play(edit self, tab: BrowserTab, step: Step) {
     }
     :start_over => {
       tab.click("Start over")
-      self = Model { puzzle: @puzzle, cabinet: @cabinet }
+      @start_over()
     }
     :reload => {
       tab.reload()
@@ -111,7 +118,16 @@ fn Model.play(edit self, tab: BrowserTab, step: Step) {
       }
 
       tab.click(css("#round-{puzzle.card}"))
-      if puzzle != @puzzle or @medal() > 0 { self = Model { puzzle, cabinet: @cabinet } }
+      if @medal() > 0 { @start_over() }
+      if puzzle == @puzzle { return }
+      (history, had_help) = @set_aside
+      self = Model {
+        puzzle,
+        history,
+        had_help,
+        cabinet: @cabinet,
+        set_aside: (@history, @had_help),
+      }
     }
   }
 }

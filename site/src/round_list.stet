@@ -4,6 +4,7 @@ import widgets/dialog
 import ./championship { Fixture, fixtures }
 import ./game
 import ./saves
+import ./wild_card
 
 pub view RoundList(on.close) {
   live medals = fixtures.filter_map(fixture => saves.medal_at(fixture.venue))
@@ -40,6 +41,18 @@ pub view RoundList(on.close) {
           }
         >
           <Icon name={icons.dices}/>"Draw {caravans} caravans"
+        </button>
+      }
+      for saved in saves.runs.begun.reversed() key saved.entered {
+        :wild_card(seed, caravans) = saved.entered else continue
+        <button
+          class="small unfinished"
+          on.click={
+            game.open(saved.entered)
+            on.close()
+          }
+        >
+          "Back to {wild_card.venue(seed, caravans)}"
         </button>
       }
     </div>

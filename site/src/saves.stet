@@ -1,18 +1,21 @@
 // What the browser keeps between visits.
 import json { Json }
 import storage
-import ./logbook { Bookmark }
+import ./entry { Entry }
+import ./logbook { Bookmark, Logbook }
 import ./medals { Medal }
 
 // The best medal that has been won at each venue.
 data Cabinet { best: Map<Text, Medal> = Map() }
 Cabinet is Json
 
-live bookmark_slot = storage.slot("dunes.bookmark", Bookmark {})
+live logbook_slot = storage.slot("dunes.bookmark", Logbook {})
 live cabinet_slot = storage.slot("dunes.cabinet", Cabinet {})
 
-pub fn bookmark() -> Bookmark { @bookmark_slot.value }
-pub fn set_bookmark(latest: Bookmark) { @bookmark_slot.set(latest) }
+pub live runs = @logbook_slot.value
+pub live has_unsaved_run = @logbook_slot.has_failed
+
+pub fn note(latest: Bookmark) { @logbook_slot.change(it => it.note(latest)) }
 
 pub fn medal_at(venue: Str) -> Medal? { @cabinet_slot.value.best.get(venue) }
 

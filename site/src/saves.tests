@@ -91,6 +91,69 @@ test "the guide's help in one tab counts in another" {
   expect first.has_text(css(".medal"), "Silver")
 }
 
+test "a wild card that was begun can be gone back to, until it's been won" {
+  tab = open_tab("/")
+  for _ in 0..2 {
+    tab.click("Rounds")
+    expect tab.count(css(".unfinished")) == 0
+    tab.click("Draw 3 caravans")
+  }
+
+  for key in ["g", "c"] { tab.press(key) }
+  (venue, left_as) = (tab.texts(css("#fixture"))[0].replace("Wild card · ", ""), slabs(tab))
+  open_round(tab, 12)
+  tab.reload()
+  tab.click("Rounds")
+  tab.click("Back to {venue}")
+  expect slabs(tab) == left_as and tab.texts(css("#crossings")) == ["1"]
+
+  for key in ["g", "c", "g", "c", "g", "c", "g", "c"] { tab.press(key) }
+  tab.click("Next round")
+  tab.click("Rounds")
+  expect tab.count(css(".unfinished")) == 0
+}
+
+test "a run that was saved as a lone bookmark is resumed, and kept" {
+  tab = open_tab("/")
+  tab.store(:local, "dunes.bookmark", json.encode(Bookmark {
+    entered: :championship(1),
+    plan: [between((1, 1), (2, 1))],
+  }))
+
+  tab.reload()
+  expect slabs(tab) == "BEAD TILE RACE"
+  open_round(tab, 1)
+  tab.reload()
+  open_round(tab, 2)
+  expect slabs(tab) == "BEAD TILE RACE"
+}
+
+test "a hidden tab keeps its picks through play in another round, but not through a win in its own" {
+  (idle, busy) = (open_tab("/"), open_tab("/"))
+  idle.press("g")
+  idle.hide()
+  open_round(busy, 2)
+  trade(busy, (1, 1), (2, 1))
+  idle.show()
+  expect idle.is_enabled("Cross")
+
+  idle.hide()
+  open_round(busy, 1)
+  win_first_round(busy)
+  idle.show()
+  idle.press("c")
+  expect idle.texts(css(".medal text")) == ["Silver", "2", "crossings"]
+}
+
+test "another tab's save doesn't take back a crossing that couldn't be saved" {
+  (first, second) = (open_tab("/"), open_tab("/"))
+  first.set_storage_full(true)
+  trade(first, (0, 0), (1, 0))
+  first.set_storage_full(false)
+  open_round(second, 2)
+  expect slabs(first) == "MALT SOLE ROPE"
+}
+
 type Move = cross | undo | ask_guide | start_over | change_round | reload
 data Turn { is_second_tab: Bool, move: Move }
 type Turns = List<Turn> where it.size <= 10

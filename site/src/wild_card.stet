@@ -17,8 +17,10 @@ pub fn fixture(seed: Seed, caravans: CaravanCount) -> Fixture {
   }
 
   sky = Sky.all[seed % Sky.all.size]
-  Fixture("Uncharted Dune {caravans}-{seed}", sky, draw(seed, caravans))
+  Fixture(venue(seed, caravans), sky, draw(seed, caravans))
 }
+
+pub fn venue(seed: Seed, caravans: CaravanCount) -> Text { "Uncharted Dune {caravans}-{seed}" }
 
 // A wild card takes at least a crossing for each caravan, and has no word twice.
 pub spec fn is_worth_playing(drawn: Round) -> Bool {
