@@ -154,6 +154,17 @@ test "another tab's save doesn't take back a crossing that couldn't be saved" {
   expect slabs(first) == "MALT SOLE ROPE"
 }
 
+test "a medal that couldn't be saved at first is saved with the next round" {
+  tab = open_tab("/")
+  tab.set_storage_full(true)
+  win_first_round(tab)
+  tab.set_storage_full(false)
+  open_round(tab, 2)
+  tab.reload()
+  tab.click("Rounds")
+  expect tab.is_visible("1 of 12 rounds won, 1 with gold")
+}
+
 type Move = cross | undo | ask_guide | start_over | change_round | reload
 data Turn { is_second_tab: Bool, move: Move }
 type Turns = List<Turn> where it.size <= 10
