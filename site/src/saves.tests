@@ -165,6 +165,29 @@ test "a medal that couldn't be saved at first is saved with the next round" {
   expect tab.is_visible("1 of 12 rounds won, 1 with gold")
 }
 
+test "once there's room again, any move saves all that the page shows" {
+  set_time_limit(120s)
+  (tab, other) = (open_tab("/"), open_tab("/"))
+  open_round(other, 2)
+  tab.set_storage_full(true)
+  win_first_round(tab)
+  if each(false, true) { tab.press("u") }
+  tab.set_storage_full(false)
+
+  other_wins = each(false, true)
+  if other_wins {
+    for key in ["g", "c", "g", "c", "g", "c"] { other.press(key) }
+  }
+
+  move = each("Undo", "Start over", "Rounds")
+  if move == "Rounds" { open_round(tab, 3) } else { tab.click(move) }
+  shown = slabs(tab)
+  tab.reload()
+  expect slabs(tab) == shown
+  tab.click("Rounds")
+  expect tab.texts(css(".won")).join(" ") == if other_wins { "Gold Silver" } else { "Gold" }
+}
+
 type Move = cross | undo | ask_guide | start_over | change_round | reload
 data Turn { is_second_tab: Bool, move: Move }
 type Turns = List<Turn> where it.size <= 10
