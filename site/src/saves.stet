@@ -15,7 +15,14 @@ live cabinet_slot = storage.slot("dunes.cabinet", Cabinet {})
 pub live runs = @logbook_slot.value
 pub live has_unsaved_run = @logbook_slot.has_failed
 
-pub fn note(latest: Bookmark) { @logbook_slot.change(it => it.note(latest)) }
+pub fn note(latest: Bookmark) {
+  @logbook_slot.change(it => it.note(latest))
+
+  // A slot holds on to a medal that it couldn't store, but only tries again at its next change.
+  if @cabinet_slot.has_failed {
+    @cabinet_slot.change(_ => {})
+  }
+}
 
 pub fn medal_at(venue: Str) -> Medal? { @cabinet_slot.value.best.get(venue) }
 

@@ -165,7 +165,7 @@ test "a medal that couldn't be saved at first is saved with the next round" {
   expect tab.is_visible("1 of 12 rounds won, 1 with gold")
 }
 
-test "once there's room again, any move saves all that the page shows" {
+test "once there's room again, any move saves all that the page shows, or it says that it can't" {
   set_time_limit(120s)
   (tab, other) = (open_tab("/"), open_tab("/"))
   open_round(other, 2)
@@ -181,11 +181,14 @@ test "once there's room again, any move saves all that the page shows" {
 
   move = each("Undo", "Start over", "Rounds")
   if move == "Rounds" { open_round(tab, 3) } else { tab.click(move) }
-  shown = slabs(tab)
+
+  // A slot that has missed another tab's save won't write over it, and the player is told so.
+  expect tab.has_text(css("body"), "couldn't be saved") == other_wins
+  saved = slabs(if other_wins { other } else { tab })
   tab.reload()
-  expect slabs(tab) == shown
+  expect slabs(tab) == saved
   tab.click("Rounds")
-  expect tab.texts(css(".won")).join(" ") == if other_wins { "Gold Silver" } else { "Gold" }
+  expect tab.texts(css(".won")).join(" ") == if other_wins { "Silver" } else { "Gold" }
 }
 
 type Move = cross | undo | ask_guide | start_over | change_round | reload
