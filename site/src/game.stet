@@ -137,7 +137,7 @@ pub fn start_over() {
 task follow_other_tabs {
   restart on @saved_bookmark
 
-  if @saved_bookmark != @bookmark and not saves.has_unsaved_run { resume(@saved_bookmark) }
+  if @saved_bookmark != @bookmark { resume(@saved_bookmark) }
 }
 
 fn resume(from: Bookmark) {

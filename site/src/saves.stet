@@ -13,7 +13,6 @@ live logbook_slot = storage.slot("dunes.bookmark", Logbook {})
 live cabinet_slot = storage.slot("dunes.cabinet", Cabinet {})
 
 pub live runs = @logbook_slot.value
-pub live has_unsaved_run = @logbook_slot.has_failed
 
 pub fn note(latest: Bookmark) {
   @logbook_slot.change(it => it.note(latest))
