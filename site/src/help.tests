@@ -23,3 +23,12 @@ test "the handbook has the rules and the keys, which do nothing while it's open"
   tab.click("Close")
   expect tab.count(css("dialog")) == 0 and tab.is_disabled("Cross")
 }
+
+test "the rules say where a phone shows the orders, since it has no stalls" {
+  tab = open_tab("/")
+  tab.resize(390, 800)
+  expect tab.bounding_boxes(css(".wanted")).all(letter => letter.x + letter.width <= 0.0)
+  expect tab.texts(css(".strip li b")).first() == "SALT → MALT"
+  tab.click("How to play")
+  expect tab.has_text(css("dialog"), "after its arrow in the score strip")
+}
