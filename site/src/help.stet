@@ -42,7 +42,7 @@ view Rules() {
   <ol>
     <li>
       <b>"Fill every order. "</b>
-      "Each caravan has to reach market as the word on the stall of its own color. A letter turns gold when it's in the right place."
+      "Each caravan has to reach market as the word after its arrow in the score strip. A wide screen also shows that on the stall of its color. A letter turns gold when it's in the right place."
     </li>
     <li>
       <b>"Line up two camels. "</b>
