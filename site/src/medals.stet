@@ -23,6 +23,10 @@ pub fn best(held: Medal?, latest: Medal) -> Medal {
   claim result == latest or result == held
   claim Int(result) >= Int(latest) and Int(result) >= Int(held else latest)
 
+  // This says it by name, so it doesn't rely on the order of the table's rows.
+  claim (result == :gold) == (latest == :gold or held == :gold)
+  claim if latest == :silver or held == :silver { result != :bronze }
+
   if held is some(medal) and Int(medal) > Int(latest) { medal } else { latest }
 }
 
