@@ -9,9 +9,18 @@ It's a page of HTML and SVG, written in Stet. Stet's pages are experimental, and
     stet prove          # proves the claims
     stet release        # writes the site to site/dist
 
+## Questions for the owner
+
+The spec doesn't settle these.
+
+- **Should a player who has seen the answer still win gold?** They can, by following the guide and starting over, or by watching the record run and then undoing or starting over. The alternative is to remember the help for good, so that one hint puts that round's gold out of reach.
+- **Should Start over ask first?** It sits beside Undo, and erases the run at one click. It could ask, or be something that Undo takes back.
+- **Should two fingers slide two caravans at once?** Now the second finger takes over, and the first caravan stops.
+- **Do the saves have to outlast a crash?** A browser that's killed can lose its last minute of them. Stet's `:unsent` storage wouldn't, but the existing saves would have to be moved there.
+
 ## How to play
 
-Click a camel in each of two caravans, or drag the caravans along their routes. The preview shows what they'd become, and **Cross** makes the trade. On a keyboard, 1 to 4 choose a caravan, the arrows slide it and C crosses.
+Click a camel in each of two caravans, or drag the caravans along their routes. The preview shows what they'd become, and **Cross** makes the trade. On a keyboard, 1 to 4 choose a caravan, the arrows slide it and C crosses. Only the arrows repeat when they're held.
 
 - There are twelve rounds, and wild cards that are drawn at random. All are open from the start.
 - Equal the record for gold, come within two for silver, or just finish for bronze. Undo is free. Trading a letter for the same letter is allowed, and counts.
@@ -19,6 +28,7 @@ Click a camel in each of two caravans, or drag the caravans along their routes. 
 - **Slow replay** scribbles the routes over your run, and follows whichever letter you choose.
 - The browser keeps your best medal for each of the twelve rounds, and one run for each round that you've begun, with any help from the guide. A run goes when you start it over, or move on after winning it. Unfinished wild cards are listed under **Rounds**.
 - Tabs that show the same round share its run. The page opens at the round that you played last, in any tab.
+- If the browser refuses a save, the page says so, and tries again at each move. If another tab has saved meanwhile, that save stands, and this tab may not save again until it's reloaded.
 - A phone doesn't show the market's stalls. The orders are in the score strip.
 
 ## The rules, and what's proved
