@@ -1,7 +1,6 @@
 // What the browser keeps between visits.
 import json { Json }
 import storage
-import ./entry { Entry }
 import ./logbook { Bookmark, Logbook }
 import ./medals { Medal }
 
