@@ -9,26 +9,21 @@ It's a page of HTML and SVG, written in Stet. Stet's pages are experimental, and
     stet prove          # proves the claims
     stet release        # writes the site to site/dist
 
-## Questions for the owner
-
-The spec doesn't settle these.
-
-- **Should a player who has seen the answer still win gold?** They can, by following the guide and starting over, or by watching the record run and then undoing or starting over. The alternative is to remember the help for good, so that one hint puts that round's gold out of reach.
-- **Should Start over ask first?** It sits beside Undo, and erases the run at one click. It could ask, or be something that Undo takes back.
-- **Should two fingers slide two caravans at once?** Now the second finger takes over, and the first caravan stops.
-- **Do the saves have to outlast a crash?** A browser that's killed can lose its last minute of them. Stet's `:unsent` storage wouldn't, but the existing saves would have to be moved there.
-
 ## How to play
 
-Click a camel in each of two caravans, or drag the caravans along their routes. The preview shows what they'd become, and **Cross** makes the trade. On a keyboard, 1 to 4 choose a caravan, the arrows slide it and C crosses. Only the arrows repeat when they're held.
+Click a camel in each of two caravans, or drag the caravans along their routes. One finger slides one caravan at a time. The preview shows what they'd become, and **Cross** makes the trade. On a keyboard, 1 to 4 choose a caravan, the arrows slide it and C crosses. Only the arrows repeat when they're held.
 
 - There are twelve rounds, and wild cards that are drawn at random. All are open from the start.
 - Equal the record for gold, come within two for silver, or just finish for bronze. Undo is free. Trading a letter for the same letter is allowed, and counts.
 - **Ask the guide** lines up a best next crossing, and that run can then win silver at most. If you're further from market than the record plus two, she only says so.
+- Someone who has seen the answer may still win gold. The guide's help belongs to one run, Start over begins a clean one, and watching the record run costs nothing.
+- **Start over** acts at once, and the page then offers the erased run back. **Undo** brings it back exactly as it was, with its crossings, any help from the guide and any win, and saves it again. That never earns it a better medal, and never overwrites a newer run, in this round or another.
+- The offer ends when it's used, when the fresh run gets a crossing or the guide's help in any tab, or when the tab that made it opens another round or is reloaded. Start over on a run with no crossings makes no new offer, and leaves a standing one alone. Moving on from a win makes none either, even to play the same round again.
 - **Slow replay** scribbles the routes over your run, and follows whichever letter you choose.
 - The browser keeps your best medal for each of the twelve rounds, and one run for each round that you've begun, with any help from the guide. A run goes when you start it over, or move on after winning it. Unfinished wild cards are listed under **Rounds**.
 - Tabs that show the same round share its run. The page opens at the round that you played last, in any tab.
 - If the browser refuses a save, the page says so, and tries again at each move. If another tab has saved meanwhile, that save stands, and this tab may not save again until it's reloaded.
+- Saves needn't outlast a killed browser, which can lose its last minute of them.
 - A phone doesn't show the market's stalls. The orders are in the score strip.
 
 ## The rules, and what's proved
