@@ -40,3 +40,14 @@ test "a double click on the last Cross doesn't skip the medal" {
   tab.double_click("Cross")
   expect tab.has_text(css(".medal"), "Gold")
 }
+
+test "watching the record run doesn't cost the gold" {
+  tab = open_tab("/")
+  trade(tab, (0, 2), (1, 2))
+  win_first_round(tab)
+  tab.click("Watch the record run")
+  tab.click("Back to live")
+  for _ in 0..3 { tab.click("Undo") }
+  win_first_round(tab)
+  expect tab.has_text(css(".medal"), "Gold")
+}

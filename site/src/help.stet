@@ -58,7 +58,7 @@ view Rules() {
     </li>
     <li>
       <b>"Match the record, "</b>
-      "which is the fewest crossings possible. Do it without the guide for gold. Silver is for coming within two, and bronze for getting there at all. Undo is free."
+      "which is the fewest crossings possible. Do it without the guide for gold. Silver is for coming within two, and bronze for getting there at all. Undo is free. The guide's help belongs to one run, so starting over puts gold back in reach."
     </li>
   </ol>
 }

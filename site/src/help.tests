@@ -32,3 +32,9 @@ test "the rules say where a phone shows the orders, since it has no stalls" {
   tab.click("How to play")
   expect tab.has_text(css("dialog"), "after its arrow in the score strip")
 }
+
+test "the rules say that gold can still be won after the guide has helped" {
+  tab = open_tab("/")
+  tab.click("How to play")
+  expect tab.has_text(css("dialog"), "starting over puts gold back in reach")
+}
