@@ -13,6 +13,8 @@ pub data Bookmark {
 
 pub Bookmark is Json
 
+pub fn Bookmark.is_begun(self) -> Bool { @was_guided or not @plan.is_empty() }
+
 // A round that hasn't been begun has no bookmark here, so drawing wild cards doesn't fill it up.
 pub data Logbook { last_played: Entry = :championship(0), begun: List<Bookmark> = [] }
 
@@ -38,5 +40,49 @@ pub fn Logbook.note(edit self, latest: Bookmark) {
 
   @last_played = latest.entered
   @begun.retain(saved => saved.entered != latest.entered)
-  if latest.was_guided or not latest.plan.is_empty() { @begun.push(latest) }
+  if latest.is_begun() { @begun.push(latest) }
+}
+
+// Gives a round a clean run, and returns the one that it had.
+pub fn Logbook.erase(edit self, entered: Entry) -> Bookmark {
+  claim result == (old self).bookmark(entered) and @bookmark(entered) == Bookmark { entered }
+  claim every other: Entry {
+    if other != entered { @bookmark(other) == (old self).bookmark(other) }
+  }
+
+  erased = @bookmark(entered)
+  @note(Bookmark { entered })
+  erased
+}
+
+// Returns false if the erased run's round has been begun again.
+pub fn Logbook.bring_back(edit self, erased: Bookmark) -> Bool {
+  spec fresh = (old self).bookmark(erased.entered)
+  claim result == (fresh.plan.is_empty() and not fresh.was_guided)
+  claim if result { @bookmark(erased.entered) == erased } else { identical(self, old self) }
+
+  // It never costs a player a newer run, in this round or another.
+  claim every entered: Entry {
+    newer = (old self).bookmark(entered)
+    if newer != Bookmark { entered } { @bookmark(entered) == newer }
+  }
+
+  if @bookmark(erased.entered).is_begun() { return false }
+  @note(erased)
+  true
+}
+
+// Erasing a run and bringing it back leaves every round with the crossings and the help that it
+// had.
+pub proof fn erased_run_comes_back(runs: Logbook, entered: Entry) {
+  claim every round: Entry {
+    erased_and_brought_back(runs, entered).bookmark(round) == runs.bookmark(round)
+  }
+}
+
+// A claim can't call those two itself, since they edit.
+fn erased_and_brought_back(take runs: Logbook, entered: Entry) -> Logbook {
+  erased = runs.erase(entered)
+  _ = runs.bring_back(erased)
+  runs
 }

@@ -9,3 +9,18 @@ test "the text that either version of the page saved is read as the same run" {
   expect saved.bookmark(saved.last_played)
     == Bookmark { entered: :championship(1), plan: [between((1, 1), (2, 1))], was_guided: true }
 }
+
+test "an erased run comes back, unless its round has a newer one" {
+  first = Bookmark { plan: [between((0, 0), (1, 0))], was_guided: true }
+  (newer, comes_back) = each(
+    (Bookmark {}, true),
+    (Bookmark { entered: :championship(1), was_guided: true }, true),
+    (Bookmark { was_guided: true }, false),
+    (Bookmark { plan: [between((1, 1), (2, 1))] }, false),
+  )
+  var runs = Logbook { begun: [first] }
+  expect runs.erase(first.entered) == first and runs.begun == []
+  runs.note(newer)
+  expect runs.bring_back(first) == comes_back
+  expect runs.bookmark(first.entered) == if comes_back { first } else { newer }
+}
