@@ -30,6 +30,11 @@ pub fn lost(range: Int) -> Text {
     + " and she advises undoing a few."
 }
 
+pub fn comeback(crossings: Int) -> Text {
+  "The stewards have overruled the restart! The run is back, just as it stood after"
+    + " {crossings.with_noun("crossing", "crossings")}."
+}
+
 pub fn summing_up(attempt: Run, slab: Journey) -> Text {
   letter = Char(attempt.round.start.letter(slab.origin()))
   "Just look at the route of that {letter}: from {slab.camels.map(title).join(" to ")}."

@@ -43,17 +43,15 @@ view Result(medal: Medal) {
 }
 
 view Tools() {
-  live is_at_start = game.attempt.plan.is_empty()
-
   <div class="row tools">
-    <button class="ghost small" disabled={@is_at_start} on.click={game.undo()}>
+    <button class="ghost small" disabled={not game.can_undo} on.click={game.undo()}>
       <Icon name={icons.undo_2}/>"Undo"
     </button>
     <button class="ghost small" on.click={game.start_over()}>
       <Icon name={icons.rotate_ccw}/>"Start over"
     </button>
     if not game.is_won {
-      <button class="ghost small" disabled={@is_at_start} on.click={game.replay()}>
+      <button class="ghost small" disabled={game.attempt.plan.is_empty()} on.click={game.replay()}>
         <Icon name={icons.clapperboard}/>"Slow replay"
       </button>
       <button
@@ -80,6 +78,11 @@ fn verdict(medal: Medal) -> Text {
 }
 
 fn prompt() -> Text {
+  if game.offer is some(erased) and game.picked.camels.is_empty() {
+    crossings = erased.plan.size.with_noun("crossing", "crossings")
+    return "You've started over. Undo will bring back your run of {crossings}."
+  }
+
   is_first_move = game.entered == :championship(0) and game.attempt.plan.is_empty()
   if is_first_move and game.picked.camels.is_empty() {
     return "The market wants MALT. Pick the S of SALT and the M of MOLE, and cross them."

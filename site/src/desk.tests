@@ -1,5 +1,7 @@
 import test_tabs { css, open_tab, wait }
-import ./helpers { pick, remark, slabs, spot, trade }
+import ./helpers {
+  make_six_of_seven_crossings, open_round, pick, remark, slabs, spot, trade, win_first_round,
+}
 
 with test_tabs
 
@@ -130,4 +132,99 @@ test "the first round suggests its first crossing, and no more" {
   expect tab.has_text(css(".prompt"), "Pick the S of SALT and the M of MOLE")
   trade(tab, (0, 0), (1, 0))
   expect tab.has_text(css(".prompt"), "Pick a camel, then one from another caravan")
+}
+
+test "Undo brings back the run that Start over erased, and saves it again" {
+  tab = open_tab("/")
+  make_six_of_seven_crossings(tab)
+  plays = tab.texts(css("li.play"))
+  tab.click("Start over")
+  expect slabs(tab) == "PALM WIND EAST HEAT" and tab.texts(css("#crossings")) == ["0"]
+  expect tab.is_visible("You've started over. Undo will bring back your run of 6 crossings.")
+  expect tab.is_enabled("Undo") and tab.is_disabled("Slow replay")
+
+  tab.click("Undo")
+  expect remark(tab).ends_with("The run is back, just as it stood after 6 crossings.")
+  if each(false, true) { tab.reload() }
+  expect slabs(tab) == "TAME WIND PATH SEAL" and tab.texts(css("#crossings")) == ["6"]
+  expect tab.texts(css("li.play")) == plays and plays.size == 6
+  trade(tab, (0, 1), (1, 1))
+  expect tab.texts(css(".medal text")) == ["Gold", "7", "crossings"]
+}
+
+test "a run comes back with the guide's help and its win, even after a second Start over" {
+  tab = open_tab("/")
+  for label in ["Ask the guide", "Cross", "Start over", "Start over"] { tab.click(label) }
+  tab.press("u")
+  expect slabs(tab) == "MALT SOLE ROPE" and tab.texts(css("#crossings")) == ["1"]
+
+  verdict = "Silver! Home in 2 crossings, which equals the record, with the guide's help."
+  trade(tab, (1, 0), (2, 2))
+  expect tab.is_visible(verdict)
+  tab.click("Start over")
+  expect not tab.is_visible(verdict)
+  tab.click("Undo")
+  expect tab.is_visible(verdict)
+  tab.click("Rounds")
+  expect tab.texts(css(".won")) == ["Silver"]
+}
+
+test "once a run is back, Undo takes back its crossings" {
+  tab = open_tab("/")
+  trade(tab, (0, 0), (1, 0))
+  tab.click("Start over")
+  tab.click("Undo")
+  expect slabs(tab) == "MALT SOLE ROPE" and tab.texts(css("#crossings")) == ["1"]
+  tab.click("Undo")
+  expect slabs(tab) == "SALT MOLE ROPE" and tab.texts(css("#crossings")) == ["0"]
+  expect tab.is_disabled("Undo")
+}
+
+test "a crossing in any tab ends the offer of the erased run" {
+  tab = open_tab("/")
+  trade(tab, (0, 0), (1, 0))
+  tab.click("Start over")
+  trade(if each(false, true) { open_tab("/") } else { tab }, (1, 1), (2, 1))
+  tab.click("Undo")
+  expect slabs(tab) == "SALT MOLE ROPE" and tab.texts(css("#crossings")) == ["0"]
+  expect tab.is_disabled("Undo")
+}
+
+test "the guide's help in any tab ends the offer, and erasing just her help makes none" {
+  tab = open_tab("/")
+  trade(tab, (0, 0), (1, 0))
+  tab.click("Start over")
+  asker = if each(false, true) { open_tab("/") } else { tab }
+  asker.click("Ask the guide")
+  expect tab.is_disabled("Undo")
+  tab.click("Start over")
+  expect tab.is_disabled("Undo") and not tab.has_text(css(".prompt"), "Undo will bring back")
+}
+
+test "another round or a reload ends the offer, and the fresh run can win gold" {
+  tab = open_tab("/")
+  for label in ["Ask the guide", "Cross", "Start over"] { tab.click(label) }
+  if each(false, true) {
+    tab.reload()
+  } else {
+    open_round(tab, 2)
+    expect tab.is_disabled("Undo")
+    open_round(tab, 1)
+  }
+
+  expect tab.texts(css("#crossings")) == ["0"] and tab.is_disabled("Undo")
+  win_first_round(tab)
+  expect tab.has_text(css(".medal"), "Gold")
+}
+
+test "choosing the same round keeps an offer, but doesn't make one of a win" {
+  tab = open_tab("/")
+  win_first_round(tab)
+  tab.click("Start over")
+  pick(tab, (2, 0))
+  open_round(tab, 1)
+  tab.click("Undo")
+  expect tab.has_text(css(".medal"), "Gold")
+  open_round(tab, 1)
+  expect slabs(tab) == "SALT MOLE ROPE" and tab.is_disabled("Undo")
 }

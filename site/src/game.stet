@@ -12,7 +12,7 @@ import ./wild_card { CaravanCount }
 const toss_milliseconds = 700.0
 
 // What the commentator is talking about.
-type Topic = play | undo | directions(crossings_left: Int) | lost
+type Topic = play | undo | comeback | directions(crossings_left: Int) | lost
 
 pub var entered = saves.runs.last_played
 pub var fixture = @entered.fixture()
@@ -21,6 +21,9 @@ pub var picked = Picks()
 pub var toss: Toss? = none
 pub var was_guided = saves.runs.bookmark(@entered).was_guided
 var topic = Topic.play
+
+// The run that Start over erased, for as long as Undo will bring it back.
+pub var offer: Bookmark? = none
 
 // The run that's being shown in place of the live picture.
 pub var replayed: Run? = none
@@ -32,6 +35,7 @@ pub live carried = @attempt.field()
 pub live orders = @attempt.round.orders
 pub live is_won = @attempt.is_won()
 pub live can_cross = @picked.crossing() is some(crossing) and @carried.allows(crossing)
+pub live can_undo = @offer is not none or not @attempt.plan.is_empty()
 pub live medal = @attempt.medal(@was_guided)
 
 pub live partners: List<Camel> = if @picked.camels is [camel] {
@@ -42,6 +46,7 @@ pub live partners: List<Camel> = if @picked.camels is [camel] {
 
 pub live remark: Text = match @topic {
   :undo => "The stewards have had a look, and that crossing is struck from the score."
+  :comeback => commentary.comeback(@attempt.plan.size)
   :directions(crossings_left) => commentary.directions(crossings_left)
   :lost => commentary.lost(@attempt.guide_range())
   :play if @attempt.plan.is_empty() => commentary.welcome(@fixture.venue, @attempt.round)
@@ -57,6 +62,9 @@ tested claim if @is_won { @picked.camels.is_empty() }
 
 // While the guide's directions stand, her crossing can be made, and her help has been noted.
 tested claim if @topic is :directions(_) { @can_cross and @was_guided }
+
+// An offer is of a run in this round, and stands only until the fresh run is begun.
+tested claim if @offer is some(erased) { erased.entered == @entered and not @bookmark.is_begun() }
 
 pub fn pick(camel: Camel) {
   if @is_won { return }
@@ -104,6 +112,17 @@ pub fn cross() {
 }
 
 pub fn undo() {
+  if @offer is some(erased) { bring_back(erased) } else { undo_crossing() }
+}
+
+fn bring_back(erased: Bookmark) {
+  @offer = none
+  if not saves.bring_back(erased) { return }
+  resume(erased)
+  @topic = :comeback
+}
+
+fn undo_crossing() {
   crossing = @attempt.undo() else return
   @topic = :undo
   @picked = Picks()
@@ -114,7 +133,7 @@ pub fn undo() {
 // A run waits in the logbook until the player comes back to it, unless it's been won.
 pub fn open(chosen: Entry) {
   end_replay()
-  if @is_won { start_over() }
+  if @is_won { _ = erase_run() }
   if chosen == @entered { return }
   @entered = chosen
   @fixture = chosen.fixture()
@@ -129,15 +148,27 @@ pub fn open_wild_card(caravans: CaravanCount) {
 }
 
 pub fn start_over() {
+  erased = erase_run()
+
+  // The second click of a double click erases nothing, so it leaves the first one's offer.
+  if erased.is_begun() {
+    @offer = if erased.plan.is_empty() { none } else { erased }
+  }
+}
+
+fn erase_run() -> Bookmark {
   resume(Bookmark { entered: @entered })
-  save()
+  saves.erase(@entered)
 }
 
 // Another tab may be playing this round too, and a move from a stale run would erase its crossings.
 task follow_other_tabs {
   restart on @saved_bookmark
 
-  if @saved_bookmark != @bookmark { resume(@saved_bookmark) }
+  if @saved_bookmark != @bookmark {
+    @offer = none
+    resume(@saved_bookmark)
+  }
 }
 
 fn resume(from: Bookmark) {
@@ -159,7 +190,11 @@ pub fn replay_record() {
 
 pub fn end_replay() { @replayed = none }
 
-fn save() { saves.note(@bookmark) }
+// Saves a move or a change of round, either of which ends an offer.
+fn save() {
+  @offer = none
+  saves.note(@bookmark)
+}
 
 pub fn prefers_stillness() -> Bool { Window.matches_media("(prefers-reduced-motion: reduce)") }
 

@@ -25,6 +25,9 @@ data Model {
 
   // The other puzzle's `history` and `had_help`.
   set_aside: (List<Text>, Bool) = ([], false),
+
+  // The same of the run that Start over erased, while Undo can bring it back.
+  erased: (List<Text>, Bool)? = none,
 }
 
 fn Model.now(self) -> Text { @history.last() else @puzzle.start }
@@ -63,6 +66,7 @@ fn Model.cross(edit self, tab: BrowserTab) {
   [a, b] = @lined_up else return
   if not @can_trade(a, b) { return }
   @history.push(@swapped(a, b))
+  @erased = none
   @lined_up = []
   @cabinet[Int(@puzzle)] = max(@cabinet[Int(@puzzle)], @medal())
 }
@@ -101,14 +105,20 @@ fn Model.play(edit self, tab: BrowserTab, step: Step) {
     }
     :undo => {
       tab.press("u")
-      if @history.pop() is not none { @lined_up = [] }
+      if @erased is some((history, had_help)) {
+        self = Model { ..self, history, had_help, lined_up: [], erased: none }
+      } else if @history.pop() is not none {
+        @lined_up = []
+      }
     }
     :start_over => {
       tab.click("Start over")
+      if not @history.is_empty() { @erased = (@history, @had_help) }
       @start_over()
     }
     :reload => {
       tab.reload()
+      @erased = none
       @lined_up = []
     }
     :open(puzzle) => {
@@ -136,6 +146,7 @@ fn Model.expect_shown(self, tab: BrowserTab) {
   expect slabs(tab) == @now()
   expect tab.texts(css("#crossings, #record")) == ["{@history.size}", "{@puzzle.record}"]
   expect (tab.texts(css(".medal text")).first() else "") == medal_names[@medal()]
+  expect tab.is_disabled("Undo") == (@history.is_empty() and @erased is none)
   if @medal() > 0 { return }
 
   expect_marked(tab, "[aria-pressed=true]", @lined_up)
@@ -185,4 +196,19 @@ test "the page agrees with the model through wins, and steps that follow them" w
   afterward = each(Step.cross, :follow_guide, :undo, :start_over, :reload, :open(:small))
   model = compare(to_market + [afterward, :open(:large)] + to_market + [afterward, :open(:small)])
   expect model.cabinet == [2, 2]
+}
+
+test "the page agrees with the model whatever comes between Start over and Undo" with test_tabs {
+  set_time_limit(120s)
+  played = List.filled(each(1, 2), Step.follow_guide)
+  between = each(
+    Step.click(0),
+    :trade(0),
+    :follow_guide,
+    :start_over,
+    :reload,
+    :open(:small),
+    :open(:large),
+  )
+  _ = compare(played + [:start_over, between, :undo, :reload, :undo])
 }

@@ -41,3 +41,18 @@ pub fn open_round(tab: BrowserTab, number: Int) {
   tab.click("Rounds")
   tab.click(css("#round-{number}"))
 }
+
+// Plays round 11 as far as TAME WIND PATH SEAL, where trading the A for the I equals the record.
+pub fn make_six_of_seven_crossings(tab: BrowserTab) {
+  open_round(tab, 11)
+  for (first, second) in [
+    ((0, 3), (2, 0)),
+    ((0, 0), (3, 3)),
+    ((0, 2), (3, 3)),
+    ((2, 3), (3, 0)),
+    ((2, 2), (3, 0)),
+    ((0, 2), (2, 0)),
+  ] {
+    trade(tab, first, second)
+  }
+}

@@ -1,6 +1,7 @@
 // What the browser keeps between visits.
 import json { Json }
 import storage
+import ./entry { Entry }
 import ./logbook { Bookmark, Logbook }
 import ./medals { Medal }
 
@@ -15,8 +16,24 @@ pub live runs = @logbook_slot.value
 
 pub fn note(latest: Bookmark) {
   @logbook_slot.change(it => it.note(latest))
+  retry_medals()
+}
 
-  // A slot holds on to a medal that it couldn't store, but only tries again at its next change.
+// These two go by the newest save, which may be another tab's that this one hasn't heard of.
+pub fn erase(entered: Entry) -> Bookmark {
+  erased = @logbook_slot.change(it => it.erase(entered))
+  retry_medals()
+  erased
+}
+
+pub fn bring_back(erased: Bookmark) -> Bool {
+  is_back = @logbook_slot.change(it => it.bring_back(erased))
+  retry_medals()
+  is_back
+}
+
+// A slot holds on to a medal that it couldn't store, but only tries again at its next change.
+fn retry_medals() {
   if @cabinet_slot.has_failed {
     @cabinet_slot.change(_ => {})
   }

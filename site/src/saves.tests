@@ -191,6 +191,59 @@ test "once there's room again, any move saves all that the page shows, or it say
   expect tab.texts(css(".won")).join(" ") == if other_wins { "Silver" } else { "Gold" }
 }
 
+test "Undo doesn't put an erased run over a newer one that this tab hasn't heard of" {
+  (newer, first_round) = each(
+    (Bookmark { plan: [between((1, 0), (2, 0))] }, "SALT ROLE MOPE"),
+    (Bookmark { was_guided: true }, "SALT MOLE ROPE"),
+    (Bookmark { entered: :championship(1), plan: [between((1, 1), (2, 1))] }, "MALT SOLE ROPE"),
+  )
+  tab = open_tab("/")
+  trade(tab, (0, 0), (1, 0))
+  tab.click("Start over")
+  tab.store(:local, "dunes.bookmark", json.encode(Logbook { begun: [newer] }), is_heard: false)
+  tab.click("Undo")
+  expect slabs(tab) == first_round
+  saved = json.decode_saved<Logbook>(tab.stored(:local, "dunes.bookmark") else panic("no save"))
+  expect saved.bookmark(newer.entered) == newer
+}
+
+test "Undo brings back the run that was really erased, though this tab hadn't heard of it" {
+  tab = open_tab("/")
+  trade(tab, (0, 0), (1, 0))
+  helped = Bookmark { plan: [between((0, 0), (1, 0))], was_guided: true }
+  tab.store(:local, "dunes.bookmark", json.encode(Logbook { begun: [helped] }), is_heard: false)
+  tab.click("Start over")
+  tab.click("Undo")
+  trade(tab, (1, 0), (2, 2))
+  expect tab.has_text(css(".medal"), "Silver")
+}
+
+test "a hidden tab's offer ends at another tab's crossing, even if that's taken back" {
+  (idle, busy) = (open_tab("/"), open_tab("/"))
+  trade(idle, (0, 0), (1, 0))
+  idle.click("Start over")
+  idle.hide()
+  trade(busy, (1, 1), (2, 1))
+  busy.click(each("Undo", "Start over"))
+  idle.show()
+  expect idle.is_disabled("Undo")
+}
+
+test "a run that couldn't be saved can still be brought back" {
+  (tab, other) = (open_tab("/"), open_tab("/"))
+  tab.set_storage_full(true)
+  trade(tab, (0, 0), (1, 0))
+  if each(false, true) {
+    tab.set_storage_full(false)
+    open_round(other, 2)
+  }
+
+  tab.click("Start over")
+  expect slabs(tab) == "SALT MOLE ROPE"
+  tab.click("Undo")
+  expect slabs(tab) == "MALT SOLE ROPE"
+}
+
 type Move = cross | undo | ask_guide | start_over | change_round | reload
 data Turn { is_second_tab: Bool, move: Move }
 type Turns = List<Turn> where it.size <= 10
@@ -205,6 +258,9 @@ test "each round has one run, in every tab, which only play in that round change
   set_time_limit(120s)
   tabs = [open_tab("/"), open_tab("/")]
   var showing = [0, 0], crossings = [0, 0], had_help = [false, false]
+
+  // The crossings and the help that each tab's Undo would bring back.
+  var offers: List<(Int, Bool)?> = [none, none]
   for turn in turns {
     which = if turn.is_second_tab { 1 } else { 0 }
     (tab, round) = (tabs[which], showing[which])
@@ -215,7 +271,8 @@ test "each round has one run, in every tab, which only play in that round change
       }
       :undo => {
         tab.press("u")
-        crossings[round] = max(crossings[round] - 1, 0)
+        (crossings[round], had_help[round]) =
+          offers[which] else (max(crossings[round] - 1, 0), had_help[round])
       }
       :ask_guide => {
         tab.press("g")
@@ -223,21 +280,26 @@ test "each round has one run, in every tab, which only play in that round change
       }
       :start_over => {
         tab.click("Start over")
+        if crossings[round] > 0 { offers[which] = (crossings[round], had_help[round]) }
         crossings[round] = 0
         had_help[round] = false
       }
       :change_round => {
+        offers[which] = none
         showing[which] = 1 - round
         open_round(tab, showing[which] + 1)
       }
       :reload => {
         tab.reload()
+        offers[which] = none
         showing[which] = if tab.has_text(css("#fixture"), "Round 1 of") { 0 } else { 1 }
       }
     }
 
     for i, shown in showing {
       expect tabs[i].texts(css("#crossings")) == ["{crossings[shown]}"]
+      if crossings[shown] > 0 or had_help[shown] { offers[i] = none }
+      expect tabs[i].is_enabled("Undo") == (crossings[shown] > 0 or offers[i] is not none)
     }
   }
 
