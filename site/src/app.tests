@@ -1,5 +1,5 @@
-import test_tabs { css, open_tab, wait }
-import ./helpers { pick, slabs }
+import test_tabs { BoundingBox, BrowserTab, css, open_blank_tab, open_tab, wait }
+import ./helpers { open_round, pick, slabs }
 
 with test_tabs
 
@@ -49,6 +49,43 @@ test "at every width, the whole score shows and nothing spills sideways" {
   }
 
   expect too_narrow == []
+}
+
+fn open_on_phone(width: Int, height: Int) -> BrowserTab {
+  tab = open_blank_tab()
+  tab.add_touch_screen()
+  tab.set_reduced_motion(true)
+  tab.resize(width, height)
+  tab.visit("/")
+  tab
+}
+
+fn is_within(inner: BoundingBox, outer: BoundingBox) -> Bool {
+  inner.x >= outer.x
+    and inner.x + inner.width <= outer.x + outer.width
+    and inner.y >= outer.y
+    and inner.y + inner.height <= outer.y + outer.height
+}
+
+// Those of the selectors that match something that isn't wholly in the window.
+fn out_of_sight(tab: BrowserTab, width: Int, height: Int, selectors: [Text]) -> List<Text> {
+  window = BoundingBox { x: 0.0, y: 0.0, width: F64(width), height: F64(height) }
+  selectors.filter(part => not tab.bounding_boxes(css(part)).all(box => is_within(box, window)))
+}
+
+test "a phone on its side shows round 11's letters, score, preview, Cross and Undo together" {
+  (width, height) = each((844, 390), (667, 375))
+  tab = open_on_phone(width, height)
+  open_round(tab, 11)
+  pick(tab, (0, 3))
+  pick(tab, (2, 0))
+  wait(200ms)
+  expect slabs(tab) == "PALM WIND EAST HEAT" and tab.texts(css("#record")) == ["7"]
+  expect tab.texts(css(".strip li b"))
+    == ["PALM → TIME", "WIND → WAND", "EAST → PATH", "HEAT → SEAL"]
+  expect tab.texts(css(".preview b")) == ["PALE", "MAST"]
+  expect out_of_sight(tab, width, height, [".strip", ".slab", ".preview", ".desk button"]) == []
+  expect tab.bounding_box(css("html")).y == 0.0
 }
 
 test "random clicks, keys and reloads never break the page" {
