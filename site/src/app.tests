@@ -88,6 +88,73 @@ test "a phone on its side shows round 11's letters, score, preview, Cross and Un
   expect tab.bounding_box(css("html")).y == 0.0
 }
 
+const sideways_phones: List<(Int, Int)> = [
+  (667, 375), (667, 480), (736, 414), (759, 375), (760, 375), (800, 360), (844, 390), (956, 440),
+  (1100, 412),
+]
+
+test "on any phone on its side, all that's needed is in sight and big enough, at each stage of a run" {
+  set_time_limit(5m)
+  tab = open_on_phone(667, 375)
+  open_round(tab, each(3, 7))
+  won: List<Text> = ["g", "c", "g", "c", "g", "c"]
+  (presses, button) = each(
+    (List<Text>(), ""),
+    (["1", "left", "left", "left", "3"], ""),  // This slides two caravans as far apart as they go.
+    (won, ""),
+    (won, "Start over"),
+    (won, "Slow replay"),
+  )
+  for key in presses { tab.press(key) }
+  if button != "" { tab.click(button) }
+  wait(200ms)
+
+  var faults = List<Text>()
+  for (width, height) in sideways_phones {
+    tab.resize(width, height)
+    for fault in misfits(tab, width, height) { faults.push("{width} by {height}: {fault}") }
+  }
+
+  expect faults == []
+}
+
+fn misfits(tab: BrowserTab, width: Int, height: Int) -> List<Text> {
+  controls = ".previews p, .planning button, .tools button, .transport > *"
+  var faults = out_of_sight(tab, width, height, [".strip", ".stage", controls])
+  if tab.bounding_box(css("html")).y != 0.0 { faults.push("the page has scrolled") }
+  if tab.overflows_horizontally(css("html, .strip, .strip *, .desk, {controls}")) {
+    faults.push("something spills sideways")
+  }
+
+  (screen, desk) = (tab.bounding_box(css(".screen")), tab.bounding_box(css(".desk")))
+  letters = tab.bounding_boxes(css(".salt"))
+  if not letters.all(slab => is_within(slab, screen) and not slab.overlaps(desk)) {
+    faults.push("a letter is hidden")
+  }
+
+  if not tab.bounding_boxes(css(controls)).all(control => is_within(control, desk)) {
+    faults.push("a control is cut off")
+  }
+
+  // A slab is 21 pixels wide on an upright phone of 375, and a thumb needs 44.
+  if letters.any(slab => slab.width < 21.0) { faults.push("the letters are small") }
+  if tab.bounding_boxes(css(".reach, .desk .primary"))
+      .any(box => min(box.width, box.height) < 44.0) {
+    faults.push("something is hard to tap")
+  }
+
+  faults
+}
+
+test "upright phones and larger screens have the controls under the picture" {
+  tab = open_tab("/")
+  for (width, height) in [(375, 667), (390, 350), (768, 1024), (1024, 600), (1280, 800)] {
+    tab.resize(width, height)
+    (screen, desk) = (tab.bounding_box(css(".screen")), tab.bounding_box(css(".desk")))
+    expect desk.y >= screen.y + screen.height and desk.width == screen.width
+  }
+}
+
 test "random clicks, keys and reloads never break the page" {
   set_time_limit(5m)
   tab = open_tab("/")
