@@ -24,7 +24,8 @@ Click a camel in each of two caravans, or drag the caravans along their routes. 
 - Tabs that show the same round share its run. The page opens at the round that you played last, in any tab.
 - If the browser refuses a save, the page says so, and tries again at each move. If another tab has saved meanwhile, that save stands, and this tab may not save again until it's reloaded.
 - Saves needn't outlast a killed browser, which can lose its last minute of them.
-- A phone doesn't show the market's stalls. The orders are in the score strip.
+- An upright phone doesn't show the market's stalls. The orders are in the score strip.
+- A phone on its side has the controls beside the picture. From 667 by 375 up, the score strip, the whole picture, the preview, Cross and Undo, or a replay's slider, are on the screen together, and the commentary is a scroll away. That layout is for windows from 640 to 1099 pixels wide and at most 500 high.
 
 ## The rules, and what's proved
 

@@ -84,5 +84,14 @@ button:not(.primary, .ghost, .plain, [role="tab"], [aria-pressed="true"]) {
   background: var(--panel);
 }
 
+/* A phone on its side has the desk beside the picture, under a slim header and score strip. */
+@media (640px <= width < 1100px) and (height <= 500px) {
+  .arena { display: grid; grid-template-columns: 74% 26% }
+  .stage { width: 100%; max-height: max(240px, 100dvh - 66px); margin-left: 0 }
+
+  /* The desk takes the picture's height, so if it has to scroll, the picture stays in sight. */
+  .desk { contain: size; overflow-y: auto; gap: 4px; padding: 6px; border-radius: 0 }
+}
+
 dialog.wide-dialog { width: min(52rem, 100vw - 16px); max-width: none; background: var(--panel) }
 .wide-dialog > header { display: flex; align-items: start; justify-content: space-between }

@@ -24,3 +24,13 @@ main { display: grid; grid-template-columns: minmax(0, 1fr) 300px; gap: 16px; ou
   h1 { font-size: 1.3rem }
   main { gap: 8px }
 }
+
+/* A phone on its side. */
+@media (640px <= width < 1100px) and (height <= 500px) {
+  .page { padding-inline: 0 }
+  header { flex-wrap: nowrap; height: 32px; padding: 0 8px }
+  header button { height: 32px; min-height: 0 }
+  hgroup { display: block }
+  h1 { font-size: 0.85rem; line-height: 1.15 }
+  hgroup p { font-size: 0.75rem; line-height: 1.15 }
+}

@@ -59,7 +59,7 @@ view Page() {
 }
 
 view Live() {
-  <div>
+  <div class="arena">
     <ScoreStrip
       carried={game.carried}
       orders={game.orders}

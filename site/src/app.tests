@@ -90,7 +90,7 @@ test "a phone on its side shows round 11's letters, score, preview, Cross and Un
 
 const sideways_phones: List<(Int, Int)> = [
   (667, 375), (667, 480), (736, 414), (759, 375), (760, 375), (800, 360), (844, 390), (956, 440),
-  (1100, 412),
+  (1099, 412),
 ]
 
 test "on any phone on its side, all that's needed is in sight and big enough, at each stage of a run" {
@@ -148,7 +148,9 @@ fn misfits(tab: BrowserTab, width: Int, height: Int) -> List<Text> {
 
 test "upright phones and larger screens have the controls under the picture" {
   tab = open_tab("/")
-  for (width, height) in [(375, 667), (390, 350), (768, 1024), (1024, 600), (1280, 800)] {
+  for (width, height) in [
+    (375, 667), (390, 350), (768, 1024), (1024, 600), (1100, 480), (1280, 800),
+  ] {
     tab.resize(width, height)
     (screen, desk) = (tab.bounding_box(css(".screen")), tab.bounding_box(css(".desk")))
     expect desk.y >= screen.y + screen.height and desk.width == screen.width

@@ -27,3 +27,13 @@
 @media (width < 760px) {
   .caption { top: 0; left: 0; padding-block: 0; font-size: 0.66rem; transform: none }
 }
+
+/* A phone on its side. */
+@media (640px <= width < 1100px) and (height <= 500px) {
+  .caption { top: 0; left: 0; padding-block: 0; font-size: 0.66rem; transform: none }
+  .desk { align-content: start }
+  .transport { gap: 4px }
+  .transport input { flex-basis: 100%; min-width: 0 }
+  .transport button { flex: 1 }
+  .follow span { width: 100%; margin: 0 }
+}

@@ -57,7 +57,7 @@ pub view Replay(attempt: Run, on.close) {
     @is_playing = false
   }
 
-  <div>
+  <div class="arena">
     <ScoreStrip
       carried={@frame.scene.field}
       orders={attempt.round.orders}

@@ -40,3 +40,13 @@ dd { margin: 0; font-size: 1.45rem; font-weight: 800; line-height: 1.05 }
   dt { letter-spacing: 0 }
   dd { font-size: 1.1rem }
 }
+
+/* A phone on its side. */
+@media (640px <= width < 1100px) and (height <= 500px) {
+  .strip { grid-column: span 2; border-radius: 0 }
+  ul, dl { display: flex }
+  li, dl div { min-height: 34px; padding: 0 6px; white-space: nowrap }
+  li.ready { box-shadow: inset 0 -2px var(--gold) }
+  dt { letter-spacing: 0 }
+  dd { font-size: 1.1rem }
+}

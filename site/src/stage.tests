@@ -146,7 +146,8 @@ test "a crossing that's made in the middle of a drag ends the drag" {
 
 test "a dragged camel stays under the pointer, however small the picture is" {
   tab = open_tab("/")
-  tab.resize(390, 800)
+  (width, height) = each((390, 800), (667, 375), (956, 380))
+  tab.resize(width, height)
   wait(2s)
   point(tab, 544.0, 203.0)
   tab.pointer_down()
