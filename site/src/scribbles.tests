@@ -1,5 +1,5 @@
 import test_tabs { BrowserTab, css, open_tab }
-import ./helpers { remark, spot, win_first_round }
+import ./helpers { make_six_of_seven_crossings, remark, slabs, spot, trade, win_first_round }
 
 with test_tabs
 
@@ -58,4 +58,24 @@ test "the scribbled routes are those of the two caravans that meet" {
     expect is_beside(route[0], (1060.0, lane_y))
     expect is_beside(route[route.size / 2], (700.0, 525.0))
   }
+}
+
+fn replay_round_11() -> BrowserTab {
+  tab = open_tab("/")
+  make_six_of_seven_crossings(tab)
+  trade(tab, (0, 1), (1, 1))
+  tab.click("Slow replay")
+  tab
+}
+
+test "the P's journey isn't drawn over the M of MATH or the N of WIND" {
+  tab = replay_round_11()
+  tab.click("P from Indigo camel 1")
+  tab.type("Moment", "540")
+  expect slabs(tab) == "TAPE WIND MATH SEAL" and tab.count(css(".hop")) == 2
+
+  // Whatever comes later in an SVG is drawn on top.
+  expect tab.texts(css(".load-6, .load-8")) == ["N", "M"]
+  expect tab.count(css(".load-6 ~ .hop, .load-8 ~ .hop, .load-8 ~ .followed")) == 0
+  expect points(tab, 1, (0, 0), (3, 3)) and points(tab, 2, (3, 3), (0, 2))
 }
