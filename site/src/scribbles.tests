@@ -79,3 +79,19 @@ test "the P's journey isn't drawn over the M of MATH or the N of WIND" {
   expect tab.count(css(".load-6 ~ .hop, .load-8 ~ .hop, .load-8 ~ .followed")) == 0
   expect points(tab, 1, (0, 0), (3, 3)) and points(tab, 2, (3, 3), (0, 2))
 }
+
+test "at any moment, nothing is drawn over a slab or a stall, and no slab hides a hop's number" {
+  set_time_limit(120s)
+  tab = replay_round_11()
+  for letter in ["P from Indigo camel 1", "M from Indigo camel 4", "E from Jade camel 1"] {
+    tab.click(letter)
+    for moment in 160..=700 by 36 {
+      tab.type("Moment", "{moment}")
+      expect tab.count(css(".stage :has(.letter) ~ :not(:has(.letter))")) == 0
+      salts = tab.bounding_boxes(css(".salt"))
+      for number in tab.bounding_boxes(css(".hop circle")) {
+        expect not salts.any(salt => salt.overlaps(number))
+      }
+    }
+  }
+}
