@@ -5,7 +5,7 @@ import ./layout { Scene }
 import ./scenery { Scenery }
 import ./teams { team }
 
-// `overlay` is drawn over the camels, but under their letters.
+// `overlay` is drawn over the camels, but under every letter.
 pub view Picture(scene: Scene, orders: Field, overlay: view() = view() {}) {
   live caravans = List.filled_by(scene.poses.size, i => Int(i))
   live back_to_front = @caravans.sorted_by(caravan => scene.poses[caravan].y)
@@ -15,11 +15,6 @@ pub view Picture(scene: Scene, orders: Field, overlay: view() = view() {}) {
   for caravan in @caravans {
     <g style.color={team(caravan).color}>
       <Route caravan={caravan} path={scene.route(caravan)}/>
-      <Stall
-        y={layout.lane_y(caravan, scene.poses.size)}
-        order={orders.word(caravan)}
-        carried={scene.field.word(caravan)}
-      />
     </g>
   }
   for caravan in @back_to_front {
@@ -31,7 +26,16 @@ pub view Picture(scene: Scene, orders: Field, overlay: view() = view() {}) {
   }
   overlay()
 
-  // The slabs come last, so that no camel ever hides a letter.
+  // The stalls and the slabs come last, so that no camel or scribble ever hides a letter.
+  for caravan in @caravans {
+    <g style.color={team(caravan).color}>
+      <Stall
+        y={layout.lane_y(caravan, scene.poses.size)}
+        order={orders.word(caravan)}
+        carried={scene.field.word(caravan)}
+      />
+    </g>
+  }
   for index, letter in scene.field.letters key index {
     camel = camel_at(index)
     is_in_air = scene.toss is some(toss) and toss.crossing.passes_to(camel) != camel

@@ -76,13 +76,13 @@ pub view Replay(attempt: Run, on.close) {
             if @frame.is_meeting {
               <RouteScribbles scene={@frame.scene} crossing={attempt.plan[@frame.step]}/>
             }
+            <JourneyScribbles
+              key={@followed.index()}
+              scene={@frame.scene}
+              slab={journey.starting_on(@followed, attempt.plan[..@frame.made])}
+            />
           }
         </Picture>
-        <JourneyScribbles
-          key={@followed.index()}
-          scene={@frame.scene}
-          slab={journey.starting_on(@followed, attempt.plan[..@frame.made])}
-        />
       </svg>
       <p class="caption">"Replay · crossing {@frame.step + 1} of {attempt.plan.size}"</p>
     </div>

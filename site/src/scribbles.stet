@@ -14,20 +14,20 @@ pub view RouteScribbles(scene: Scene, crossing: Crossing) {
 }
 
 pub view JourneyScribbles(scene: Scene, slab: Journey) {
-  for change in 0..slab.changes() {
-    (from, to) = (scene.saddle(slab.camels[change]), scene.saddle(slab.camels[change + 1]))
+  live hops = marker.hops(scene, slab)
 
-    // A hop that has been made before swings wider, so that both can be seen.
-    bow = 58.0 + 32.0 * F64(slab.times_made_before(change))
-    <g class="hop" id="hop-{change + 1}">
-      <Stroke path={marker.hop(from, to, bow)}/>
-      <g transform="translate({marker.along_arc(from, to, bow, 0.4).text()})">
-        <circle r="13"/>
-        <text y="6">"{change + 1}"</text>
-      </g>
+  <g class="followed"><Stroke path={marker.ring(scene.slab(slab.carrier()), 35.0)}/></g>
+  for change, hop in @hops key change {
+    <g class="hop" id="hop-{change + 1}"><Stroke path={marker.arrow(hop.shaft)}/></g>
+  }
+
+  // The numbers come after all the arrows, so that none is crossed out.
+  for change, hop in @hops key change {
+    <g class="hop-number" transform="translate({hop.number_at.text()})">
+      <circle r="13"/>
+      <text y="6">"{change + 1}"</text>
     </g>
   }
-  <g class="followed"><Stroke path={marker.ring(scene.slab(slab.carrier()), 35.0)}/></g>
 }
 
 view Stroke(path: Str) {

@@ -25,9 +25,9 @@ test "the most traveled letter's route is drawn a hop at a time, from camel to c
   win_first_round(tab)
   tab.click("Slow replay")
   tab.type("Moment", "40")
-  expect tab.count(css(".scribbled-route")) == 2 and tab.count(css(".hop")) == 0
+  expect tab.count(css(".scribbled-route")) == 2 and tab.count(css(".hop, .hop-number")) == 0
   tab.type("Moment", "100")
-  expect tab.texts(css(".hop")) == ["1"]
+  expect tab.count(css(".hop")) == 1 and tab.texts(css(".hop-number")) == ["1"]
   tab.type("Moment", "200")
   expect points(tab, 1, (0, 0), (1, 0)) and points(tab, 2, (1, 0), (2, 2))
   expect remark(tab)
@@ -89,7 +89,7 @@ test "at any moment, nothing is drawn over a slab or a stall, and no slab hides 
       tab.type("Moment", "{moment}")
       expect tab.count(css(".stage :has(.letter) ~ :not(:has(.letter))")) == 0
       salts = tab.bounding_boxes(css(".salt"))
-      for number in tab.bounding_boxes(css(".hop circle")) {
+      for number in tab.bounding_boxes(css(".hop-number circle")) {
         expect not salts.any(salt => salt.overlaps(number))
       }
     }
