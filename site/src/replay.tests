@@ -1,5 +1,5 @@
 import test_tabs { css, open_tab, wait }
-import ./helpers { remark, slabs, spot, trade, win_first_round }
+import ./helpers { make_six_of_seven_crossings, remark, slabs, spot, trade, win_first_round }
 
 with test_tabs
 
@@ -67,4 +67,12 @@ test "choosing a round ends the replay" {
   tab.click("Rounds")
   tab.click(css("#round-{each(1, 7)}"))
   expect tab.is_visible("Ask the guide")
+}
+
+test "the buttons for the T of EAST and the T of HEAT read differently" {
+  tab = open_tab("/")
+  make_six_of_seven_crossings(tab)
+  trade(tab, (0, 1), (1, 1))
+  tab.click("Slow replay")
+  expect tab.texts("T from Jade camel 4") != tab.texts("T from Plum camel 4")
 }
