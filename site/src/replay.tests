@@ -1,5 +1,8 @@
+import json
 import test_tabs { css, open_tab, wait }
+import ./championship { fixtures }
 import ./helpers { make_six_of_seven_crossings, remark, slabs, spot, trade, win_first_round }
+import ./logbook { Bookmark }
 
 with test_tabs
 
@@ -75,4 +78,27 @@ test "the buttons for the T of EAST and the T of HEAT read differently" {
   trade(tab, (0, 1), (1, 1))
   tab.click("Slow replay")
   expect tab.texts("T from Jade camel 4") != tab.texts("T from Plum camel 4")
+}
+
+// Some of these runs move both Os of MOON, which begin in one caravan.
+test "in every round, no two buttons read alike, and a twin's says where it began" {
+  index = each(0..fixtures.size)
+  round = fixtures[index].round()
+  twin_trades = round.start.allowed_crossings().filter(one => round.start.after(one) == round.start)
+  plan = twin_trades + round.record_plan
+  tab = open_tab("/")
+  tab.store(:local, "dunes.bookmark", json.encode(Bookmark { entered: :championship(index), plan }))
+  tab.reload()
+  tab.click("Slow replay")
+
+  buttons = tab.texts(css(".follow button"))
+  moved = Set.of(plan.flat_map(crossing => [crossing.first, crossing.second]))
+  expect Set.of(buttons).size == moved.size
+  for camel in moved {
+    (letter, word) = ("{Char(round.start.letter(camel))}", round.start.text(camel.caravan))
+    has_twin = buttons.count(button => button.starts_with(letter)) > 1
+    places: List<Text> = ["1st", "2nd", "3rd", "4th"]
+    expect tab.texts("{letter} from {team(camel.caravan).title} camel {camel.place + 1}")
+      == [if has_twin { "{letter} {places[camel.place]} in {word}" } else { letter }]
+  }
 }
