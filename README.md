@@ -19,7 +19,7 @@ Click a camel in each of two caravans, or drag the caravans along their routes. 
 - Someone who has seen the answer may still win gold. The guide's help belongs to one run, Start over begins a clean one, and watching the record run costs nothing.
 - **Start over** acts at once, and the page then offers the erased run back. **Undo** brings it back exactly as it was, with its crossings, any help from the guide and any win, and saves it again. That never earns it a better medal, and never overwrites a newer run, in this round or another.
 - The offer ends when it's used, when the fresh run gets a crossing or the guide's help in any tab, or when the tab that made it opens another round or is reloaded. Start over on a run with no crossings makes no new offer, and leaves a standing one alone. Moving on from a win makes none either, even to play the same round again.
-- **Slow replay** scribbles the routes over your run, and follows whichever letter you choose. The scribbles pass under the letters, and each arrow's number sits clear of the slabs.
+- **Slow replay** scribbles the routes over your run, and follows whichever letter you choose. The scribbles pass under the letters, and each arrow's number sits clear of the slabs. If two buttons have the same letter, each says where its own began, as in "T 4th in EAST".
 - The browser keeps your best medal for each of the twelve rounds, and one run for each round that you've begun, with any help from the guide. A run goes when you start it over, or move on after winning it. Unfinished wild cards are listed under **Rounds**.
 - Tabs that show the same round share its run. The page opens at the round that you played last, in any tab.
 - If the browser refuses a save, the page says so, and tries again at each move. If another tab has saved meanwhile, that save stands, and this tab may not save again until it's reloaded.

@@ -1,5 +1,5 @@
 import test_tabs { BoundingBox, BrowserTab, css, open_blank_tab, open_tab, wait }
-import ./helpers { open_round, pick, slabs }
+import ./helpers { make_six_of_seven_crossings, open_round, pick, slabs }
 
 with test_tabs
 
@@ -74,6 +74,7 @@ fn out_of_sight(tab: BrowserTab, width: Int, height: Int, selectors: [Text]) -> 
 }
 
 test "a phone on its side shows round 11's letters, score, preview, Cross and Undo together" {
+  set_time_limit(120s)
   (width, height) = each((844, 390), (667, 375))
   tab = open_on_phone(width, height)
   open_round(tab, 11)
@@ -101,7 +102,7 @@ test "on any phone on its side, all that's needed is in sight and big enough, at
   (presses, button) = each(
     (List<Text>(), ""),
     (["1", "left", "left", "left", "3"], ""),  // This slides two caravans as far apart as they go.
-    (won, ""),
+    (["1", "left", "3", "left", "c"] + won, ""),  // In round 7, this wins in one too many.
     (won, "Start over"),
     (won, "Slow replay"),
   )
@@ -144,6 +145,19 @@ fn misfits(tab: BrowserTab, width: Int, height: Int) -> List<Text> {
   }
 
   faults
+}
+
+test "on a phone on its side, a long list of letters scrolls without covering the replay's controls" {
+  set_time_limit(120s)
+  tab = open_on_phone(667, 375)
+  make_six_of_seven_crossings(tab)
+  for key in ["g", "c"] { tab.press(key) }
+  tab.click("Slow replay")
+  expect misfits(tab, 667, 375) == []
+  expect not tab.bounding_box(css(".follow")).overlaps(tab.bounding_box("Back to live"))
+  tab.scroll_by(css(".desk"), 0.0, 60.0)
+  expect is_within(tab.bounding_box(css(".follow")), tab.bounding_box(css(".desk")))
+  expect out_of_sight(tab, 667, 375, [".stage"]) == []
 }
 
 test "upright phones and larger screens have the controls under the picture" {

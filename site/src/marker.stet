@@ -36,7 +36,8 @@ pub fn hops(scene: Scene, slab: Journey) -> List<Hop> {
   slabs = List.filled_by(scene.field.letters.size, index => scene.slab(camel_at(index)))
   var drawn = List<Hop>()
   for change, shaft in shafts {
-    neighbors = shafts[max(change - 2, 0)..change] + shafts[change + 1..min(change + 3, shafts.size)]
+    neighbors =
+      shafts[max(change - 2, 0)..change] + shafts[change + 1..min(change + 3, shafts.size)]
     drawn.push(Hop { shaft, number_at: number_spot(shaft, neighbors, slabs, drawn) })
   }
 

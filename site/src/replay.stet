@@ -14,6 +14,7 @@ import ./teams { team }
 
 const milliseconds_a_crossing = 6000.0
 const ticks_a_crossing = 100
+const place_names: List<Text> = ["1st", "2nd", "3rd", "4th"]
 
 pub view Replay(attempt: Run, on.close) {
   var time = 0.0
@@ -112,10 +113,14 @@ pub view Replay(attempt: Run, on.close) {
 }
 
 view LetterChoice(attempt: Run, edit followed: Camel) {
+  live start = attempt.round.start
+  live origins = journey.travelers(attempt.plan).map(slab => slab.origin())
+
   <div class="row follow" role="group" aria-label="Follow a letter">
     <span class="muted">"Follow a letter"</span>
-    for origin in journey.travelers(attempt.plan).map(slab => slab.origin()) key origin.index() {
-      letter = Char(attempt.round.start.letter(origin))
+    for origin in @origins key origin.index() {
+      letter = Char(@start.letter(origin))
+      has_twin = @origins.count(other => @start.letter(other) == @start.letter(origin)) > 1
       <button
         class="small"
         aria-label="{letter} from {team(origin.caravan).title} camel {origin.place + 1}"
@@ -123,6 +128,9 @@ view LetterChoice(attempt: Run, edit followed: Camel) {
         on.click={@followed = origin}
       >
         "{letter}"
+        if has_twin {
+          <small>" {place_names[origin.place]} in {@start.text(origin.caravan)}"</small>
+        }
       </button>
     }
   </div>
