@@ -19,6 +19,7 @@ Click a camel in each of two caravans, or drag the caravans along their routes. 
 - Someone who has seen the answer may still win gold. The guide's help belongs to one run, Start over begins a clean one, and watching the record run costs nothing.
 - **Start over** acts at once, and the page then offers the erased run back. **Undo** brings it back exactly as it was, with its crossings, any help from the guide and any win, and saves it again. That never earns it a better medal, and never overwrites a newer run, in this round or another.
 - The offer ends when it's used, when the fresh run gets a crossing or the guide's help in any tab, or when the tab that made it opens another round or is reloaded. Start over on a run with no crossings makes no new offer, and leaves a standing one alone. Moving on from a win makes none either, even to play the same round again.
+- A tab that the browser has frozen can miss a move that another tab makes and then takes back. Its offer then stands, since there's no newer run to lose.
 - **Slow replay** scribbles the routes over your run, and follows whichever letter you choose. The scribbles pass under the letters, and each arrow's number sits clear of the slabs. If two buttons have the same letter, each says where its own began, as in "T 4th in EAST".
 - The browser keeps your best medal for each of the twelve rounds, and one run for each round that you've begun, with any help from the guide. A run goes when you start it over, or move on after winning it. Unfinished wild cards are listed under **Rounds**.
 - Tabs that show the same round share its run. The page opens at the round that you played last, in any tab.
@@ -41,6 +42,7 @@ These are proved:
 - The crossing is between the two camels that were picked, and picking two from different caravans lines up just those, whatever was picked before (`Picks.crossing`, `last_two_picks_cross`).
 - A resumed run has the saved crossings, up to the first that's refused. So one that was really played comes back whole, given the same round (`run.following`, `resumes_as_saved`).
 - Noting a run in the logbook keeps exactly that run for its round, and changes no other round's (`Logbook.note`).
+- Erasing a run from the logbook and bringing it back leaves every round with the crossings and the help that it had, which are what decide a medal (`erased_run_comes_back`). A run is brought back exactly when its round has no crossing and no help, and that changes no run that's been begun, in any round (`Logbook.bring_back`). Making and ending the offer is only tested.
 - When the commentator says that a letter has now changed camels so many times, that's the letter and the true count of a slab in that crossing (`travel_note`, `busier_slab`). A journey that the replay follows has the true count too (`journey.starting_on`). Spelling the number is only tested.
 - A wild card's record is at least its number of caravans, and it has no word twice among its starts and orders (`wild_card.fixture`).
 - The way that the guide finds is a shortest one, and she finds one whenever it's within the record plus two (`Run.way_to_market`).
@@ -57,12 +59,13 @@ These are checked as the code runs:
 These are only tested:
 
 - Reading words.txt into the list, which the claims rely on.
-- That the page gives the rules the right values, and shows what they work out: the slabs, the picks, the ▼ marks, the preview, the score and the record, the guide's help, and the medal and its place in the cabinet. game.tests compares those with a plain model, and game.stet has four claims about the page's state that are tested after each event.
+- That the page gives the rules the right values, and shows what they work out: the slabs, the picks, the ▼ marks, the preview, the score and the record, the guide's help, and the medal and its place in the cabinet. game.tests compares those with a plain model, and game.stet has five claims about the page's state that are tested after each event.
+- That Start over and Undo use the logbook rightly, and when the offer ends, in one tab and in two.
 - What the twelve cards show, the rest of the commentary, the replay and its scribbles.
 - That drawing a wild card comes to an end. It tries random words until it has a good round. The tests make 40 draws, and `stet run slow/every_wild_card.stet` makes all 200,000 in about two minutes, so run that after changing the words or the draw.
 - That in each of the twelve record runs, some letter hitches a ride with a third caravan.
 - Writing and reading the saves, and keeping two tabs in step.
-- Clicks, drags, touch, keys, and the fit at widths from 320 to 1400 pixels.
+- Clicks, drags, touch, keys, and the fit at widths from 320 to 1400 pixels, and on nine sizes of phone on their sides.
 
 ## The code
 
