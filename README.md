@@ -28,6 +28,17 @@ Click a camel in each of two caravans, or drag the caravans along their routes. 
 - An upright phone doesn't show the market's stalls. The orders are in the score strip.
 - A phone on its side has the controls beside the picture. From 667 by 375 up, the score strip, the whole picture, the preview, Cross and Undo, or a replay's slider, are on the screen together, and the commentary is a scroll away. That layout is for windows from 640 to 1099 pixels wide and at most 500 high.
 
+### Rounds of your own
+
+- **Set a round,** under Rounds, asks for three or four starting words. It refuses the wrong number of words, then the first that's unlisted, then words that no crossing can change. You then walk the caravans to their orders, with no guide or medal, and the strip shows the record that the round would have. **Make these the orders** opens the round, if that record is 1 to 8.
+- A setting isn't saved, and **Cancel** returns to the round in play as it was, with its picks and any offer. Choosing a round under Rounds drops the setting too. Making the orders is moving on, so like Next round it clears a run that was won.
+- Such a round is a *friendly*, known by its starts and orders in caravan order. If those are a championship round's, it is that round. A friendly plays like any other, and Next round draws a wild card with as many caravans.
+- Rounds lists each friendly once, newest first by when it was first set or linked. They don't count among the twelve. Any but the one that this tab has open can be removed, with its run, medal and rival. If another tab has it open, that tab's run is cleared, and playing on there lists it again.
+- **Share** copies the page's address with `?from=SALT-MOLE-ROPE&to=MALT-POLE-ROSE`, or shows it if the browser won't copy. A won run adds its crossings, as in `&run=1121-2133`. Each is caravan, camel, caravan, camel, counted from 1, with the lower caravan first. A wild card's link opens as a friendly, even for its sender.
+- A link, in upper or lower case, opens its round and resumes any run there. It never earns a medal, and never costs a medal or a run, even a won one. It's then taken off the address, so a reload opens the round last played.
+- A link whose round couldn't have been set is refused, and nothing is saved. Orders that can never be reached get the same answer as those that need more than 8 crossings, since telling them apart could take longer than the two seconds that a link may have.
+- A link's run becomes the round's *rival*. Each round keeps its shortest, and the earlier on a tie. The strip shows its crossings, the verdict compares them with yours, and while your run is won, **Watch their run** replays it at no cost. A run that's malformed, has a refused crossing, stops short or goes on after winning is dropped with a notice, and its round still opens.
+
 ## The rules, and what's proved
 
 These are proved:
