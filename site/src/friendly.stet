@@ -1,0 +1,69 @@
+// The rules for a round of a player's own, whether it's set on the page or comes in a link.
+import json { Json }
+import ./field { Field }
+import ./round { Round }
+import ./solver
+import ./words
+
+pub const longest_record = 8
+
+pub type Record = Int where 1 <= it <= longest_record
+
+// A friendly as it's saved. Its words decide its record, which is kept so that listing the
+// friendlies needn't solve them all.
+pub data Friendly { start: Field, orders: Field, record: Record }
+pub Friendly is Json
+
+pub type Refusal = word_count(Int) | unlisted(Text) | stuck | unchanged | other_letters | too_far
+
+pub fn Refusal.reason(self) -> Text {
+  match self {
+    :word_count(count) => "A round needs three or four words, not {count}."
+    :unlisted(word) => "“{word}” isn't on the word list."
+    :stuck => "No crossing changes any of these words."
+    :unchanged => "The orders are the same as the starting words."
+    :other_letters => "The orders don't have the same letters as the starting words."
+    :too_far => "It would take more than {longest_record} crossings, if it can be won at all."
+  }
+}
+
+// Reads words in either case, with spaces or commas between them.
+pub fn typed_start(typed: Str) -> Field {
+  start =
+    field_of(typed.upper_ascii().replace(",", " ").words().list().map(word => word.utf8_lossy()))
+  if is_stuck(start) { fail Refusal.stuck }
+  start
+}
+
+pub fn field_of(named: [Text]) -> Field {
+  if not 3 <= named.size <= 4 { fail Refusal.word_count(named.size) }
+  var letters = List<u8>()
+  for word in named {
+    if not words.is_listed(word) { fail Refusal.unlisted(word) }
+    letters.extend(word)
+  }
+
+  Field { letters }
+}
+
+// Trading a letter for its twin is allowed, but changes nothing.
+fn is_stuck(start: Field) -> Bool {
+  start.allowed_crossings().all(crossing => start.after(crossing) == start)
+}
+
+// The round with these starts and orders, if it may be set.
+pub fn round_of(start: Field, orders: Field) -> Round {
+  claim if succeeds { result.start == start and result.orders == orders }
+  claim if succeeds { 1 <= result.record() <= 8 }
+
+  // No round is refused that has something to do, and can be won in eight crossings.
+  claim if fails {
+    not start.is_all_words() or start == orders or solver.needs_more_than(start, orders, 8)
+  }
+
+  if start == orders { fail Refusal.unchanged }
+  round.solve(start, orders, longest_record) else {
+    has_same_letters = start.letters.sorted() == orders.letters.sorted()
+    fail if has_same_letters { Refusal.too_far } else { Refusal.other_letters }
+  }
+}
