@@ -1,6 +1,7 @@
 // Trading Letters on the Dunes: a word puzzle that's covered like a championship.
 import icons { Icon }
 import widgets/shortcuts
+import widgets/toasts
 import widgets/tooltips
 import ./booth { Booth }
 import ./desk { Desk }
@@ -10,6 +11,7 @@ import ./keys
 import ./replay { Replay }
 import ./round_list { RoundList }
 import ./score_strip { ScoreStrip }
+import ./sharing
 import ./stage { Stage }
 
 view Page() {
@@ -54,6 +56,7 @@ view Page() {
     if @help_topic is some(topic) {
       <Help first_topic={topic} on.close={@help_topic = none}/>
     }
+    <toasts.ToastList/>
     <tooltips.Tooltips/>
   </div>
 }
@@ -66,7 +69,7 @@ view Live() {
       crossings={game.attempt.plan.size}
       record={game.attempt.round.record()}
     />
-    <div class="screen"><Stage key={game.fixture.venue}/></div>
+    <div class="screen"><Stage key={game.entered}/></div>
     <Desk/>
   </div>
   <Booth remark={game.remark} attempt={game.attempt} shown={game.attempt.plan.size}/>

@@ -11,7 +11,7 @@ pub type Fixture {
   pub readonly venue: Text,
   pub readonly sky: Sky,
   pub readonly start: Field,
-  orders: Field,
+  pub readonly orders: Field,
   pub readonly record: Size,
 }
 

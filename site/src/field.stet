@@ -19,6 +19,7 @@ pub Crossing is Json
 
 // What every camel is carrying, a caravan at a time. There are three caravans or four.
 pub data Field { letters: List<u8> } where letters.size == 12 or letters.size == 16
+pub Field is Json
 
 // Reads three or four words with spaces between them, such as "SALT MOLE DUNE".
 pub fn Field.new(text: Str) -> Field { Field { letters: text.replace(" ", "").into_bytes() } }
@@ -49,6 +50,10 @@ pub fn Field.word(self, caravan: Caravan) -> [u8] {
 }
 
 pub fn Field.text(self, caravan: Caravan) -> Text { @word(caravan).utf8_lossy() }
+
+pub fn Field.spelled(self, between_words: Str) -> Text {
+  List.filled_by(@caravan_count(), caravan => @text(caravan)).join(between_words)
+}
 
 // Whether both camels are on this field, and in different caravans.
 pub fn Field.can_meet(self, crossing: Crossing) -> Bool {

@@ -1,5 +1,6 @@
 // The rules for a round of a player's own, whether it's set on the page or comes in a link.
 import json { Json }
+import ./championship { Fixture, Sky }
 import ./field { Field }
 import ./round { Round }
 import ./solver
@@ -14,10 +15,36 @@ pub type Record = Int where 1 <= it <= longest_record
 pub data Friendly { start: Field, orders: Field, record: Record }
 pub Friendly is Json
 
-pub type Refusal = word_count(Int) | unlisted(Text) | stuck | unchanged | other_letters | too_far
+// Returns none if it was saved by hand, or with another word list, and its record isn't true.
+pub fn Friendly.fixture(self) -> Fixture? {
+  claim match result {
+    some(billed) => billed.start == @start and billed.orders == @orders and billed.record == @record
+    none => every solved: Round {
+      solved.start != @start or solved.orders != @orders or solved.record() != @record
+    }
+  }
+
+  solved = try round.solve(@start, @orders, @record)
+  if solved.record() == @record { Fixture("The Caravanserai", @sky(), solved) } else { none }
+}
+
+pub fn Friendly.sky(self) -> Sky { Sky.all[@record % Sky.all.size] }
+
+// Medals are saved under this, so changing it would take them from everyone who has one.
+pub fn Friendly.name(self) -> Text { "{@start.spelled(" ")} to {@orders.spelled(" ")}" }
+
+pub type Refusal =
+  | incomplete
+  | word_count(Int)
+  | unlisted(Text)
+  | stuck
+  | unchanged
+  | other_letters
+  | too_far
 
 pub fn Refusal.reason(self) -> Text {
   match self {
+    :incomplete => "It needs both its starting words and its orders."
     :word_count(count) => "A round needs three or four words, not {count}."
     :unlisted(word) => "“{word}” isn't on the word list."
     :stuck => "No crossing changes any of these words."

@@ -1,10 +1,12 @@
 // The state of the game in progress.
+import ./championship { fixtures }
 import ./commentary
 import ./entry { Entry }
 import ./field { Camel, Crossing }
 import ./layout { Toss }
 import ./logbook { Bookmark }
 import ./picks { Picks }
+import ./round { Round }
 import ./run { Run }
 import ./saves
 import ./wild_card { CaravanCount }
@@ -14,8 +16,11 @@ const toss_milliseconds = 700.0
 // What the commentator is talking about.
 type Topic = play | undo | comeback | directions(crossings_left: Int) | lost
 
-pub var entered = saves.runs.last_played
-pub var fixture = @entered.fixture()
+// If the round last played is a friendly that can't be played, the page opens at the first round.
+var last_fixture = saves.runs.last_played.fixture()
+
+pub var entered = if @last_fixture is none { Entry.championship(0) } else { saves.runs.last_played }
+pub var fixture = @last_fixture else fixtures[0]
 pub var attempt = run.following(@fixture.round(), saves.runs.bookmark(@entered).plan)
 pub var picked = Picks()
 pub var toss: Toss? = none
@@ -108,7 +113,7 @@ pub fn cross() {
   @picked = Picks()
   toss_slabs(crossing)
   save()
-  if @medal is some(medal) and @entered is :championship(_) { saves.award(@fixture.venue, medal) }
+  if @medal is some(medal) { saves.award(@entered, medal) }
 }
 
 pub fn undo() {
@@ -135,10 +140,21 @@ pub fn open(chosen: Entry) {
   end_replay()
   if @is_won { _ = erase_run() }
   if chosen == @entered { return }
-  @entered = chosen
-  @fixture = chosen.fixture()
-  resume(@saved_bookmark)
+  enter(chosen)
   save()
+}
+
+// Opens a link's round. That isn't moving on from a win, so every run stays as it is.
+pub fn visit(linked: Round) {
+  chosen = entry.of(linked)
+  if chosen != @entered { enter(chosen) }
+  saves.visit(chosen)
+}
+
+fn enter(chosen: Entry) {
+  @entered = chosen
+  @fixture = chosen.fixture() else panic("only a round that can be played is chosen")
+  resume(@saved_bookmark)
 }
 
 pub fn open_next() { open(@entered.next(Random.below(wild_card.seed_count))) }

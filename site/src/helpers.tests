@@ -56,3 +56,12 @@ pub fn make_six_of_seven_crossings(tab: BrowserTab) {
     trade(tab, first, second)
   }
 }
+
+pub fn score(tab: BrowserTab) -> List<Text> { tab.texts(css(".strip dd")) }
+
+pub fn notice(tab: BrowserTab) -> Text { tab.texts(css(".toast")).join("") }
+
+// Everything that the browser has saved.
+pub fn saved(tab: BrowserTab) -> List<(Text, Text?)> {
+  tab.stored_keys(:local).sorted().map(key => (key, tab.stored(:local, key)))
+}

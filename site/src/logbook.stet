@@ -30,6 +30,16 @@ pub fn Logbook.bookmark(self, entered: Entry) -> Bookmark {
   @begun.first_where(saved => saved.entered == entered) else Bookmark { entered }
 }
 
+// Makes a round the one last played, as a link does.
+pub fn Logbook.visit(edit self, entered: Entry) {
+  claim @last_played == entered
+
+  // That never costs a player a run, even a won one, in any round.
+  claim @begun == old @begun
+
+  @last_played = entered
+}
+
 pub fn Logbook.note(edit self, latest: Bookmark) {
   claim @bookmark(latest.entered) == latest and @last_played == latest.entered
 
@@ -38,7 +48,7 @@ pub fn Logbook.note(edit self, latest: Bookmark) {
     if other != latest.entered { @bookmark(other) == (old self).bookmark(other) }
   }
 
-  @last_played = latest.entered
+  @visit(latest.entered)
   @begun.retain(saved => saved.entered != latest.entered)
   if latest.is_begun() { @begun.push(latest) }
 }

@@ -5,7 +5,7 @@ import ./entry { Entry }
 import ./logbook { Bookmark, Logbook }
 import ./medals { Medal }
 
-// The best medal that has been won at each venue.
+// The best medal that has been won in each round, by `Entry.medal_key`.
 data Cabinet { best: Map<Text, Medal> = Map() }
 Cabinet is Json
 
@@ -18,6 +18,8 @@ pub fn note(latest: Bookmark) {
   @logbook_slot.change(it => it.note(latest))
   retry_medals()
 }
+
+pub fn visit(entered: Entry) { @logbook_slot.change(it => it.visit(entered)) }
 
 // These two go by the newest save, which may be another tab's that this one hasn't heard of.
 pub fn erase(entered: Entry) -> Bookmark {
@@ -39,8 +41,9 @@ fn retry_medals() {
   }
 }
 
-pub fn medal_at(venue: Str) -> Medal? { @cabinet_slot.value.best.get(venue) }
+pub fn medal_at(key: Str) -> Medal? { @cabinet_slot.value.best.get(key) }
 
-pub fn award(venue: Str, medal: Medal) {
-  @cabinet_slot.change(it => it.best[venue] = medals.best(it.best.get(venue), medal))
+pub fn award(entered: Entry, medal: Medal) {
+  key = entered.medal_key() else return
+  @cabinet_slot.change(it => it.best[key] = medals.best(it.best.get(key), medal))
 }

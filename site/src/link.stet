@@ -1,0 +1,25 @@
+// A round as the query of a link, such as ?from=SALT-MOLE-ROPE&to=MALT-POLE-ROSE.
+import url
+import ./field { Field }
+import ./friendly { Refusal }
+import ./round { Round }
+
+// The round that a query names, or none if it isn't a link to one.
+pub fn round_in(query: Str) -> Round? {
+  // Whatever the link says, its round is one that could have been set.
+  claim if succeeds and result is some(linked) { 1 <= linked.record() <= 8 }
+
+  (from, to) = (parameter(query, "FROM"), parameter(query, "TO"))
+  if from is none and to is none and parameter(query, "RUN") is none { return none }
+  (some(start), some(orders)) = (from, to) else fail Refusal.incomplete
+  friendly.round_of(read_field(start), read_field(orders))
+}
+
+// The value is raised again, since decoding an escape can give a small letter.
+fn parameter(query: Str, name: Str) -> Text? {
+  url.find_param(query.upper_ascii(), name).map(value => value.upper_ascii())
+}
+
+fn read_field(text: Str) -> Field {
+  friendly.field_of(text.split('-').list().map(word => Text(word)))
+}

@@ -1,0 +1,105 @@
+import json
+import test_tabs { css, open_blank_tab, open_tab }
+import ./field { Field }
+import ./friendly { Friendly }
+import ./helpers { notice, open_round, saved, score, slabs, trade, win_first_round }
+import ./logbook { Logbook }
+
+with test_tabs
+
+const first_round = "/?from=SALT-MOLE-ROPE&to=MALT-POLE-ROSE"
+const gold_sand_tent = "/?from=gold-sand-tent&to=sold-tang-dent"
+
+test "a link in either case opens a friendly, which keeps its run and leads to a wild card" {
+  tab = open_tab(
+    each(
+      "/?from=gold-sand-tent&to=sold-tang-dent",
+      "/?TO=SOLD-TANG-DENT&FROM=GOLD-SAND-TENT",
+      "/?from=%67old%2Dsand-tent&to=Sold-Tang-Dent&record=1#top",
+    )
+  )
+  expect tab.texts(css("#fixture")) == ["Friendly · The Caravanserai"] and score(tab) == ["0", "3"]
+  expect tab.texts(css(".strip li b")) == ["GOLD → SOLD", "SAND → TANG", "TENT → DENT"]
+  expect tab.address() == "/" and notice(tab) == ""
+
+  trade(tab, (0, 0), (2, 0))
+  tab.reload()
+  expect slabs(tab) == "TOLD SAND GENT"
+  open_round(tab, 2)
+  tab.visit(gold_sand_tent)
+  expect slabs(tab) == "TOLD SAND GENT"
+
+  for key in ["g", "c", "g", "c"] { tab.press(key) }
+  expect tab.texts(css(".medal text")) == ["Silver", "3", "crossings"]
+  tab.click("Next round")
+  expect tab.has_text(css("#fixture"), "Wild card") and tab.count(css(".slab")) == 12
+}
+
+test "a link to a championship round opens that round, and a reload then opens the last played" {
+  tab = open_tab("/")
+  trade(tab, (0, 0), (1, 0))
+  open_round(tab, 3)
+  tab.visit(first_round)
+  expect tab.has_text(css("#fixture"), "Round 1 of 12") and slabs(tab) == "MALT SOLE ROPE"
+  open_round(tab, 2)
+  tab.reload()
+  expect tab.has_text(css("#fixture"), "Round 2 of 12")
+}
+
+test "the same words in another caravan order are another round" {
+  tab = open_tab("/?from=MOLE-SALT-ROPE&to=POLE-MALT-ROSE")
+  expect tab.has_text(css("#fixture"), "Friendly") and score(tab) == ["0", "2"]
+}
+
+test "a link doesn't cost a won run, in its own round or in the one last played" {
+  tab = open_tab("/")
+  win_first_round(tab)
+  tab.visit(each(first_round, gold_sand_tent))
+  if not tab.has_text(css("#fixture"), "Round 1 of") { open_round(tab, 1) }
+  expect tab.texts(css(".medal text")) == ["Gold", "2", "crossings"]
+}
+
+const too_far = "It would take more than 8 crossings, if it can be won at all."
+
+const refused_links: List<(Text, Text)> = [
+  ("from=COLD-WARM-HAND&to=WARM-COLD-HAND", too_far),
+  ("from=SALT-MOLE-ROPE&to=PALS-MOTE-ROLE", too_far),
+  ("from=SALT-MOLE-ROPE&to=SALT-MOLE-ROPE", "The orders are the same as the starting words."),
+  ("from=SALT-MOLE-ROPE&to=MALT-POLE-RISE", "don't have the same letters"),
+  ("from=SALT-MOLE&to=MALT-SOLE", "three or four words, not 2."),
+  ("from=SALT-MOLE-ROPE", "It needs both its starting words and its orders."),
+  ("run=1121-2133", "It needs both its starting words and its orders."),
+  ("from=SALT-MOLE-ROPE&to=RALT-MOLE-SOPE&run=1131", "“RALT” isn't on the word list."),
+  ("from=SALT-MOLE-%FF%&to=", "isn't on the word list."),
+]
+
+test "a link whose round couldn't have been set is refused, and saves nothing" {
+  set_time_limit(120s)
+  tab = open_tab("/")
+  open_round(tab, 11)
+  trade(tab, (0, 3), (2, 0))
+  before = saved(tab)
+  for (query, reason) in refused_links {
+    tab.visit("/?{query}")
+    expect notice(tab).contains("That link was refused.") and notice(tab).contains(reason)
+    expect slabs(tab) == "PALE WIND MAST HEAT" and score(tab) == ["1", "7"]
+    expect saved(tab) == before
+  }
+
+  tab.reload()
+  expect notice(tab) == ""
+}
+
+test "an address with some other query isn't a link" {
+  tab = open_tab("/?campaign=dunes")
+  expect notice(tab) == "" and saved(tab) == [] and tab.address() == "/?campaign=dunes"
+}
+
+test "a saved friendly whose record isn't true gives the first round" {
+  (orders, record) = each(("SOLD TANG DENT", 2), ("SOLD TANG DENT", 4), ("SAND GOLD DUNE", 3))
+  forged = Friendly { start: Field("GOLD SAND TENT"), orders: Field(orders), record }
+  tab = open_blank_tab()
+  tab.store(:local, "dunes.bookmark", json.encode(Logbook { last_played: :friendly(forged) }))
+  tab.visit("/")
+  expect slabs(tab) == "SALT MOLE ROPE"
+}
