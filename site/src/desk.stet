@@ -74,7 +74,7 @@ fn verdict(medal: Medal) -> Text {
   extra = crossings - game.attempt.round.record()
   standing = if extra == 0 { "which equals the record" } else { "{extra} more than the record" }
   help = if game.was_guided { ", with the guide's help" } else { "" }
-  "{medal.title}! Home in {crossings} crossings, {standing}{help}."
+  "{medal.title}! Home in {crossings.with_noun("crossing", "crossings")}, {standing}{help}."
 }
 
 fn prompt() -> Text {

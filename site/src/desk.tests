@@ -228,3 +228,11 @@ test "choosing the same round keeps an offer, but doesn't make one of a win" {
   open_round(tab, 1)
   expect slabs(tab) == "SALT MOLE ROPE" and tab.is_disabled("Undo")
 }
+
+test "a win in one crossing is spoken of in the singular" {
+  tab = open_tab("/?from=SALT-SALT-MOLE&to=SALT-MALT-SOLE")
+  expect remark(tab).contains("The record is 1 crossing,")
+  trade(tab, (1, 0), (2, 0))
+  expect tab.is_visible("Gold! Home in 1 crossing, which equals the record.")
+  expect tab.texts(css(".medal text")) == ["Gold", "1", "crossing"]
+}

@@ -2,7 +2,7 @@
 import icons { Icon }
 import ./booth { Booth }
 import ./commentary
-import ./field { Camel }
+import ./field { Camel, Caravan, Field }
 import ./footage
 import ./journey
 import ./layout
@@ -129,9 +129,16 @@ view LetterChoice(attempt: Run, edit followed: Camel) {
       >
         "{letter}"
         if has_twin {
-          <small>" {place_names[origin.place]} in {@start.text(origin.caravan)}"</small>
+          <small>" {place_names[origin.place]} in {starting_word(@start, origin.caravan)}"</small>
         }
       </button>
     }
   </div>
+}
+
+// A friendly's words may repeat, and then only the team tells them apart.
+fn starting_word(start: Field, caravan: Caravan) -> Text {
+  word = start.text(caravan)
+  is_repeated = start.spelled(" ").split(' ').list().count(other => other == word) > 1
+  if is_repeated { "{team(caravan).title}'s {word}" } else { word }
 }

@@ -102,3 +102,12 @@ test "in every round, no two buttons read alike, and a twin's says where it bega
       == [if has_twin { "{letter} {places[camel.place]} in {word}" } else { letter }]
   }
 }
+
+test "twins from two caravans that began as the same word are told apart by their teams" {
+  tab = open_tab("/?from=SALT-SALT-MOLE&to=SALT-MALT-SOLE")
+  trade(tab, (0, 0), (2, 0))
+  trade(tab, (0, 0), (1, 0))
+  tab.click("Slow replay")
+  expect tab.texts(css(".follow button")).sorted()
+    == ["M", "S 1st in Henna's SALT", "S 1st in Indigo's SALT"]
+}
