@@ -1,5 +1,6 @@
 // Trading Letters on the Dunes: a word puzzle that's covered like a championship.
 import icons { Icon }
+import widgets/dialog
 import widgets/shortcuts
 import widgets/toasts
 import widgets/tooltips
@@ -56,6 +57,7 @@ view Page() {
     if @help_topic is some(topic) {
       <Help first_topic={topic} on.close={@help_topic = none}/>
     }
+    <dialog.ConfirmDialog/>
     <toasts.ToastList/>
     <tooltips.Tooltips/>
   </div>

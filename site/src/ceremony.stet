@@ -23,7 +23,9 @@ pub view Ceremony(medal: Medal, crossings: Int) {
         <circle class="beading" r="93"/>
         <text y="-44">{medal.title}</text>
         <text class="count" y="30">"{crossings}"</text>
-        <text y="58">if crossings == 1 { "crossing" } else { "crossings" }</text>
+        <text y="58">
+          if crossings == 1 { "crossing" } else { "crossings" }
+        </text>
       </g>
     </g>
   </g>

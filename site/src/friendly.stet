@@ -25,10 +25,9 @@ pub fn Friendly.fixture(self) -> Fixture? {
   }
 
   solved = try round.solve(@start, @orders, @record)
-  if solved.record() == @record { Fixture("The Caravanserai", @sky(), solved) } else { none }
+  sky = Sky.all[@record % Sky.all.size]
+  if solved.record() == @record { Fixture("The Caravanserai", sky, solved) } else { none }
 }
-
-pub fn Friendly.sky(self) -> Sky { Sky.all[@record % Sky.all.size] }
 
 // Medals are saved under this, so changing it would take them from everyone who has one.
 pub fn Friendly.name(self) -> Text { "{@start.spelled(" ")} to {@orders.spelled(" ")}" }

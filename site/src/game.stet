@@ -1,5 +1,6 @@
 // The state of the game in progress.
-import ./championship { fixtures }
+import widgets/toasts
+import ./championship { Fixture, fixtures }
 import ./commentary
 import ./entry { Entry }
 import ./field { Camel, Crossing }
@@ -137,23 +138,31 @@ fn undo_crossing() {
 
 // A run waits in the logbook until the player comes back to it, unless it's been won.
 pub fn open(chosen: Entry) {
+  billed = chosen.fixture() else {
+    toasts.show("That friendly can't be played with today's word list.", kind: :warning)
+    return
+  }
+
   end_replay()
   if @is_won { _ = erase_run() }
   if chosen == @entered { return }
-  enter(chosen)
+  enter(chosen, billed)
   save()
 }
 
 // Opens a link's round. That isn't moving on from a win, so every run stays as it is.
 pub fn visit(linked: Round) {
   chosen = entry.of(linked)
-  if chosen != @entered { enter(chosen) }
+  if chosen != @entered {
+    enter(chosen, chosen.fixture() else panic("it has just been solved"))
+  }
+
   saves.visit(chosen)
 }
 
-fn enter(chosen: Entry) {
+fn enter(chosen: Entry, billed: Fixture) {
   @entered = chosen
-  @fixture = chosen.fixture() else panic("only a round that can be played is chosen")
+  @fixture = billed
   resume(@saved_bookmark)
 }
 

@@ -1,7 +1,8 @@
-// The runs that a player has under way, one for each round.
+// The runs that a player has under way, one for each round, and the friendlies.
 import json { Json }
 import ./entry { Entry }
 import ./field { Crossing }
+import ./friendly { Friendly }
 
 // A run is saved as its crossings, which are put through the rules again when it's resumed, so no
 // save can bring in a field that play couldn't reach.
@@ -16,7 +17,13 @@ pub Bookmark is Json
 pub fn Bookmark.is_begun(self) -> Bool { @was_guided or not @plan.is_empty() }
 
 // A round that hasn't been begun has no bookmark here, so drawing wild cards doesn't fill it up.
-pub data Logbook { last_played: Entry = :championship(0), begun: List<Bookmark> = [] }
+pub data Logbook {
+  last_played: Entry = :championship(0),
+  begun: List<Bookmark> = [],
+
+  // The oldest comes first.
+  friendlies: List<Friendly> = [],
+}
 
 pub Logbook is Json {
   is_saved = true
@@ -30,14 +37,37 @@ pub fn Logbook.bookmark(self, entered: Entry) -> Bookmark {
   @begun.first_where(saved => saved.entered == entered) else Bookmark { entered }
 }
 
-// Makes a round the one last played, as a link does.
+// Makes a round the one last played, as a link does, and lists it if it's a new friendly.
 pub fn Logbook.visit(edit self, entered: Entry) {
   claim @last_played == entered
 
   // That never costs a player a run, even a won one, in any round.
   claim @begun == old @begun
+  claim match entered {
+    :friendly(own) if not (old @friendlies).has(own) => @friendlies == old @friendlies + [own]
+    else => @friendlies == old @friendlies
+  }
 
   @last_played = entered
+  if entered is :friendly(own) and not @friendlies.has(own) { @friendlies.push(own) }
+}
+
+// Takes a friendly off the list, with its run. If another tab played it last, the page will open at
+// the round that's open in this one.
+pub fn Logbook.remove(edit self, removed: Friendly, open: Entry) {
+  spec as_entry = Entry.friendly(removed)
+  claim @friendlies == (old @friendlies).filter(own => own != removed)
+  claim every entered: Entry {
+    @bookmark(entered)
+      == if entered == as_entry { Bookmark { entered } } else { (old self).bookmark(entered) }
+  }
+
+  claim @last_played == if old @last_played == as_entry { open } else { old @last_played }
+
+  gone = Entry.friendly(removed)
+  @friendlies.retain(own => own != removed)
+  @begun.retain(saved => saved.entered != gone)
+  if @last_played == gone { @last_played = open }
 }
 
 pub fn Logbook.note(edit self, latest: Bookmark) {

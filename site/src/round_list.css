@@ -52,3 +52,11 @@
 }
 
 .wild-cards p { flex: 1 1 16rem; margin: 0 }
+
+.friendlies { display: grid; gap: 8px; outline: none }
+.friendlies:empty { display: none }
+.friendly { display: flex; gap: 6px; align-items: center }
+.friendly .round { flex: 1; grid-template-columns: 1fr auto; align-items: center; padding: 6px 0 }
+.friendly b { font-family: var(--font-letters) }
+.friendly b span { display: inline-block }
+.friendly .won { grid-area: 1 / 2 / span 2; margin-right: 10px }

@@ -2,6 +2,7 @@
 import icons { Icon }
 import widgets/dialog
 import ./championship { Fixture, fixtures }
+import ./friendly { Friendly }
 import ./game
 import ./saves
 import ./wild_card
@@ -56,6 +57,17 @@ pub view RoundList(on.close) {
         </button>
       }
     </div>
+    <div class="friendlies" tabindex="-1" role="group" aria-label="Friendlies">
+      for own in saves.runs.friendlies.reversed() key own {
+        <FriendlyCard
+          own={own}
+          on.choose={
+            game.open(:friendly(own))
+            on.close()
+          }
+        />
+      }
+    </div>
   </dialog.Dialog>
 }
 
@@ -68,11 +80,49 @@ view RoundCard(number: Int, fixture: Fixture, on.choose) {
   >
     <span class="postcard">
       <span class="numeral">"{number}"</span>
-      if saves.medal_at(fixture.venue) is some(medal) {
-        <span class="won" style.background-color={medal.color}>{medal.title}</span>
-      }
+      <BestMedal medal_key={fixture.venue}/>
     </span>
     <b>{fixture.venue}</b>
     <small>"{fixture.start.caravan_count()} caravans · record {fixture.record}"</small>
   </button>
+}
+
+view FriendlyCard(own: Friendly, on.choose) {
+  live is_open = game.entered == :friendly(own)
+
+  <div class="friendly">
+    <button class="plain round" aria-current={@is_open} on.click={on.choose()}>
+      <b>"{own.start.spelled(" ")} "<span>"→ {own.orders.spelled(" ")}"</span></b>
+      <small>"record {own.record}"</small>
+      <BestMedal medal_key={own.name()}/>
+    </button>
+    <button
+      class="ghost icon"
+      aria-label="Remove {own.name()}"
+      disabled={@is_open}
+      on.click={ask_to_remove(own)}
+    >
+      <Icon name={icons.trash_2}/>
+    </button>
+  </div>
+}
+
+action ask_to_remove(own: Friendly) {
+  skip if running
+
+  detail = "{own.name()} will go, along with its run, its medal and its rival."
+  if await dialog.confirm(
+    "Remove this friendly?",
+    detail: detail,
+    accept: "Remove",
+    is_destructive: true,
+  ) {
+    saves.remove(own, game.entered)
+  }
+}
+
+view BestMedal(medal_key: Str) {
+  if saves.medal_at(medal_key) is some(medal) {
+    <span class="won" style.background-color={medal.color}>{medal.title}</span>
+  }
 }

@@ -1,5 +1,8 @@
+import json
 import test_tabs { css, open_tab, wait }
-import ./helpers { pick, remark, slabs, trade, win_first_round }
+import ./field { Field }
+import ./helpers { notice, pick, remark, slabs, trade, win_first_round }
+import ./logbook { Logbook }
 
 with test_tabs
 
@@ -100,4 +103,68 @@ test "choosing the round that's under way goes back to it" {
   tab.click("Rounds")
   tab.click(css("#round-1"))
   expect slabs(tab) == "MALT SOLE ROPE" and tab.count(css("dialog")) == 0
+}
+
+const salt_salt_mole = "/?from=SALT-SALT-MOLE&to=SALT-MALT-SOLE"
+const gold_sand_tent = "/?from=GOLD-SAND-TENT&to=SOLD-TANG-DENT"
+const remove_first = "Remove SALT SALT MOLE to SALT MALT SOLE"
+
+test "Rounds lists each friendly once, newest first, with its words, record and best medal" {
+  tab = open_tab(salt_salt_mole)
+  trade(tab, (1, 0), (2, 0))
+  for address in [gold_sand_tent, "/?from=SALT-MOLE-ROPE&to=MALT-POLE-ROSE", salt_salt_mole] {
+    tab.visit(address)
+  }
+
+  tab.click("Rounds")
+  expect tab.texts(css(".friendly b"))
+    == ["GOLD SAND TENT → SOLD TANG DENT", "SALT SALT MOLE → SALT MALT SOLE"]
+  expect tab.texts(css(".friendly small, .won")) == ["record 3", "record 1", "Gold"]
+  expect tab.is_visible("0 of 12 rounds won, 0 with gold") and tab.is_disabled(remove_first)
+  tab.click(css(".friendly:first-child .round"))
+  expect slabs(tab) == "GOLD SAND TENT" and tab.count(css("dialog")) == 0
+}
+
+test "a friendly is removed with its run and its medal, but only after a yes" {
+  tab = open_tab(salt_salt_mole)
+  trade(tab, (1, 0), (2, 0))
+  tab.visit(gold_sand_tent)
+  trade(tab, (0, 0), (2, 0))
+  tab.click("Rounds")
+  tab.click(remove_first)
+  tab.press("escape")
+  expect tab.count(css(".friendly")) == 2
+  tab.click(remove_first)
+  tab.click("Remove")
+  expect tab.texts(css(".friendly b")) == ["GOLD SAND TENT → SOLD TANG DENT"]
+  tab.reload()
+  expect slabs(tab) == "TOLD SAND GENT"
+
+  tab.visit(salt_salt_mole)
+  expect slabs(tab) == "SALT SALT MOLE"
+  tab.click("Rounds")
+  expect tab.count(css(".friendly")) == 2 and tab.count(css(".won")) == 0
+}
+
+test "a friendly that's removed while another tab has it open is listed again if that plays on" {
+  (tab, other) = (open_tab(gold_sand_tent), open_tab(salt_salt_mole))
+  trade(other, (0, 0), (2, 0))
+  for label in ["Rounds", remove_first, "Remove"] { tab.click(label) }
+  expect slabs(other) == "SALT SALT MOLE"
+  tab.reload()
+  tab.click("Rounds")
+  expect slabs(tab) == "GOLD SAND TENT" and tab.count(css(".friendly")) == 1
+
+  trade(other, (1, 0), (2, 0))
+  expect tab.texts(css(".friendly small, .won")) == ["record 1", "Gold", "record 3"]
+}
+
+test "a listed friendly that can't be played says so, and costs no run" {
+  forged = Friendly { start: Field("GOLD SAND TENT"), orders: Field("SOLD TANG DENT"), record: 2 }
+  tab = open_tab("/")
+  tab.store(:local, "dunes.bookmark", json.encode(Logbook { friendlies: [forged] }))
+  win_first_round(tab)
+  tab.click("Rounds")
+  tab.click(css(".friendly .round"))
+  expect notice(tab).contains("can't be played") and slabs(tab) == "MALT POLE ROSE"
 }

@@ -2,6 +2,7 @@
 import json { Json }
 import storage
 import ./entry { Entry }
+import ./friendly { Friendly }
 import ./logbook { Bookmark, Logbook }
 import ./medals { Medal }
 
@@ -32,6 +33,12 @@ pub fn bring_back(erased: Bookmark) -> Bool {
   is_back = @logbook_slot.change(it => it.bring_back(erased))
   retry_medals()
   is_back
+}
+
+pub fn remove(removed: Friendly, open: Entry) {
+  key = removed.name()
+  @logbook_slot.change(it => it.remove(removed, open))
+  @cabinet_slot.change(it => it.best.retain((other, _) => other != key))
 }
 
 // A slot holds on to a medal that it couldn't store, but only tries again at its next change.
