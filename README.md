@@ -31,7 +31,7 @@ Click a camel in each of two caravans, or drag the caravans along their routes. 
 ### Rounds of your own
 
 - **Set a round,** under Rounds, asks for three or four starting words. It refuses the wrong number of words, then the first that's unlisted, then words that no crossing can change. You then walk the caravans to their orders, with no guide or medal, and the strip shows the record that the round would have. **Make these the orders** opens the round, if that record is 1 to 8.
-- A setting isn't saved, and **Cancel** returns to the round in play as it was, with its picks and any offer. Choosing a round under Rounds drops the setting too. Making the orders is moving on, so like Next round it clears a run that was won.
+- A setting isn't saved, and **Cancel** returns to the round in play as it was, with its picks and any offer. Choosing a round under Rounds drops the setting too. Making another round's orders is moving on, so like Next round it clears the open run if that was won.
 - Such a round is a *friendly*, known by its starts and orders in caravan order. If those are a championship round's, it is that round. A friendly plays like any other, and Next round draws a wild card with as many caravans.
 - Rounds lists each friendly once, newest first by when it was first set or linked. They don't count among the twelve. Any but the one that this tab has open can be removed, with its run, medal and rival. If another tab has it open, that tab's run is cleared, and playing on there lists it again.
 - **Share** copies the page's address with `?from=SALT-MOLE-ROPE&to=MALT-POLE-ROSE`, or shows it if the browser won't copy. A won run adds its crossings, as in `&run=1121-2133`. Each is caravan, camel, caravan, camel, counted from 1, with the lower caravan first. A wild card's link opens as a friendly, even for its sender.

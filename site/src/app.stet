@@ -14,9 +14,11 @@ import ./round_list { RoundList }
 import ./score_strip { ScoreStrip }
 import ./sharing
 import ./stage { Stage }
+import ./starting_words { StartingWords }
 
 view Page() {
   var shows_rounds = false
+  var asks_for_words = false
   var help_topic: help.Topic? = none
   var listener = shortcuts.Listener()
 
@@ -32,7 +34,13 @@ view Page() {
     <header>
       <hgroup>
         <h1>"Trading Letters " <em>"on the Dunes"</em></h1>
-        <p id="fixture">"{game.entered.title()} · {game.fixture.venue}"</p>
+        <p id="fixture">
+          if game.setting is none {
+            "{game.entered.title()} · {game.fixture.venue}"
+          } else {
+            "Setting a round"
+          }
+        </p>
       </hgroup>
       <div class="row">
         <button class="ghost small" on.click={@shows_rounds = true}>
@@ -53,7 +61,10 @@ view Page() {
         <Live/>
       }
     </main>
-    if @shows_rounds { <RoundList on.close={@shows_rounds = false}/> }
+    if @shows_rounds {
+      <RoundList on.close={@shows_rounds = false} on.set={@asks_for_words = true}/>
+    }
+    if @asks_for_words { <StartingWords on.close={@asks_for_words = false}/> }
     if @help_topic is some(topic) {
       <Help first_topic={topic} on.close={@help_topic = none}/>
     }
@@ -68,11 +79,11 @@ view Live() {
     <ScoreStrip
       carried={game.carried}
       orders={game.orders}
-      crossings={game.attempt.plan.size}
-      record={game.attempt.round.record()}
+      crossings={game.on_dunes.plan.size}
+      record={game.record}
     />
-    <div class="screen"><Stage key={game.entered}/></div>
+    <div class="screen"><Stage key={(game.entered, game.setting?.round.start)}/></div>
     <Desk/>
   </div>
-  <Booth remark={game.remark} attempt={game.attempt} shown={game.attempt.plan.size}/>
+  <Booth remark={game.remark} attempt={game.on_dunes} shown={game.on_dunes.plan.size}/>
 }

@@ -35,6 +35,15 @@ pub fn comeback(crossings: Int) -> Text {
     + " {crossings.with_noun("crossing", "crossings")}."
 }
 
+// The setter's walk has no orders to speak of.
+pub fn setting(walk: Run) -> Text {
+  if walk.plan.is_empty() {
+    return "A new course is being laid out! Wherever these caravans stop, their words can be the orders."
+  }
+
+  "{play(walk, walk.plan.size - 1)} The course-setter makes a note."
+}
+
 pub fn summing_up(attempt: Run, slab: Journey) -> Text {
   letter = Char(attempt.round.start.letter(slab.origin()))
   "Just look at the route of that {letter}: from {slab.camels.map(title).join(" to ")}."

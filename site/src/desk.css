@@ -21,8 +21,11 @@
 .preview small { margin-left: auto; font-weight: 700; color: #7fe3b4 }
 .refused small, .refused .traded { color: #ff9b8f }
 .big { height: auto; min-height: 52px; padding-inline: 28px; font-size: 1.15rem; font-weight: 800 }
+#prospect { flex: 1; margin: 0; color: var(--muted-foreground); text-align: right }
 
 @media (width < 760px) {
+  #prospect { flex-basis: 100%; order: -1; text-align: left }
+  .setting > :last-child { margin-left: auto }
   .planning { flex-direction: column }
   .onward .big { flex: 1; padding-inline: 8px }
   .tools { gap: 0 }
@@ -55,6 +58,7 @@
   .big { min-height: 44px; padding-inline: 8px; font-size: 1rem }
   .tools { display: grid; grid-template-columns: 1fr 1fr; gap: 0 }
   .tools button { min-width: 0; margin: 0; padding: 0 2px; line-height: 1.1; white-space: normal }
-  .tools button:last-child:nth-child(odd) { grid-column: span 2 }
+  .tools button:last-child:nth-child(odd), #prospect, .setting > :last-child { grid-column: span 2 }
+  #prospect { order: -1; font-size: 0.8rem; line-height: 1.2; text-align: center }
   .tools :global(svg) { display: none }
 }

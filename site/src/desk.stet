@@ -1,6 +1,7 @@
 // The controls under the picture: the preview of a crossing, and the buttons.
 import icons { Icon }
 import ./field { Camel, Field }
+import ./friendly { longest_record }
 import ./game
 import ./medals { Medal }
 import ./teams { team }
@@ -11,7 +12,7 @@ pub view Desk() {
     <div class="planning">
       if game.medal is some(medal) { <Result medal={medal}/> } else { <NextCrossing/> }
     </div>
-    <Tools/>
+    if game.setting is none { <Tools/> } else { <SettingTools/> }
   </section>
 }
 
@@ -44,9 +45,7 @@ view Result(medal: Medal) {
 
 view Tools() {
   <div class="row tools">
-    <button class="ghost small" disabled={not game.can_undo} on.click={game.undo()}>
-      <Icon name={icons.undo_2}/>"Undo"
-    </button>
+    <UndoButton/>
     <button class="ghost small" on.click={game.start_over()}>
       <Icon name={icons.rotate_ccw}/>"Start over"
     </button>
@@ -69,6 +68,39 @@ view Tools() {
   </div>
 }
 
+view SettingTools() {
+  <div class="row tools setting">
+    <UndoButton/>
+    <button class="ghost small" on.click={game.end_setting()}>
+      <Icon name={icons.x}/>"Cancel"
+    </button>
+    <p id="prospect" role="status">{prospect()}</p>
+    <button
+      class="small"
+      disabled={game.proposed is none}
+      aria-describedby="prospect"
+      on.click={game.make_orders()}
+    >
+      <Icon name={icons.flag}/>"Make these the orders"
+    </button>
+  </div>
+}
+
+view UndoButton() {
+  <button class="ghost small" disabled={not game.can_undo} on.click={game.undo()}>
+    <Icon name={icons.undo_2}/>"Undo"
+  </button>
+}
+
+// Why the words now carried can or can't be the orders.
+fn prospect() -> Text {
+  match game.record {
+    none => "This would take more than {longest_record} crossings, which is too many."
+    some(0) => "These are the starting words. Cross to change them."
+    some(record) => "As orders, these would take {record.with_noun("crossing", "crossings")}."
+  }
+}
+
 fn verdict(medal: Medal) -> Text {
   crossings = game.attempt.plan.size
   extra = crossings - game.attempt.round.record()
@@ -78,13 +110,14 @@ fn verdict(medal: Medal) -> Text {
 }
 
 fn prompt() -> Text {
-  if game.offer is some(erased) and game.picked.camels.is_empty() {
+  is_idle_in_play = game.setting is none and game.picked.camels.is_empty()
+  if game.offer is some(erased) and is_idle_in_play {
     crossings = erased.plan.size.with_noun("crossing", "crossings")
     return "You've started over. Undo will bring back your run of {crossings}."
   }
 
   is_first_move = game.entered == :championship(0) and game.attempt.plan.is_empty()
-  if is_first_move and game.picked.camels.is_empty() {
+  if is_first_move and is_idle_in_play {
     return "The market wants MALT. Pick the S of SALT and the M of MOLE, and cross them."
   }
 

@@ -3,9 +3,11 @@ import widgets/toasts
 import ./championship { Fixture, fixtures }
 import ./commentary
 import ./entry { Entry }
-import ./field { Camel, Crossing }
+import ./field { Camel, Crossing, Field }
+import ./friendly
 import ./layout { Toss }
 import ./logbook { Bookmark }
+import ./medals { Medal }
 import ./picks { Picks }
 import ./round { Round }
 import ./run { Run }
@@ -23,7 +25,7 @@ var last_fixture = saves.runs.last_played.fixture()
 pub var entered = if @last_fixture is none { Entry.championship(0) } else { saves.runs.last_played }
 pub var fixture = @last_fixture else fixtures[0]
 pub var attempt = run.following(@fixture.round(), saves.runs.bookmark(@entered).plan)
-pub var picked = Picks()
+var run_picks = Picks()
 pub var toss: Toss? = none
 pub var was_guided = saves.runs.bookmark(@entered).was_guided
 var topic = Topic.play
@@ -34,15 +36,35 @@ pub var offer: Bookmark? = none
 // The run that's being shown in place of the live picture.
 pub var replayed: Run? = none
 
+// The walk of a round that's being set. It has the dunes, and the run in play waits untouched.
+pub var setting: Run? = none
+var setting_picks = Picks()
+
 live bookmark = Bookmark { entered: @entered, plan: @attempt.plan, was_guided: @was_guided }
 live saved_bookmark = saves.runs.bookmark(@entered)
 
-pub live carried = @attempt.field()
-pub live orders = @attempt.round.orders
-pub live is_won = @attempt.is_won()
+pub live on_dunes = @setting else @attempt
+pub live picked = if @setting is none { @run_picks } else { @setting_picks }
+pub live carried = @on_dunes.field()
+pub live orders: Field? = if @setting is none { @attempt.round.orders } else { none }
+pub live is_won = @setting is none and @attempt.is_won()
 pub live can_cross = @picked.crossing() is some(crossing) and @carried.allows(crossing)
-pub live can_undo = @offer is not none or not @attempt.plan.is_empty()
-pub live medal = @attempt.medal(@was_guided)
+pub live can_undo = (@setting is none and @offer is not none) or not @on_dunes.plan.is_empty()
+pub live medal: Medal? = if @is_won { @attempt.medal(@was_guided) } else { none }
+
+// The round that the setter would have if the words now carried were its orders, if it may be set.
+pub live proposed: Round? = if @setting is some(walk) {
+  friendly.round_of(walk.round.start, walk.field()) catch _ { none }
+} else {
+  none
+}
+
+// It's none if the setter has walked beyond the longest record.
+pub live record: Int? = match @setting {
+  none => @attempt.round.record()
+  some(walk) if walk.field() == walk.round.start => 0
+  some(_) => @proposed?.record()
+}
 
 pub live partners: List<Camel> = if @picked.camels is [camel] {
   @carried.partners(camel)
@@ -51,6 +73,7 @@ pub live partners: List<Camel> = if @picked.camels is [camel] {
 }
 
 pub live remark: Text = match @topic {
+  _ if @setting is some(walk) => commentary.setting(walk)
   :undo => "The stewards have had a look, and that crossing is struck from the score."
   :comeback => commentary.comeback(@attempt.plan.size)
   :directions(crossings_left) => commentary.directions(crossings_left)
@@ -67,29 +90,36 @@ tested claim @picked.camels.all(camel => camel.caravan < @carried.caravan_count(
 tested claim if @is_won { @picked.camels.is_empty() }
 
 // While the guide's directions stand, her crossing can be made, and her help has been noted.
-tested claim if @topic is :directions(_) { @can_cross and @was_guided }
+tested claim if @topic is :directions(_) and @setting is none { @can_cross and @was_guided }
 
 // An offer is of a run in this round, and stands only until the fresh run is begun.
 tested claim if @offer is some(erased) { erased.entered == @entered and not @bookmark.is_begun() }
 
 pub fn pick(camel: Camel) {
   if @is_won { return }
-  @picked.pick(camel)
-  drop_directions()
+  var picks = @picked
+  picks.pick(camel)
+  line_up(picks)
 }
 
 pub fn toggle(camel: Camel) {
-  if @picked.camels.has(camel) { @picked.release(camel.caravan) } else { pick(camel) }
-  drop_directions()
+  if not @picked.camels.has(camel) { return pick(camel) }
+  var picks = @picked
+  picks.release(camel.caravan)
+  line_up(picks)
 }
 
-pub fn clear_picks() {
-  @picked = Picks()
-  drop_directions()
-}
+pub fn clear_picks() { line_up(Picks()) }
 
-// The guide's directions are only true of the camels that she lined up.
-fn drop_directions() {
+fn line_up(take picks: Picks) {
+  if @setting is not none {
+    @setting_picks = picks
+    return
+  }
+
+  @run_picks = picks
+
+  // The guide's directions are only true of the camels that she lined up.
   if @topic is :directions(_) { @topic = :play }
 }
 
@@ -100,8 +130,8 @@ pub fn ask_guide() {
   }
 
   next = way.first() else return
-  @picked.pick(next.first)
-  @picked.pick(next.second)
+  @run_picks.pick(next.first)
+  @run_picks.pick(next.second)
   @topic = :directions(way.size)
   @was_guided = true
   save()
@@ -109,15 +139,29 @@ pub fn ask_guide() {
 
 pub fn cross() {
   crossing = @picked.crossing() else return
+  if edit @setting is some(walk) {
+    if walk.cross(crossing) { show_trade(crossing) }
+    return
+  }
+
   if not @attempt.cross(crossing) { return }
   @topic = :play
-  @picked = Picks()
-  toss_slabs(crossing)
+  show_trade(crossing)
   save()
   if @medal is some(medal) { saves.award(@entered, medal) }
 }
 
+fn show_trade(crossing: Crossing) {
+  clear_picks()
+  toss_slabs(crossing)
+}
+
 pub fn undo() {
+  if edit @setting is some(walk) {
+    if walk.undo() is some(crossing) { show_trade(crossing) }
+    return
+  }
+
   if @offer is some(erased) { bring_back(erased) } else { undo_crossing() }
 }
 
@@ -131,8 +175,7 @@ fn bring_back(erased: Bookmark) {
 fn undo_crossing() {
   crossing = @attempt.undo() else return
   @topic = :undo
-  @picked = Picks()
-  toss_slabs(crossing)
+  show_trade(crossing)
   save()
 }
 
@@ -144,6 +187,7 @@ pub fn open(chosen: Entry) {
   }
 
   end_replay()
+  end_setting()
   if @is_won { _ = erase_run() }
   if chosen == @entered { return }
   enter(chosen, billed)
@@ -170,6 +214,23 @@ pub fn open_next() { open(@entered.next(Random.below(wild_card.seed_count))) }
 
 pub fn open_wild_card(caravans: CaravanCount) {
   open(:wild_card(Random.below(wild_card.seed_count), caravans))
+}
+
+pub fn begin_setting(start: Field) {
+  end_replay()
+  drop_toss()
+  @setting = run.walk_from(start)
+  clear_picks()
+}
+
+// If that makes the round in play, it keeps its run, even a won one.
+pub fn make_orders() {
+  made = entry.of(@proposed else return)
+  if made == @entered { end_setting() } else { open(made) }
+}
+
+pub fn end_setting() {
+  if @setting.take() is not none { drop_toss() }
 }
 
 pub fn start_over() {
@@ -200,7 +261,11 @@ fn resume(from: Bookmark) {
   @attempt = run.following(@fixture.round(), from.plan)
   @was_guided = from.was_guided
   @topic = :play
-  @picked = Picks()
+  @run_picks = Picks()
+  drop_toss()
+}
+
+fn drop_toss() {
   toss_slabs.stop()
   @toss = none
 }

@@ -65,3 +65,19 @@ pub fn notice(tab: BrowserTab) -> Text { tab.texts(css(".toast")).join("") }
 pub fn saved(tab: BrowserTab) -> List<(Text, Text?)> {
   tab.stored_keys(:local).sorted().map(key => (key, tab.stored(:local, key)))
 }
+
+pub fn set_a_round(tab: BrowserTab, typed: Str) {
+  tab.click("Rounds")
+  tab.click("Set a round")
+  tab.type(css("dialog input"), typed)
+  tab.press("enter")
+}
+
+// Makes the crossing that leaves the caravans with these words.
+pub fn cross_to(tab: BrowserTab, words: Str) {
+  now = slabs(tab)
+  [a, b] = List.filled_by(now.size, i => Int(i)).filter(i => now[i] != words[i])
+    else panic("{words} isn't one crossing from {now}")
+  trade(tab, (a / 5, a % 5), (b / 5, b % 5))
+  expect slabs(tab) == words
+}

@@ -27,6 +27,7 @@ pub fn commands() -> List<Command<Shortcut>> {
 
 // A replay takes only Escape, so the arrows reach its slider and the run behind it can't change.
 pub fn available() -> List<Command<Shortcut>> {
+  if game.setting is not none { return commands().filter(command => command.id != :guide) }
   if game.replayed is none { return commands() }
   [Command { id: Shortcut.end_replay, label: "Back to live", keys: "escape" }]
 }

@@ -5,8 +5,8 @@ import ./layout { Scene }
 import ./scenery { Scenery }
 import ./teams { team }
 
-// `overlay` is drawn over the camels, but under every letter.
-pub view Picture(scene: Scene, orders: Field, overlay: view() = view() {}) {
+// `overlay` is drawn over the camels, but under every letter. With no orders, there's no market.
+pub view Picture(scene: Scene, orders: read Field?, overlay: view() = view() {}) {
   live caravans = List.filled_by(scene.poses.size, i => Int(i))
   live back_to_front = @caravans.sorted_by(caravan => scene.poses[caravan].y)
 
@@ -28,10 +28,11 @@ pub view Picture(scene: Scene, orders: Field, overlay: view() = view() {}) {
 
   // The stalls and the slabs come last, so that no camel or scribble ever hides a letter.
   for caravan in @caravans {
+    ordered = orders else continue
     <g style.color={team(caravan).color}>
       <Stall
         y={layout.lane_y(caravan, scene.poses.size)}
-        order={orders.word(caravan)}
+        order={ordered.word(caravan)}
         carried={scene.field.word(caravan)}
       />
     </g>
@@ -43,7 +44,7 @@ pub view Picture(scene: Scene, orders: Field, overlay: view() = view() {}) {
       <Slab
         center={scene.slab(camel)}
         letter={letter}
-        is_right={letter == orders.letter(camel) and not is_in_air}
+        is_right={orders?.letter(camel) == letter and not is_in_air}
       />
     </g>
   }

@@ -7,7 +7,7 @@ import ./game
 import ./saves
 import ./wild_card
 
-pub view RoundList(on.close) {
+pub view RoundList(on.close, on.set) {
   live medals = fixtures.filter_map(fixture => saves.medal_at(fixture.venue))
 
   <dialog.Dialog class="wide-dialog" aria-label="The championship" on.close={on.close()}>
@@ -56,6 +56,17 @@ pub view RoundList(on.close) {
           "Back to {wild_card.venue(seed, caravans)}"
         </button>
       }
+    </div>
+    <div class="row wild-cards">
+      <p><b>"Friendlies. "</b>"Rounds that you've set, or opened from a link."</p>
+      <button
+        on.click={
+          on.set()
+          on.close()
+        }
+      >
+        <Icon name={icons.pencil}/>"Set a round"
+      </button>
     </div>
     <div class="friendlies" tabindex="-1" role="group" aria-label="Friendlies">
       for own in saves.runs.friendlies.reversed() key own {

@@ -26,6 +26,14 @@ pub fn Run.new(round: Round) -> Run {
   Run { round, plan: [], fields: [round.start] }
 }
 
+// A setter's walk, which has no orders yet. Its own starting words stand in for them.
+pub fn walk_from(start: Field) -> Run {
+  require start.is_all_words()
+  claim result.round.start == start and result.plan.is_empty()
+
+  Run(round.solve(start, start, 0) else panic("it takes no crossings to stay put"))
+}
+
 // Follows a plan for as long as its crossings are allowed.
 pub fn following(round: Round, plan: [Crossing]) -> Run {
   claim result.round == round

@@ -39,7 +39,7 @@ pub view Stage() {
 
   // A key can make a crossing, or take one back, while a caravan is being held.
   task end_drag {
-    restart on game.attempt.plan.size
+    restart on game.on_dunes.plan.size
 
     @grip = none
   }
