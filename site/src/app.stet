@@ -12,9 +12,11 @@ import ./keys
 import ./replay { Replay }
 import ./round_list { RoundList }
 import ./score_strip { ScoreStrip }
-import ./sharing
+import ./sharing { BrowserCopier, Copier, Share }
 import ./stage { Stage }
 import ./starting_words { StartingWords }
+
+with Copier = BrowserCopier {}
 
 view Page() {
   var shows_rounds = false
@@ -46,6 +48,7 @@ view Page() {
         <button class="ghost small" on.click={@shows_rounds = true}>
           <Icon name={icons.trophy}/>"Rounds"
         </button>
+        <Share/>
         <button class="ghost small" on.click={@help_topic = :words}>
           <Icon name={icons.book_open}/>"Word list"
         </button>

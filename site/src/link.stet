@@ -1,8 +1,14 @@
-// A round as the query of a link, such as ?from=SALT-MOLE-ROPE&to=MALT-POLE-ROSE.
+// A round as the query of a link, such as from=SALT-MOLE-ROPE&to=MALT-POLE-ROSE&run=1121-2133.
 import url
-import ./field { Field }
+import ./field { Crossing, Field }
 import ./friendly { Refusal }
 import ./round { Round }
+import ./run { Run }
+
+pub fn query_of(attempt: Run) -> Text {
+  puzzle = "from={attempt.round.start.spelled("-")}&to={attempt.round.orders.spelled("-")}"
+  if attempt.is_won() { "{puzzle}&run={plan_text(attempt.plan)}" } else { puzzle }
+}
 
 // The round that a query names, or none if it isn't a link to one.
 pub fn round_in(query: Str) -> Round? {
@@ -22,4 +28,12 @@ fn parameter(query: Str, name: Str) -> Text? {
 
 fn read_field(text: Str) -> Field {
   friendly.field_of(text.split('-').list().map(word => Text(word)))
+}
+
+// Each crossing is caravan, camel, caravan, camel, counted from 1.
+pub fn plan_text(plan: [Crossing]) -> Text { plan.map(crossing_text).join("-") }
+
+fn crossing_text(crossing: Crossing) -> Text {
+  Crossing { first, second } = crossing
+  "{first.caravan + 1}{first.place + 1}{second.caravan + 1}{second.place + 1}"
 }

@@ -1,8 +1,8 @@
 import json
-import test_tabs { css, open_blank_tab, open_tab }
+import test_tabs { BrowserTab, css, open_blank_tab, open_tab }
 import ./field { Field }
 import ./friendly { Friendly }
-import ./helpers { notice, open_round, saved, score, slabs, trade, win_first_round }
+import ./helpers { cross_to, notice, open_round, saved, score, slabs, trade, win_first_round }
 import ./logbook { Logbook }
 
 with test_tabs
@@ -102,4 +102,51 @@ test "a saved friendly whose record isn't true gives the first round" {
   tab.store(:local, "dunes.bookmark", json.encode(Logbook { last_played: :friendly(forged) }))
   tab.visit("/")
   expect slabs(tab) == "SALT MOLE ROPE"
+}
+
+// Shares the round, and returns the link without its site.
+fn share(tab: BrowserTab) -> Text {
+  tab.click("Share")
+  (site, some(query)) = (tab.copied() else "").cut_text("/?") else panic("no link was copied")
+  expect site.starts_with("http") and site.split('/').list().size == 3
+  "/?{query}"
+}
+
+test "Share copies a link to the round, which has the run only while that's won" {
+  tab = open_tab("/?campaign=dunes#top")
+  cross_to(tab, "MALT SOLE ROPE")
+  expect share(tab) == first_round and tab.is_visible("Copied a link to this round.")
+  cross_to(tab, "MALT POLE ROSE")
+  expect share(tab) == "{first_round}&run=1121-2133"
+  expect tab.is_visible("Copied a link to this round and your run.")
+  tab.click("Undo")
+  expect share(tab) == first_round
+}
+
+test "a wild card's link opens a friendly with its starts, orders and record" {
+  tab = open_tab("/")
+  tab.click("Rounds")
+  tab.click("Draw 4 caravans")
+  (start, strip) = (slabs(tab), tab.texts(css(".strip li b, .strip dd")))
+  for key in ["g", "c"] { tab.press(key) }
+  expect slabs(tab) != start
+
+  friend = open_tab(share(tab), browser: "friend")
+  expect friend.has_text(css("#fixture"), "Friendly") and slabs(friend) == start
+  expect friend.texts(css(".strip li b, .strip dd")) == strip
+}
+
+type RefusingCopier {}
+
+RefusingCopier is Copier {
+  fn copy_text(self, text: Str) -> Copier.copy_text { :refused }
+}
+
+test "if the browser won't copy the link, it's shown" with Copier = RefusingCopier {} {
+  tab = open_tab("/")
+  tab.click("Share")
+  expect tab.value(css("dialog textarea")).ends_with(first_round) and notice(tab) == ""
+  expect tab.is_focused(css("dialog textarea"))
+  tab.press("escape")
+  expect tab.count(css("dialog")) == 0
 }
