@@ -1,6 +1,6 @@
 // A round as the query of a link, such as from=SALT-MOLE-ROPE&to=MALT-POLE-ROSE&run=1121-2133.
 import url
-import ./field { Crossing, Field }
+import ./field { Camel, Crossing, Field }
 import ./friendly { Refusal }
 import ./round { Round }
 import ./run { Run }
@@ -36,4 +36,22 @@ pub fn plan_text(plan: [Crossing]) -> Text { plan.map(crossing_text).join("-") }
 fn crossing_text(crossing: Crossing) -> Text {
   Crossing { first, second } = crossing
   "{first.caravan + 1}{first.place + 1}{second.caravan + 1}{second.place + 1}"
+}
+
+// Returns none if it's malformed.
+pub fn read_plan(text: [u8]) -> List<Crossing>? {
+  var plan = List<Crossing>()
+  for digits in text.split('-') { plan.push(try read_crossing(digits)) }
+  plan
+}
+
+fn read_crossing(digits: [u8]) -> Crossing? {
+  [a, b, c, d] = digits else return none
+  (first, second) = (try read_camel(a, b), try read_camel(c, d))
+  if first.caravan < second.caravan { Crossing { first, second } } else { none }
+}
+
+fn read_camel(caravan: u8, place: u8) -> Camel? {
+  if caravan is not '1'..='4' or place is not '1'..='4' { return none }
+  Camel { caravan: Int(caravan - '1'), place: Int(place - '1') }
 }

@@ -1,0 +1,79 @@
+// The runs that friends have sent, of which each round keeps the shortest.
+import json { Json }
+import ./entry { Entry }
+import ./field { Crossing }
+import ./link
+import ./round { Round }
+import ./run { Run }
+
+// A run is saved as its link wrote it, which is compact, and is checked again whenever it's shown.
+data Challenge { entered: Entry, crossings: Text }
+Challenge is Json
+
+pub data Rivals { challenges: List<Challenge> = [] }
+pub Rivals is Json
+
+// `played` is the entry's round.
+pub fn Rivals.rival(self, entered: Entry, played: Round) -> Run? {
+  // Whatever was saved, no rival is shown that doesn't really win this round.
+  claim if result is some(theirs) { theirs.round == played and theirs.is_won() }
+
+  saved = try @challenges.first_where(challenge => challenge.entered == entered)
+  run_of(played, saved.crossings)
+}
+
+// Takes in a link's run. Returns false if it's dropped.
+pub fn Rivals.meet(edit self, entered: Entry, played: Round, crossings: Str) -> Bool {
+  spec offered = run_of(played, crossings)
+  spec earlier = (old self).rival(entered, played)
+  claim result == (offered is not none)
+  claim @rival(entered, played) == match (earlier, offered) {
+    (some(kept), some(latest)) => if latest.plan.size < kept.plan.size { offered } else { earlier }
+    (none, _) => offered
+    (_, none) => earlier
+  }
+
+  claim every other: Entry {
+    every its_round: Round {
+      if other != entered {
+        @rival(other, its_round) == (old self).rival(other, its_round)
+      }
+    }
+  }
+
+  challenger = run_of(played, crossings) else return false
+  if @rival(entered, played) is some(held) and held.plan.size <= challenger.plan.size {
+    return true
+  }
+
+  @forget(entered)
+  @challenges.push(Challenge { entered, crossings })
+  true
+}
+
+pub fn Rivals.forget(edit self, entered: Entry) {
+  @challenges.retain(challenge => challenge.entered != entered)
+}
+
+fn run_of(played: Round, crossings: Str) -> Run? {
+  winning_run(played, try link.read_plan(crossings))
+}
+
+// Returns none if a crossing is refused, or the plan stops short of market or goes on after it.
+fn winning_run(played: Round, plan: [Crossing]) -> Run? {
+  claim if result is some(theirs) {
+    theirs.round == played and theirs.plan == plan and ends_at_market(theirs)
+  }
+
+  theirs = run.following(played, plan)
+  if theirs.plan.size == plan.size and theirs.fields.find(played.orders) == plan.size {
+    theirs
+  } else {
+    none
+  }
+}
+
+spec fn ends_at_market(theirs: Run) -> Bool {
+  theirs.is_won()
+    and every made in 0..theirs.plan.size { theirs.fields[made] != theirs.round.orders }
+}
