@@ -6,6 +6,7 @@
   --ink: #241a2e;
   --salt: #fffaf0;
   --gold: #ffcd57;
+  --rival: #b30d55;
   --studio: #14122b;
   --panel: #232046;
   --font-letters: Rockwell, "Roboto Slab", Georgia, "DejaVu Serif", serif;

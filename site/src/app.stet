@@ -59,7 +59,12 @@ view Page() {
     </header>
     <main tabindex="-1" class="sky-{game.fixture.sky.name}">
       if game.replayed is some(attempt) {
-        <Replay attempt={attempt} on.close={game.end_replay()}/>
+        <Replay
+          attempt={attempt}
+          rival={game.rival?.plan.size}
+          is_rivals={game.is_rivals_replay}
+          on.close={game.end_replay()}
+        />
       } else {
         <Live/>
       }
@@ -84,6 +89,7 @@ view Live() {
       orders={game.orders}
       crossings={game.on_dunes.plan.size}
       record={game.record}
+      rival={game.rival?.plan.size}
     />
     <div class="screen"><Stage key={(game.entered, game.setting?.round.start)}/></div>
     <Desk/>

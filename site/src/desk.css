@@ -21,6 +21,7 @@
 .preview small { margin-left: auto; font-weight: 700; color: #7fe3b4 }
 .refused small, .refused .traded { color: #ff9b8f }
 .big { height: auto; min-height: 52px; padding-inline: 28px; font-size: 1.15rem; font-weight: 800 }
+.tools .end + .end { margin-inline-start: 0 }
 #prospect { flex: 1; margin: 0; color: var(--muted-foreground); text-align: right }
 
 @media (width < 760px) {

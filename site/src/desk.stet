@@ -65,6 +65,11 @@ view Tools() {
         <Icon name={icons.trophy}/>"Watch the record run"
       </button>
     }
+    if game.is_won and game.rival is not none {
+      <button class="ghost small end" on.click={game.replay_rival()}>
+        <Icon name={icons.swords}/>"Watch their run"
+      </button>
+    }
   </div>
 }
 
@@ -106,7 +111,13 @@ fn verdict(medal: Medal) -> Text {
   extra = crossings - game.attempt.round.record()
   standing = if extra == 0 { "which equals the record" } else { "{extra} more than the record" }
   help = if game.was_guided { ", with the guide's help" } else { "" }
-  "{medal.title}! Home in {crossings.with_noun("crossing", "crossings")}, {standing}{help}."
+  "{medal.title}! Home in {crossings.with_noun("crossing", "crossings")}, {standing}{help}.{against_rival(crossings)}"
+}
+
+fn against_rival(crossings: Int) -> Text {
+  lead = (game.rival?.plan.size else return "") - crossings
+  if lead == 0 { return " You're level with your rival." }
+  " You're {lead.abs()} {if lead > 0 { "ahead of" } else { "behind" }} your rival."
 }
 
 fn prompt() -> Text {

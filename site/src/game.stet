@@ -35,6 +35,7 @@ pub var offer: Bookmark? = none
 
 // The run that's being shown in place of the live picture.
 pub var replayed: Run? = none
+pub var is_rivals_replay = false
 
 // The walk of a round that's being set. It has the dunes, and the run in play waits untouched.
 pub var setting: Run? = none
@@ -42,6 +43,10 @@ var setting_picks = Picks()
 
 live bookmark = Bookmark { entered: @entered, plan: @attempt.plan, was_guided: @was_guided }
 live saved_bookmark = saves.runs.bookmark(@entered)
+
+// This is by itself so that a move doesn't play the rival's run through again.
+live round_in_play = @attempt.round
+pub live rival: Run? = if @setting is none { saves.rival(@entered, @round_in_play) } else { none }
 
 pub live on_dunes = @setting else @attempt
 pub live picked = if @setting is none { @run_picks } else { @setting_picks }
@@ -278,7 +283,15 @@ pub fn replay_record() {
   @replayed = run.following(@attempt.round, @attempt.round.record_plan)
 }
 
-pub fn end_replay() { @replayed = none }
+pub fn replay_rival() {
+  @replayed = @rival
+  @is_rivals_replay = true
+}
+
+pub fn end_replay() {
+  @replayed = none
+  @is_rivals_replay = false
+}
 
 // Saves a move or a change of round, either of which ends an offer.
 fn save() {

@@ -16,10 +16,12 @@ pub fn round_in(query: Str) -> Round? {
   claim if succeeds and result is some(linked) { 1 <= linked.record() <= 8 }
 
   (from, to) = (parameter(query, "FROM"), parameter(query, "TO"))
-  if from is none and to is none and parameter(query, "RUN") is none { return none }
+  if from is none and to is none and crossings_in(query) is none { return none }
   (some(start), some(orders)) = (from, to) else fail Refusal.incomplete
   friendly.round_of(read_field(start), read_field(orders))
 }
+
+pub fn crossings_in(query: Str) -> Text? { parameter(query, "RUN") }
 
 // The value is raised again, since decoding an escape can give a small letter.
 fn parameter(query: Str, name: Str) -> Text? {

@@ -15,6 +15,8 @@
   transform: skewX(-10deg);
 }
 
+.caption.theirs { background: var(--rival); color: white }
+
 .transport { min-height: 52px }
 .transport input { flex: 1; width: 4rem }
 .play { min-width: 6rem }

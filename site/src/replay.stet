@@ -16,7 +16,8 @@ const milliseconds_a_crossing = 6000.0
 const ticks_a_crossing = 100
 const place_names: List<Text> = ["1st", "2nd", "3rd", "4th"]
 
-pub view Replay(attempt: Run, on.close) {
+// `rival` is how many crossings the round's rival took.
+pub view Replay(attempt: Run, rival: Int?, is_rivals: Bool, on.close) {
   var time = 0.0
   var is_playing = true
 
@@ -64,6 +65,7 @@ pub view Replay(attempt: Run, on.close) {
       orders={attempt.round.orders}
       crossings={@frame.made}
       record={attempt.round.record()}
+      rival={rival}
     />
     <div class="screen">
       <svg
@@ -85,7 +87,10 @@ pub view Replay(attempt: Run, on.close) {
           }
         </Picture>
       </svg>
-      <p class="caption">"Replay · crossing {@frame.step + 1} of {attempt.plan.size}"</p>
+      <p class="caption" class.theirs={is_rivals}>
+        if is_rivals { "Your rival's run" } else { "Replay" }
+        " · crossing {@frame.step + 1} of {attempt.plan.size}"
+      </p>
     </div>
     <section class="desk" aria-label="Replay controls">
       <div class="row transport">

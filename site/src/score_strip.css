@@ -25,6 +25,7 @@ small, dt {
 
 dl div { background: var(--salt); color: var(--ink); text-align: center }
 dl .record { background: var(--gold) }
+dl .rival { background: var(--rival); color: white }
 dd { margin: 0; font-size: 1.45rem; font-weight: 800; line-height: 1.05 }
 
 /* Smaller type keeps an order beside its word. If there's still no room, it goes underneath. */

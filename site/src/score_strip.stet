@@ -4,7 +4,13 @@ import ./friendly { longest_record }
 import ./teams { team }
 
 // A round that's being set has no orders, and may have no record within the limit.
-pub view ScoreStrip(carried: Field, orders: read Field?, crossings: Int, record: Int?) {
+pub view ScoreStrip(
+  carried: Field,
+  orders: read Field?,
+  crossings: Int,
+  record: Int?,
+  rival: Int?,
+) {
   <section class="strip" aria-label="Score">
     <ul>
       for caravan in 0..carried.caravan_count() {
@@ -19,6 +25,9 @@ pub view ScoreStrip(carried: Field, orders: read Field?, crossings: Int, record:
           if record is some(fewest) { "{fewest}" } else { "Over {longest_record}" }
         </dd>
       </div>
+      if rival is some(theirs) {
+        <div class="rival"><dt>"Rival"</dt><dd id="rival">"{theirs}"</dd></div>
+      }
     </dl>
   </section>
 }

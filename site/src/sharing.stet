@@ -6,6 +6,7 @@ import widgets/dialog
 import widgets/toasts
 import ./game
 import ./link
+import ./saves
 
 task open_link {
   query = window.location.search.strip_prefix("?") else return
@@ -15,7 +16,13 @@ task open_link {
     return
   }
 
-  game.visit(linked else return)
+  round = linked else return
+  game.visit(round)
+  if link.crossings_in(query) is some(crossings)
+      and not saves.meet_rival(game.entered, round, crossings) {
+    warn("The run in that link was dropped, since it isn't a win in this round.")
+  }
+
   forget_link()
 }
 

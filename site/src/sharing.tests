@@ -150,3 +150,96 @@ test "if the browser won't copy the link, it's shown" with Copier = RefusingCopi
   tab.press("escape")
   expect tab.count(css("dialog")) == 0
 }
+
+fn verdict(tab: BrowserTab) -> Text { tab.texts(css("#verdict")).join("") }
+
+const in_five = "&run=2333-1131-2333-2431-1121"
+
+test "a won run's link gives a friend a rival, and neither a run nor a medal" {
+  tab = open_tab("/")
+  win_first_round(tab)
+  friend = open_tab(share(tab), browser: "friend")
+  expect friend.has_text(css("#fixture"), "Round 1 of 12") and score(friend) == ["0", "2", "2"]
+  expect friend.count(css(".medal")) == 0 and not friend.is_visible("Watch their run")
+  friend.click("Rounds")
+  expect friend.is_visible("0 of 12 rounds won, 0 with gold")
+  friend.click(css("#round-2"))
+  friend.reload()
+  expect friend.has_text(css("#fixture"), "Round 2 of 12") and score(friend) == ["0", "3"]
+  open_round(friend, 1)
+  expect score(friend) == ["0", "2", "2"]
+}
+
+test "the verdict compares a win with the shortest rival, whose run can then be watched" {
+  set_time_limit(120s)
+  tab = open_tab(gold_sand_tent + in_five)
+  expect score(tab) == ["0", "3", "5"]
+  for words in ["TOLD SAND GENT", "TOLD SANG DENT", "SOLD TANG DENT"] { cross_to(tab, words) }
+  gold = "Gold! Home in 3 crossings, which equals the record."
+  expect verdict(tab) == "{gold} You're 2 ahead of your rival."
+
+  before = saved(tab)
+  tab.click("Watch their run")
+  expect tab.is_visible("Your rival's run · crossing 1 of 5")
+  tab.type("Moment", "500")
+  expect tab.count(css("li.play")) == 5 and score(tab) == ["5", "3", "5"]
+  tab.click("Back to live")
+  expect saved(tab) == before and verdict(tab).starts_with(gold)
+  tab.click("Slow replay")
+  expect tab.is_visible("Replay · crossing 1 of 3")
+
+  for link_run in ["&run=1131-2431-1121", in_five, "", "&run=banana"] {
+    tab.visit(gold_sand_tent + link_run)
+    expect verdict(tab) == "{gold} You're level with your rival." and score(tab) == ["3", "3", "3"]
+  }
+
+  tab.click("Start over")
+  expect score(tab) == ["0", "3", "3"] and not tab.is_visible("Watch their run")
+}
+
+test "a rival is compared by crossings alone, and isn't passed on in a link" {
+  tab = open_tab("{first_round}&RUN=1121-2133")
+  for key in ["g", "c", "g", "c"] { tab.press(key) }
+  expect verdict(tab).ends_with("with the guide's help. You're level with your rival.")
+  tab.click("Start over")
+  expect share(tab) == first_round
+  trade(tab, (1, 2), (0, 2))
+  win_first_round(tab)
+  expect verdict(tab).ends_with("You're 1 behind your rival.")
+  expect share(tab) == "{first_round}&run=1323-1121-2133"
+}
+
+test "a run that isn't a win is dropped with a notice, and its round still opens" {
+  crossings = each("1121", "1131-1121-2133", "1121-2133-2232", "1141", "banana", "")
+  tab = open_tab("{first_round}&run={crossings}")
+  expect tab.has_text(css("#fixture"), "Round 1 of 12") and score(tab) == ["0", "2"]
+  expect notice(tab).contains("The run in that link was dropped")
+}
+
+test "a link in another tab brings its rival here, and leaves this tab's offer standing" {
+  tab = open_tab("/")
+  win_first_round(tab)
+  tab.click("Start over")
+  _ = open_tab("{first_round}&run=1323-1121-2133")
+  tab.click("Undo")
+  expect verdict(tab).ends_with("You're 1 ahead of your rival.")
+}
+
+test "a removed friendly's rival goes with it, and no other round's" {
+  tab = open_tab(gold_sand_tent + in_five)
+  tab.visit("{first_round}&run=1121-2133")
+  for label in ["Rounds", "Remove GOLD SAND TENT to SOLD TANG DENT", "Remove"] { tab.click(label) }
+  expect score(tab) == ["0", "2", "2"]
+  tab.visit(gold_sand_tent)
+  expect score(tab) == ["0", "3"]
+}
+
+test "a rival that couldn't be saved at first is saved with the next move" {
+  tab = open_blank_tab()
+  tab.set_storage_full(true)
+  tab.visit(gold_sand_tent + in_five)
+  tab.set_storage_full(false)
+  cross_to(tab, "TOLD SAND GENT")
+  tab.reload()
+  expect score(tab) == ["1", "3", "5"]
+}
