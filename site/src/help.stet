@@ -60,6 +60,14 @@ view Rules() {
       <b>"Match the record, "</b>
       "which is the fewest crossings possible. Do it without the guide for gold. Silver is for coming within two, and bronze for getting there at all. Undo is free. The guide's help belongs to one run, so starting over puts gold back in reach."
     </li>
+    <li>
+      <b>"Set a round of your own. "</b>
+      "Under Rounds, choose Set a round and give three or four words. Walk the caravans to the words that you want, in a record of 1 to 8, and make those the orders. That's a friendly, which is kept under Rounds with its own medal."
+    </li>
+    <li>
+      <b>"Challenge a friend. "</b>
+      "Share copies a link to the round, with your run once you've won. Whoever opens it gets that run as their rival, and can watch it after winning. Each round keeps its shortest rival."
+    </li>
   </ol>
 }
 

@@ -38,3 +38,16 @@ test "the rules say that gold can still be won after the guide has helped" {
   tab.click("How to play")
   expect tab.has_text(css("dialog"), "starting over puts gold back in reach")
 }
+
+test "the rules explain setting a round, links and rivals" {
+  tab = open_tab("/")
+  tab.click("How to play")
+  for phrase in [
+    "choose Set a round",
+    "That's a friendly",
+    "Share copies a link",
+    "shortest rival",
+  ] {
+    expect tab.has_text(css("dialog"), phrase)
+  }
+}
