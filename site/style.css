@@ -94,5 +94,18 @@ button:not(.primary, .ghost, .plain, [role="tab"], [aria-pressed="true"]) {
   .desk { contain: size; overflow-y: auto; gap: 4px; padding: 6px; border-radius: 0 }
 }
 
-dialog.wide-dialog { width: min(52rem, 100vw - 16px); max-width: none; background: var(--panel) }
+dialog { background: var(--panel) }
+dialog.wide-dialog { width: min(52rem, 100vw - 16px); max-width: none }
 .wide-dialog > header { display: flex; align-items: start; justify-content: space-between }
+
+/* A notice keeps off the letters and the controls: over a phone's title, or sideways, its sky. */
+.toast { overflow-wrap: anywhere }
+
+@media (width < 1100px) {
+  .toasts { --toasts-inset: 4px 8px auto auto }
+  .toast { padding-block: 4px; font-size: 0.85rem; line-height: 1.2 }
+}
+
+@media (640px <= width < 1100px) and (height <= 500px) {
+  .toasts { --toasts-inset: 68px auto auto 4px; width: 72vw; max-width: none }
+}

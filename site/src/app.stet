@@ -6,6 +6,7 @@ import widgets/toasts
 import widgets/tooltips
 import ./booth { Booth }
 import ./desk { Desk }
+import ./friendly { longest_record }
 import ./game
 import ./help { Help }
 import ./keys
@@ -91,8 +92,20 @@ view Live() {
       record={game.record}
       rival={game.rival?.plan.size}
     />
-    <div class="screen"><Stage key={(game.entered, game.setting?.round.start)}/></div>
+    <div class="screen">
+      <Stage key={(game.entered, game.setting?.round.start)}/>
+      if game.setting is not none { <p id="prospect" role="status">{prospect()}</p> }
+    </div>
     <Desk/>
   </div>
   <Booth remark={game.remark} attempt={game.on_dunes} shown={game.on_dunes.plan.size}/>
+}
+
+// Why the words now carried can or can't be the orders.
+fn prospect() -> Text {
+  match game.record {
+    none => "Too far: these would take more than {longest_record} crossings."
+    some(0) => "These are the starting words. Cross to change them."
+    some(record) => "As orders, these would take {record.with_noun("crossing", "crossings")}."
+  }
 }

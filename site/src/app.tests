@@ -1,5 +1,5 @@
 import test_tabs { BoundingBox, BrowserTab, css, open_blank_tab, open_tab, wait }
-import ./helpers { make_six_of_seven_crossings, open_round, pick, slabs }
+import ./helpers { make_six_of_seven_crossings, open_round, pick, score, set_a_round, slabs }
 
 with test_tabs
 
@@ -169,6 +169,58 @@ test "upright phones and larger screens have the controls under the picture" {
     (screen, desk) = (tab.bounding_box(css(".screen")), tab.bounding_box(css(".desk")))
     expect desk.y >= screen.y + screen.height and desk.width == screen.width
   }
+}
+
+test "at 667 by 375, a link shows the letters, orders, record, rival, Cross and Undo together" {
+  set_time_limit(120s)
+  tab = open_on_phone(667, 375)
+  tab.visit("/?from=gold-sand-tent&to=sold-tang-dent&run=2333-1131-2333-2431-1121")
+  wait(200ms)
+  expect slabs(tab) == "GOLD SAND TENT" and score(tab) == ["0", "3", "5"]
+  expect tab.texts(css(".strip li b")) == ["GOLD → SOLD", "SAND → TANG", "TENT → DENT"]
+  expect misfits(tab, 667, 375) == []
+}
+
+// These are wide words, and the rival's number has two digits.
+const wide_friendly =
+  "/?from=MOWS-WOOD-COWS-WOMB&to=WOWS-MOOD-WOWS-COMB&run={"1222-".repeat(10)}1121-3141"
+
+test "on any phone, a rival, a notice and a setting leave the game in sight" {
+  set_time_limit(5m)
+  tab = open_on_phone(667, 375)
+  tab.visit(wide_friendly)
+  expect score(tab) == ["0", "2", "12"]
+  (stage, banner) = each(("rival", ""), ("notice", ".toast"), ("win", ""), ("setting", "#prospect"))
+  match stage {
+    "notice" => tab.visit("/?from=COLD-WARM-HAND&to=WARM-COLD-HAND")
+    "win" => for key in ["1", "left", "2", "left", "c", "g", "c", "g", "c"] { tab.press(key) }
+    "setting" => {
+      set_a_round(tab, "SALT MOLE ROPE DUNE")
+      for key in ["1", "2", "c", "1", "3"] { tab.press(key) }
+    }
+    else => {}
+  }
+
+  wait(1s)
+  var faults = List<Text>()
+  for (width, height) in sideways_phones + [(360, 740), (390, 800)] {
+    tab.resize(width, height)
+    needed = ".page > header button, .strip, .salt, .desk button"
+    var found = out_of_sight(tab, width, height, [needed])
+    if width > height { found += misfits(tab, width, height) }
+    if tab.overflows_horizontally(css("html, .strip, .strip *")) { found.push("the score spills") }
+    if banner != "" {
+      found += out_of_sight(tab, width, height, [banner])
+      cover = tab.bounding_box(css(banner))
+      if tab.bounding_boxes(css(needed)).any(box => box.overlaps(cover)) {
+        found.push("something is covered")
+      }
+    }
+
+    for fault in found { faults.push("{width} by {height}: {fault}") }
+  }
+
+  expect faults == []
 }
 
 test "random clicks, keys and reloads never break the page" {

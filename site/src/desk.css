@@ -22,14 +22,12 @@
 .refused small, .refused .traded { color: #ff9b8f }
 .big { height: auto; min-height: 52px; padding-inline: 28px; font-size: 1.15rem; font-weight: 800 }
 .tools .end + .end { margin-inline-start: 0 }
-#prospect { flex: 1; margin: 0; color: var(--muted-foreground); text-align: right }
 
 @media (width < 760px) {
-  #prospect { flex-basis: 100%; order: -1; text-align: left }
-  .setting > :last-child { margin-left: auto }
   .planning { flex-direction: column }
   .onward .big { flex: 1; padding-inline: 8px }
   .tools { gap: 0 }
+  .tools button { padding-inline: 8px }
   .tools :global(svg) { display: none }
   .previews { min-height: 76px; gap: 6px }
   .preview { flex-direction: column; align-items: start; justify-content: center; line-height: 1.2 }
@@ -53,13 +51,13 @@
     line-height: 1.2;
   }
 
+  #verdict { font-size: 0.85rem; line-height: 1.2 }
   .was { font-size: 0.75rem }
   .preview b { font-size: 1.15rem; letter-spacing: 0.02em }
   .preview small { width: 100%; margin: 0 }
   .big { min-height: 44px; padding-inline: 8px; font-size: 1rem }
   .tools { display: grid; grid-template-columns: 1fr 1fr; gap: 0 }
   .tools button { min-width: 0; margin: 0; padding: 0 2px; line-height: 1.1; white-space: normal }
-  .tools button:last-child:nth-child(odd), #prospect, .setting > :last-child { grid-column: span 2 }
-  #prospect { order: -1; font-size: 0.8rem; line-height: 1.2; text-align: center }
+  .tools button:last-child:nth-child(odd) { grid-column: span 2 }
   .tools :global(svg) { display: none }
 }

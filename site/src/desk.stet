@@ -1,7 +1,6 @@
 // The controls under the picture: the preview of a crossing, and the buttons.
 import icons { Icon }
 import ./field { Camel, Field }
-import ./friendly { longest_record }
 import ./game
 import ./medals { Medal }
 import ./teams { team }
@@ -74,14 +73,13 @@ view Tools() {
 }
 
 view SettingTools() {
-  <div class="row tools setting">
+  <div class="row tools">
     <UndoButton/>
     <button class="ghost small" on.click={game.end_setting()}>
       <Icon name={icons.x}/>"Cancel"
     </button>
-    <p id="prospect" role="status">{prospect()}</p>
     <button
-      class="small"
+      class="small end"
       disabled={game.proposed is none}
       aria-describedby="prospect"
       on.click={game.make_orders()}
@@ -95,15 +93,6 @@ view UndoButton() {
   <button class="ghost small" disabled={not game.can_undo} on.click={game.undo()}>
     <Icon name={icons.undo_2}/>"Undo"
   </button>
-}
-
-// Why the words now carried can or can't be the orders.
-fn prospect() -> Text {
-  match game.record {
-    none => "This would take more than {longest_record} crossings, which is too many."
-    some(0) => "These are the starting words. Cross to change them."
-    some(record) => "As orders, these would take {record.with_noun("crossing", "crossings")}."
-  }
 }
 
 fn verdict(medal: Medal) -> Text {

@@ -8,6 +8,9 @@ import ./words
 
 pub const longest_record = 8
 
+// A link's "word" can be any text, and shouldn't fill the screen.
+const longest_quote = 30
+
 pub type Record = Int where 1 <= it <= longest_record
 
 // A friendly as it's saved. Its words decide its record, which is kept so that listing the
@@ -45,7 +48,7 @@ pub fn Refusal.reason(self) -> Text {
   match self {
     :incomplete => "It needs both its starting words and its orders."
     :word_count(count) => "A round needs three or four words, not {count}."
-    :unlisted(word) => "“{word}” isn't on the word list."
+    :unlisted(word) => "“{word.first_bytes(longest_quote)}” isn't on the word list."
     :stuck => "No crossing changes any of these words."
     :unchanged => "The orders are the same as the starting words."
     :other_letters => "The orders don't have the same letters as the starting words."

@@ -57,6 +57,6 @@
 .friendlies:empty { display: none }
 .friendly { display: flex; gap: 6px; align-items: center }
 .friendly .round { flex: 1; grid-template-columns: 1fr auto; align-items: center; padding: 6px 0 }
-.friendly b { font-family: var(--font-letters) }
+.friendly b { grid-column: span 2; font-size: 0.9rem }
 .friendly b span { display: inline-block }
-.friendly .won { grid-area: 1 / 2 / span 2; margin-right: 10px }
+.friendly .won { margin-right: 10px; padding-block: 0; font-size: 0.8rem }

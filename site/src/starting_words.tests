@@ -50,7 +50,7 @@ test "the setter sees the record at each step, and can make the orders while it'
 
   cross_to(tab, "PALS MOTE ROLE")
   expect tab.is_disabled(make_orders) and score(tab) == ["9", "Over 8"]
-  expect tab.is_visible("This would take more than 8 crossings, which is too many.")
+  expect tab.is_visible("Too far: these would take more than 8 crossings.")
   expect saved(tab) == []
 
   tab.click("Undo")
