@@ -3,13 +3,29 @@ import test_tabs { BrowserTab, css, open_tab }
 import ./helpers { slabs }
 import ./words
 
-table Puzzle | card: Int | start: Str            | orders: Str           | record: Int {
-  small      | 1         | "SALT MOLE ROPE"      | "MALT POLE ROSE"      | 2
-  large      | 7         | "ROSE BEAD MOON HILL" | "NOSE BEAR HOOD MILL" | 3
+// `best` is a record run, and `idle` is a crossing that changes nothing at the start.
+table Puzzle | card: Str          | start: Str            | orders: Str           | record: Int | best: Str        | idle: Str {
+  small      | "#round-1"         | "SALT MOLE ROPE"      | "MALT POLE ROSE"      | 2           | "1121-2133"      | "1323"
+  large      | "#round-7"         | "ROSE BEAD MOON HILL" | "NOSE BEAR HOOD MILL" | 3           | "1124-1134-3141" | "1232"
+  own        | ".friendly .round" | "GOLD SAND TENT"      | "SOLD TANG DENT"      | 3           | "1131-2431-1121" | "2333"
 }
 
 // Two random camels can seldom cross, so `trade` chooses among the pairs that can.
-type Step = click(u8) | cross | trade(u8) | follow_guide | undo | start_over | reload | open(Puzzle)
+type Step =
+  | click(u8)
+  | cross
+  | trade(u8)
+  | follow_guide
+  | undo
+  | start_over
+  | reload
+  | open(Puzzle)
+  | link(Puzzle, wasted: Wasted?)
+  | set_and_cancel
+  | remove_friendly
+
+// How many more crossings than the record a link's run has.
+type Wasted = Int where 0 <= it <= 2
 type Steps = List<Step> where it.size <= 12
 
 const listed = Set.of(words.all())
@@ -21,10 +37,12 @@ data Model {
   history: List<Text> = [],
   lined_up: List<Int> = [],
   had_help: Bool = false,
-  cabinet: List<Int> = [0, 0],
+  cabinet: List<Int> = [0, 0, 0],
+  rivals: List<Int?> = [none, none, none],
+  lists_friendly: Bool = false,
 
-  // The other puzzle's `history` and `had_help`.
-  set_aside: (List<Text>, Bool) = ([], false),
+  // Each other puzzle's `history` and `had_help`.
+  set_aside: List<(List<Text>, Bool)> = [([], false), ([], false), ([], false)],
 
   // The same of the run that Start over erased, while Undo can bring it back.
   erased: (List<Text>, Bool)? = none,
@@ -73,6 +91,12 @@ fn Model.cross(edit self, tab: BrowserTab) {
 
 fn Model.start_over(edit self) {
   self = Model { ..self, history: [], lined_up: [], had_help: false }
+}
+
+fn Model.go_to(edit self, puzzle: Puzzle) {
+  @set_aside[Int(@puzzle)] = (@history, @had_help)
+  (history, had_help) = @set_aside[Int(puzzle)]
+  self = Model { ..self, puzzle, history, had_help, lined_up: [], erased: none }
 }
 
 // Takes a step on both the page and the model.
@@ -124,20 +148,41 @@ fn Model.play(edit self, tab: BrowserTab, step: Step) {
     :open(puzzle) => {
       tab.click("Rounds")
       for won in Puzzle.all {
-        expect tab.texts(css("#round-{won.card} .won")).join("") == medal_names[@cabinet[Int(won)]]
+        expect tab.texts(css("{won.card} .won")).join("") == medal_names[@cabinet[Int(won)]]
       }
 
-      tab.click(css("#round-{puzzle.card}"))
+      expect tab.count(css(".friendly")) == if @lists_friendly { 1 } else { 0 }
+      if puzzle == :own and not @lists_friendly { return tab.click("Close") }
+      tab.click(css(puzzle.card))
       if @medal() > 0 { @start_over() }
-      if puzzle == @puzzle { return }
-      (history, had_help) = @set_aside
-      self = Model {
-        puzzle,
-        history,
-        had_help,
-        cabinet: @cabinet,
-        set_aside: (@history, @had_help),
+      if puzzle != @puzzle { @go_to(puzzle) }
+    }
+    :link(puzzle, wasted) => {
+      var address = "/?from={puzzle.start}&to={puzzle.orders}".replace(" ", "-")
+      if wasted is some(extra) {
+        address += "&run={"{puzzle.idle}-".repeat(extra)}{puzzle.best}"
+        theirs = puzzle.record + extra
+        @rivals[Int(puzzle)] = min(theirs, @rivals[Int(puzzle)] else theirs)
       }
+
+      tab.visit(address)
+      @go_to(puzzle)
+      if puzzle == :own { @lists_friendly = true }
+    }
+    :set_and_cancel => {
+      helpers.set_a_round(tab, "salt mole dune")
+      for key in ["u", "1", "2", "c", "3"] { tab.press(key) }
+      tab.click("Cancel")
+    }
+    :remove_friendly => {
+      if @puzzle == :own or not @lists_friendly { return }
+      for label in ["Rounds", "Remove GOLD SAND TENT to SOLD TANG DENT", "Remove", "Close"] {
+        tab.click(label)
+      }
+
+      own = Int(Puzzle.own)
+      (@lists_friendly, @cabinet[own], @rivals[own], @set_aside[own]) =
+        (false, 0, none, ([], false))
     }
   }
 }
@@ -147,6 +192,9 @@ fn Model.expect_shown(self, tab: BrowserTab) {
   expect tab.texts(css("#crossings, #record")) == ["{@history.size}", "{@puzzle.record}"]
   expect (tab.texts(css(".medal text")).first() else "") == medal_names[@medal()]
   expect tab.is_disabled("Undo") == (@history.is_empty() and @erased is none)
+  shortest = @rivals[Int(@puzzle)]
+  expect tab.texts(css("#rival")).first() == shortest.map(crossings => "{crossings}")
+  expect tab.is_visible("Watch their run") == (@medal() > 0 and shortest is not none)
   if @medal() > 0 { return }
 
   expect_marked(tab, "[aria-pressed=true]", @lined_up)
@@ -195,7 +243,7 @@ test "the page agrees with the model through wins, and steps that follow them" w
   to_market: List<Step> = [:follow_guide, :reload, :follow_guide, :follow_guide]
   afterward = each(Step.cross, :follow_guide, :undo, :start_over, :reload, :open(:small))
   model = compare(to_market + [afterward, :open(:large)] + to_market + [afterward, :open(:small)])
-  expect model.cabinet == [2, 2]
+  expect model.cabinet == [2, 2, 0]
 }
 
 test "the page agrees with the model whatever comes between Start over and Undo" with test_tabs {
@@ -209,6 +257,24 @@ test "the page agrees with the model whatever comes between Start over and Undo"
     :reload,
     :open(:small),
     :open(:large),
+    :link(:small, 1),
+    :set_and_cancel,
   )
   _ = compare(played + [:start_over, between, :undo, :reload, :undo])
+}
+
+test "the page agrees with the model through a friendly's win, and the links that follow it"
+    with test_tabs {
+  set_time_limit(120s)
+  to_market: List<Step> = [:link(:own, 2), :follow_guide, :follow_guide, :follow_guide]
+  afterward = each(Step.link(:own, 1), :link(:small, none), :set_and_cancel, :start_over)
+  model = compare(to_market + [afterward, :link(:large, 1), :open(:own), :open(:large)])
+  expect model.cabinet == [0, 0, 2]
+}
+
+test "the page agrees with the model when a friendly is removed and linked again" with test_tabs {
+  set_time_limit(120s)
+  _ = compare([
+    :link(:own, 0), :trade(0), :link(:small, 0), :remove_friendly, :open(:own), :link(:own, 2),
+  ])
 }
