@@ -65,6 +65,9 @@ pub fn typed_start(typed: Str) -> Field {
 }
 
 pub fn field_of(named: [Text]) -> Field {
+  claim succeeds == (3 <= named.size <= 4 and every word in named { words.is_listed(word) })
+  claim if succeeds { result.letters == named.flat_map(word => word.bytes) }
+
   if not 3 <= named.size <= 4 { fail Refusal.word_count(named.size) }
   var letters = List<u8>()
   for word in named {

@@ -4,6 +4,7 @@ import ./field { Camel, Crossing, Field }
 import ./friendly { Refusal }
 import ./round { Round }
 import ./run { Run }
+import ./words
 
 pub fn query_of(attempt: Run) -> Text {
   puzzle = "from={attempt.round.start.spelled("-")}&to={attempt.round.orders.spelled("-")}"
@@ -28,20 +29,81 @@ fn parameter(query: Str, name: Str) -> Text? {
   url.find_param(query.upper_ascii(), name).map(value => value.upper_ascii())
 }
 
+// A link's words are read back as just those that were written.
+pub proof fn words_read_back(sent: Field) {
+  require sent.is_all_words() and every letter in sent.letters { 'A' <= letter <= 'Z' }
+  claim if sent.spelled("-") returns text {
+    if read_field(text) returns received { received == sent }
+  }
+
+  claim if sent.spelled("-") returns text {
+    if read_field(text) fails _ { false }
+  }
+
+  if sent.spelled("-") returns text {
+    (first, second, third) = (sent.letters[0..4], sent.letters[4..8], sent.letters[8..12])
+    prove first == sent.word(0) and second == sent.word(1) and third == sent.word(2)
+    prove not first.has('-') and not second.has('-') and not third.has('-')
+    three = first + ['-'] + second + ['-'] + third
+    proof parts_join(first, '-', second)
+    proof parts_join(first + ['-'] + second, '-', third)
+    prove three.parts('-') == [first, second, third]
+    if sent.caravan_count() == 3 {
+      prove text.bytes == three
+      prove text.bytes.parts('-').flat_map(word => word) == first + second + third
+      prove first + second + third == sent.letters
+    } else {
+      fourth = sent.letters[12..16]
+      prove fourth == sent.word(3) and not fourth.has('-')
+      prove text.bytes == three + ['-'] + fourth
+      proof parts_join(three, '-', fourth)
+      prove text.bytes.parts('-') == [first, second, third, fourth]
+      prove text.bytes.parts('-').flat_map(word => word) == first + second + third + fourth
+      prove first + second + third + fourth == sent.letters
+    }
+
+    prove every word in text.bytes.parts('-') { words.is_listed(word) }
+  }
+}
+
 fn read_field(text: Str) -> Field {
+  spec parts = text.bytes.parts('-')
+  claim succeeds == (3 <= parts.size <= 4 and every word in parts { words.is_listed(word) })
+  claim if succeeds { result.letters == parts.flat_map(word => word) }
+
   friendly.field_of(text.split('-').list().map(word => Text(word)))
 }
 
 // Each crossing is caravan, camel, caravan, camel, counted from 1.
-pub fn plan_text(plan: [Crossing]) -> Text { plan.map(crossing_text).join("-") }
+pub fn plan_text(plan: [Crossing]) -> Text {
+  claim if is_writable(plan) { read_plan(result) == plan }
+
+  plan.map(crossing_text).join("-")
+}
+
+// The page always puts the lower caravan first (`Picks.crossing`).
+pub spec fn is_writable(plan: [Crossing]) -> Bool {
+  not plan.is_empty()
+    and every crossing in plan { crossing.first.caravan < crossing.second.caravan }
+}
 
 fn crossing_text(crossing: Crossing) -> Text {
+  claim not result.bytes.has('-')
+  claim if crossing.first.caravan < crossing.second.caravan { read_crossing(result) == crossing }
+
   Crossing { first, second } = crossing
   "{first.caravan + 1}{first.place + 1}{second.caravan + 1}{second.place + 1}"
 }
 
 // Returns none if it's malformed.
 pub fn read_plan(text: [u8]) -> List<Crossing>? {
+  spec parts = text.parts('-')
+  claim match result {
+    some(plan) => plan.size == parts.size
+      and every i, digits in parts { read_crossing(digits) == plan[i] }
+    none => any digits in parts { read_crossing(digits) is none }
+  }
+
   var plan = List<Crossing>()
   for digits in text.split('-') { plan.push(try read_crossing(digits)) }
   plan

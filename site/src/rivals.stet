@@ -77,3 +77,11 @@ spec fn ends_at_market(theirs: Run) -> Bool {
   theirs.is_won()
     and every made in 0..theirs.plan.size { theirs.fields[made] != theirs.round.orders }
 }
+
+// A run that was won comes through its link's `run` exactly as it was played.
+pub proof fn sent_run_arrives(sent: Run) {
+  require ends_at_market(sent) and link.is_writable(sent.plan)
+  claim run_of(sent.round, link.plan_text(sent.plan)) == sent
+
+  proof run.resumes_as_saved(sent)
+}
