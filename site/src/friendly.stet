@@ -28,8 +28,11 @@ pub fn Friendly.fixture(self) -> Fixture? {
   }
 
   solved = try round.solve(@start, @orders, @record)
-  sky = Sky.all[@record % Sky.all.size]
-  if solved.record() == @record { Fixture("The Caravanserai", sky, solved) } else { none }
+  if solved.record() == @record { fixture_of(solved) } else { none }
+}
+
+pub fn fixture_of(solved: Round) -> Fixture {
+  Fixture("The Caravanserai", Sky.all[solved.record() % Sky.all.size], solved)
 }
 
 // Medals are saved under this, so changing it would take them from everyone who has one.

@@ -195,23 +195,27 @@ pub fn open(chosen: Entry) {
   end_setting()
   if @is_won { _ = erase_run() }
   if chosen == @entered { return }
-  enter(chosen, billed)
+  enter(chosen, billed, billed.round())
   save()
 }
 
 // Opens a link's round. That isn't moving on from a win, so every run stays as it is.
 pub fn visit(linked: Round) {
   chosen = entry.of(linked)
-  if chosen != @entered {
-    enter(chosen, chosen.fixture() else panic("it has just been solved"))
+  billed = if chosen is :championship(index) {
+    fixtures[index]
+  } else {
+    friendly.fixture_of(linked)
   }
 
+  enter(chosen, billed, linked)
   saves.visit(chosen)
 }
 
-fn enter(chosen: Entry, billed: Fixture) {
+fn enter(chosen: Entry, billed: Fixture, solved: Round) {
   @entered = chosen
   @fixture = billed
+  @attempt = Run(solved)
   resume(@saved_bookmark)
 }
 
@@ -263,7 +267,7 @@ task follow_other_tabs {
 }
 
 fn resume(from: Bookmark) {
-  @attempt = run.following(@fixture.round(), from.plan)
+  @attempt = run.following(@attempt.round, from.plan)
   @was_guided = from.was_guided
   @topic = :play
   @run_picks = Picks()

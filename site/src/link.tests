@@ -44,6 +44,6 @@ test "no query makes reading a link panic" (from: Text, crossings: Text) {
 // A search among the words that trade most freely found none that are slower to solve.
 test "the hardest links that are known get their answers" {
   set_time_limit(120s)
-  expect round_in("from=TORE-TIPS-TAPS-CANS&to=TORN-TIPS-TAPS-CASE") fails Refusal.too_far
-  expect round_in("from=MORE-TIPS-TAPS-BANS&to=TOME-TIPS-RASP-BANS")?.record() == 8
+  expect round_in("from=TOTE-MIME-DALE-MORE&to=MOTE-IDLE-MATE-MORE") fails Refusal.too_far
+  expect round_in("from=PANS-COTS-DOTE-MARE&to=PANS-COST-RODE-MATE")?.record() == 8
 }
