@@ -310,3 +310,28 @@ test "each round has one run, in every tab, which only play in that round change
   win_first_round(tabs[0])
   expect tabs[0].has_text(css(".medal"), if had_help[0] { "Silver" } else { "Gold" })
 }
+
+test "saves from before there were friendlies still open, and a link leaves them whole" {
+  tab = open_tab("/")
+  tab.store(
+    :local,
+    "dunes.bookmark",
+    `{"stet_version":2,"last_played":{"championship":1},"begun":[{"entered":{"championship":1},"plan":[{"first":{"caravan":1,"place":1},"second":{"caravan":2,"place":1}}],"was_guided":true}]}`,
+  )
+  tab.store(:local, "dunes.cabinet", `{"best":{"The Salt Mine Gate":"gold"}}`)
+  tab.reload()
+  expect slabs(tab) == "BEAD TILE RACE"
+  tab.visit("/?from=SALT-SALT-MOLE&to=SALT-MALT-SOLE&run=2131")
+  tab.click("Rounds")
+  expect tab.is_visible("1 of 12 rounds won, 1 with gold")
+  tab.click(css("#round-2"))
+  expect slabs(tab) == "BEAD TILE RACE"
+}
+
+// A friendly's medal is saved under its words, and the check of saved types can't see how.
+test "a friendly's medal is found under the name that it has been saved by" {
+  tab = open_tab("/?from=SALT-SALT-MOLE&to=SALT-MALT-SOLE")
+  tab.store(:local, "dunes.cabinet", `{"best":{"SALT SALT MOLE to SALT MALT SOLE":"silver"}}`)
+  tab.click("Rounds")
+  expect tab.texts(css(".friendly .won")) == ["Silver"]
+}
