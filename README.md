@@ -13,15 +13,15 @@ It's a page of HTML and SVG, written in Stet. Stet's pages are experimental, and
 
 Click a camel in each of two caravans, or drag the caravans along their routes. One finger slides one caravan at a time. The preview shows what they'd become, and **Cross** makes the trade. On a keyboard, 1 to 4 choose a caravan, the arrows slide it and C crosses. Only the arrows repeat when they're held.
 
-- There are twelve rounds, and wild cards that are drawn at random. All are open from the start.
+- There are twelve rounds, wild cards that are drawn at random, and friendlies that players set (below). All are open from the start.
 - Equal the record for gold, come within two for silver, or just finish for bronze. Undo is free. Trading a letter for the same letter is allowed, and counts.
 - **Ask the guide** lines up a best next crossing, and that run can then win silver at most. If you're further from market than the record plus two, she only says so.
 - Someone who has seen the answer may still win gold. The guide's help belongs to one run, Start over begins a clean one, and watching the record run costs nothing.
 - **Start over** acts at once, and the page then offers the erased run back. **Undo** brings it back exactly as it was, with its crossings, any help from the guide and any win, and saves it again. That never earns it a better medal, and never overwrites a newer run, in this round or another.
 - The offer ends when it's used, when the fresh run gets a crossing or the guide's help in any tab, or when the tab that made it opens another round or is reloaded. Start over on a run with no crossings makes no new offer, and leaves a standing one alone. Moving on from a win makes none either, even to play the same round again.
 - A tab that the browser has frozen can miss a move that another tab makes and then takes back. Its offer then stands, since there's no newer run to lose.
-- **Slow replay** scribbles the routes over your run, and follows whichever letter you choose. The scribbles pass under the letters, and each arrow's number sits clear of the slabs. If two buttons have the same letter, each says where its own began, as in "T 4th in EAST".
-- The browser keeps your best medal for each of the twelve rounds, and one run for each round that you've begun, with any help from the guide. A run goes when you start it over, or move on after winning it. Unfinished wild cards are listed under **Rounds**.
+- **Slow replay** scribbles the routes over your run, and follows whichever letter you choose. The scribbles pass under the letters, and each arrow's number sits clear of the slabs. If two buttons have the same letter, each says where its own began, as in "T 4th in EAST", or "S 1st in Henna's SALT" if two caravans began as that word.
+- The browser keeps your best medal for each of the twelve rounds and each friendly, and one run for each round that you've begun, with any help from the guide. A run goes when you start it over, or move on after winning it. Unfinished wild cards are listed under **Rounds**.
 - Tabs that show the same round share its run. The page opens at the round that you played last, in any tab.
 - If the browser refuses a save, the page says so, and tries again at each move. If another tab has saved meanwhile, that save stands, and this tab may not save again until it's reloaded.
 - Saves needn't outlast a killed browser, which can lose its last minute of them.
@@ -31,13 +31,14 @@ Click a camel in each of two caravans, or drag the caravans along their routes. 
 ### Rounds of your own
 
 - **Set a round,** under Rounds, asks for three or four starting words. It refuses the wrong number of words, then the first that's unlisted, then words that no crossing can change. You then walk the caravans to their orders, with no guide or medal, and the strip shows the record that the round would have. **Make these the orders** opens the round, if that record is 1 to 8.
-- A setting isn't saved, and **Cancel** returns to the round in play as it was, with its picks and any offer. Choosing a round under Rounds drops the setting too. Making another round's orders is moving on, so like Next round it clears the open run if that was won.
+- A setting isn't saved, and **Cancel** returns to the round in play as it was, with its picks and any offer. Choosing a round under Rounds drops the setting too. Making another round's orders is moving on, so like Next round it clears the open run if that was won. Setting the open round again keeps its run.
 - Such a round is a *friendly*, known by its starts and orders in caravan order. If those are a championship round's, it is that round. A friendly plays like any other, and Next round draws a wild card with as many caravans.
-- Rounds lists each friendly once, newest first by when it was first set or linked. They don't count among the twelve. Any but the one that this tab has open can be removed, with its run, medal and rival. If another tab has it open, that tab's run is cleared, and playing on there lists it again.
+- Rounds lists each friendly once, newest first by when it was first set or linked. They don't count among the twelve. Any but the one that this tab has open can be removed, with its run, medal and rival. If another tab has it open, that tab's run is cleared, and playing on there lists it again. A friendly whose saved record is no longer true, as after a change to the word list, says that it can't be played, and its link makes a new one if it can still be won.
 - **Share** copies the page's address with `?from=SALT-MOLE-ROPE&to=MALT-POLE-ROSE`, or shows it if the browser won't copy. A won run adds its crossings, as in `&run=1121-2133`. Each is caravan, camel, caravan, camel, counted from 1, with the lower caravan first. A wild card's link opens as a friendly, even for its sender.
 - A link, in upper or lower case, opens its round and resumes any run there. It never earns a medal, and never costs a medal or a run, even a won one. It's then taken off the address, so a reload opens the round last played.
 - A link whose round couldn't have been set is refused, and nothing is saved. Orders that can never be reached get the same answer as those that need more than 8 crossings, since telling them apart could take longer than the two seconds that a link may have.
 - A link's run becomes the round's *rival*. Each round keeps its shortest, and the earlier on a tie. The strip shows its crossings, the verdict compares them with yours, and while your run is won, **Watch their run** replays it at no cost. A run that's malformed, has a refused crossing, stops short or goes on after winning is dropped with a notice, and its round still opens.
+- A notice about a link stays until it's dismissed. A run in a link may be of any length, so several of megabytes each could fill the browser's storage, and the page would then say that it can't save.
 
 ## The rules, and what's proved
 
@@ -47,8 +48,12 @@ These are proved:
 - **No letter is ever gained or lost,** through any number of crossings and undos (`Run`).
 - **Every round can be won** (`Round`, `record_can_be_played`), and any crossing can be traded back, so there are no dead ends (`can_trade_back`).
 - **A run is won exactly when each caravan carries its own order** (`Run.is_won`).
-- **The record is the fewest crossings possible.** Some plan wins in that many, and none wins in fewer (`Round.record`, `Run.is_won`). That covers wild cards too.
-- A round's card has the words, orders and record of the round that was solved, and of the round that it opens (`Fixture.new`, `Fixture.round`).
+- **The record is the fewest crossings possible.** Some plan wins in that many, and none wins in fewer (`Round.record`, `Run.is_won`). That covers wild cards and friendlies too, whatever a link or a save says.
+- A championship round's card has the words, orders and record of the round that was solved, and of the round that it opens (`Fixture.new`, `Fixture.round`). A saved friendly can be opened exactly when its card's record is true (`Friendly.fixture`).
+- **Starts and orders may be set exactly when they make a round whose record is 1 to 8** (`friendly.round_of`), and a link gives no other kind (`link.round_in`). Such a round is a championship round exactly when it has that one's starts and orders (`entry.of`). Words are accepted exactly when there are three or four, all listed (`friendly.field_of`). Splitting what's typed, and which reason a refusal gives, are only tested.
+- **The words that a link writes are read back as the same words,** given that they're in capitals (`words_read_back`), **and a won run's crossings as the same run** (`sent_run_arrives`). Putting those in the address and finding them there is only tested.
+- **No rival is given to the page that doesn't win its round,** whatever was saved (`Rivals.rival`). A link's run is taken only if it makes every crossing and first reaches market at its last (`winning_run`). A round keeps its shortest rival, the earlier on a tie, and no other round's changes (`Rivals.meet`).
+- Noting a link's round in the logbook changes no run, and lists a friendly only if it's new (`Logbook.visit`). Removing a friendly takes its run, and no other friendly or run (`Logbook.remove`). That a link does no more than this, and leaves the medals alone, is only tested.
 - The camels that get a ▼ are exactly those whose trade with the picked camel is allowed, and gives both caravans a new word (`Field.partners`). So a letter's twin gets none, though that trade is allowed.
 - The crossing is between the two camels that were picked, and picking two from different caravans lines up just those, whatever was picked before (`Picks.crossing`, `last_two_picks_cross`).
 - A resumed run has the saved crossings, up to the first that's refused. So one that was really played comes back whole, given the same round (`run.following`, `resumes_as_saved`).
@@ -64,7 +69,7 @@ The proofs stop at the rules. They don't reach the handlers, the views or the br
 These are checked as the code runs:
 
 - Each of the twelve rounds is solved as the page is built, and one that can't be won stops the build.
-- A card's record is compared with its round's each time that it's opened, since the prover can't follow a round's claims through a constant. It's proved that a card that was made from a solved round passes (`Fixture.solve_again`).
+- A card's record is compared with its round's each time that the card is opened, since the prover can't follow a round's claims through a constant. It's proved that a card that was made from a solved round passes (`Fixture.solve_again`).
 - Each wild card is checked to have the number of caravans that was asked for.
 
 These are only tested:
@@ -72,10 +77,12 @@ These are only tested:
 - Reading words.txt into the list, which the claims rely on.
 - That the page gives the rules the right values, and shows what they work out: the slabs, the picks, the ▼ marks, the preview, the score and the record, the guide's help, and the medal and its place in the cabinet. game.tests compares those with a plain model, and game.stet has five claims about the page's state that are tested after each event.
 - That Start over and Undo use the logbook rightly, and when the offer ends, in one tab and in two.
-- What the twelve cards show, the rest of the commentary, the replay and its scribbles.
+- Setting a round and canceling it, Share, the notices, the verdict on a rival, and that a removed friendly's medal and rival go too.
+- What the cards show, the rest of the commentary, the replay and its scribbles.
 - That drawing a wild card comes to an end. It tries random words until it has a good round. The tests make 40 draws, and `stet run slow/every_wild_card.stet` makes all 200,000 in about two minutes, so run that after changing the words or the draw.
 - That in each of the twelve record runs, some letter hitches a ride with a third caravan.
 - Writing and reading the saves, and keeping two tabs in step.
+- The two seconds for a link are only measured. The slowest links that a search found took under 0.9 s in Chromium on the build machine, with the slowest friendly as the round last played, and a run of 100,000 crossings took 0.7 s. link.tests has two of those links, to time again after changing the words or the solver.
 - Clicks, drags, touch, keys, and the fit at widths from 320 to 1400 pixels, and on nine sizes of phone on their sides.
 
 ## The code
@@ -84,13 +91,13 @@ The page is all in site/src, with tests and styles beside the files that they be
 
 | Part | Files |
 |-|-|
-| The rules | words, field, solver (with its lemmas in proofs/), round, run, picks, medals, logbook |
-| The rounds | championship, wild_card, entry |
+| The rules | words, field, solver (with its lemmas in proofs/), round, run, picks, medals, logbook, link, rivals |
+| The rounds | championship, wild_card, friendly, entry |
 | Patter and geometry | journey, commentary, teams, layout, footage, marker |
-| The state | game, saves, keys |
-| The views | app, score_strip, stage, desk, booth, replay, round_list, help |
+| The state | game, saves, keys, sharing |
+| The views | app, score_strip, stage, desk, booth, replay, round_list, starting_words, help |
 | The drawings | picture, scenery, figures, scribbles, ceremony |
 
 The words are in words.txt. The records are worked out from them, so changing the list can change a record, and changes which wild card a seed gives.
 
-The page uses Stet's look, icons, dialog, tabs, tooltips and shortcuts. It leaves out extra/data_table, since the rounds are picture cards and the play by play is a short list in a fixed order; the combobox, since the word search has nothing to pick; and toasts, since the commentator gives the news.
+The page uses Stet's look, icons, dialog, toasts, tabs, tooltips and shortcuts. It leaves out extra/data_table, since the rounds and friendlies are cards to press and the play by play is a short list, all in a fixed order; and the combobox, since the word search has nothing to pick, and starting words are one typed line that may repeat a word.
