@@ -95,7 +95,11 @@ tested claim @picked.camels.all(camel => camel.caravan < @carried.caravan_count(
 tested claim if @is_won { @picked.camels.is_empty() }
 
 // While the guide's directions stand, her crossing can be made, and her help has been noted.
-tested claim if @topic is :directions(_) and @setting is none { @can_cross and @was_guided }
+// Behind a setting, her camels stay lined up for the player's return.
+tested claim if @topic is :directions(_) {
+  is_lined_up = @run_picks.crossing() is some(crossing) and @attempt.field().allows(crossing)
+  is_lined_up and (@can_cross or @setting is not none) and @was_guided
+}
 
 // An offer is of a run in this round, and stands only until the fresh run is begun.
 tested claim if @offer is some(erased) { erased.entered == @entered and not @bookmark.is_begun() }
