@@ -98,8 +98,12 @@ dialog { background: var(--panel) }
 dialog.wide-dialog { width: min(52rem, 100vw - 16px); max-width: none }
 .wide-dialog > header { display: flex; align-items: start; justify-content: space-between }
 
-/* A notice keeps off the letters and the controls: over a phone's title, or sideways, its sky. */
+/* A notice keeps off the letters and the controls: over the commentary, the title or the sky. */
 .toast { overflow-wrap: anywhere }
+
+@media (width >= 1100px) {
+  .toasts { width: 300px }
+}
 
 @media (width < 1100px) {
   .toasts { --toasts-inset: 4px 8px auto auto }
