@@ -51,7 +51,7 @@ These are proved:
 - **The record is the fewest crossings possible.** Some plan wins in that many, and none wins in fewer (`Round.record`, `Run.is_won`). That covers wild cards and friendlies too, whatever a link or a save says.
 - A championship round's card has the words, orders and record of the round that was solved, and of the round that it opens (`Fixture.new`, `Fixture.round`). A saved friendly can be opened exactly when its card's record is true (`Friendly.fixture`).
 - **Starts and orders may be set exactly when they make a round whose record is 1 to 8** (`friendly.round_of`), and a link gives no other kind (`link.round_in`). Such a round is a championship round exactly when it has that one's starts and orders (`entry.of`). Words are accepted exactly when there are three or four, all listed (`friendly.field_of`). Splitting what's typed, and which reason a refusal gives, are only tested.
-- **The words that a link writes are read back as the same words,** given that they're in capitals (`words_read_back`), **and a won run's crossings as the same run** (`sent_run_arrives`). Putting those in the address and finding them there is only tested.
+- **The words that a link writes are read back as the same words,** given that they're in capitals (`words_read_back`), **and a won run's crossings as the same run** (`sent_run_arrives`), given that each has the lower caravan first and only the last wins. That the page's runs are like that, and putting those in the address and finding them there, are only tested.
 - **No rival is given to the page that doesn't win its round,** whatever was saved (`Rivals.rival`). A link's run is taken only if it makes every crossing and first reaches market at its last (`winning_run`). A round keeps its shortest rival, the earlier on a tie, and no other round's changes (`Rivals.meet`).
 - Noting a link's round in the logbook changes no run, and lists a friendly only if it's new (`Logbook.visit`). Removing a friendly takes its run, and no other friendly or run (`Logbook.remove`). That a link does no more than this, and leaves the medals alone, is only tested.
 - The camels that get a ▼ are exactly those whose trade with the picked camel is allowed, and gives both caravans a new word (`Field.partners`). So a letter's twin gets none, though that trade is allowed.
