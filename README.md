@@ -33,12 +33,22 @@ Click a camel in each of two caravans, or drag the caravans along their routes. 
 - **Set a round,** under Rounds, asks for three or four starting words. It refuses the wrong number of words, then the first that's unlisted, then words that no crossing can change. You then walk the caravans to their orders, with no guide or medal, and the strip shows the record that the round would have. **Make these the orders** opens the round, if that record is 1 to 8.
 - A setting isn't saved, and **Cancel** returns to the round in play as it was, with its picks and any offer. Choosing a round under Rounds drops the setting too. Making another round's orders is moving on, so like Next round it clears the open run if that was won. Setting the open round again keeps its run.
 - Such a round is a *friendly*, known by its starts and orders in caravan order. If those are a championship round's, it is that round. A friendly plays like any other, and Next round draws a wild card with as many caravans.
-- Rounds lists each friendly once, newest first by when it was first set or linked. They don't count among the twelve. Any but the one that this tab has open can be removed, with its run, medal and rival. If another tab has it open, that tab's run is cleared, and playing on there lists it again. A friendly whose saved record is no longer true, as after a change to the word list, says that it can't be played, and its link makes a new one if it can still be won.
+- Rounds lists each friendly once, newest first by when it was first set or linked. They don't count among the twelve. Any but the one that this tab has open can be removed, with its run, medal and rival. If another tab has it open, that tab's run is cleared, and playing on there lists it again. A friendly whose saved record isn't true, as after an edit by hand, says that it can't be played, and its link makes a new one if it can be won.
 - **Share** copies the page's address with `?from=SALT-MOLE-ROPE&to=MALT-POLE-ROSE`, or shows it if the browser won't copy. A won run adds its crossings, as in `&run=1121-2133`. Each is caravan, camel, caravan, camel, counted from 1, with the lower caravan first. A wild card's link opens as a friendly, even for its sender.
 - A link, in upper or lower case, opens its round and resumes any run there. It never earns a medal, and never costs a medal or a run, even a won one. It's then taken off the address, so a reload opens the round last played.
 - A link whose round couldn't have been set is refused, and nothing is saved. Orders that can never be reached get the same answer as those that need more than 8 crossings, since telling them apart could take longer than the two seconds that a link may have.
 - A link's run becomes the round's *rival*. Each round keeps its shortest, and the earlier on a tie. The strip shows its crossings, the verdict compares them with yours, and while your run is won, **Watch their run** replays it at no cost. A run that's malformed, has a refused crossing, stops short or goes on after winning is dropped with a notice, and its round still opens.
 - A notice about a link stays until it's dismissed. A run in a link may be of any length, so several of megabytes each could fill the browser's storage, and the page would then say that it can't save.
+
+### The word list
+
+The game accepts exactly the 1,931 words that **Word list** shows. The list's second edition added fourteen and took none away: BOOR BOTS COOT DOFF HOCK LIDO MIKE SATE TAMP TONG TORT VAMP WADI WEND. They count like any others, and a fresh wild card may have them. The twelve rounds keep their starts, orders and records.
+
+What was saved before they joined still opens:
+
+- A wild card keeps its starts, its orders and its run. A friendly keeps its place under Rounds, its run, its medal and its rival.
+- A record is always the fewest crossings by today's list, so theirs fall if a new word is a short cut. An earlier wild card can then take fewer crossings than it has caravans.
+- A medal that's under Rounds stays. A run is judged by today's record, so one that won gold can now show silver or bronze.
 
 ## The rules, and what's proved
 
