@@ -12,7 +12,7 @@ import ./picks { Picks }
 import ./round { Round }
 import ./run { Run }
 import ./saves
-import ./wild_card { CaravanCount }
+import ./wild_card { CaravanCount, Seed, first_fresh_seed, seed_count }
 
 const toss_milliseconds = 700.0
 
@@ -223,10 +223,12 @@ fn enter(chosen: Entry, billed: Fixture, solved: Round) {
   resume(@saved_bookmark)
 }
 
-pub fn open_next() { open(@entered.next(Random.below(wild_card.seed_count))) }
+pub fn open_next() { open(@entered.next(fresh_seed())) }
 
-pub fn open_wild_card(caravans: CaravanCount) {
-  open(:wild_card(Random.below(wild_card.seed_count), caravans))
+pub fn open_wild_card(caravans: CaravanCount) { open(:wild_card(fresh_seed(), caravans)) }
+
+fn fresh_seed() -> Seed {
+  first_fresh_seed + Random.below(seed_count - first_fresh_seed)
 }
 
 pub fn begin_setting(start: Field) {

@@ -3,6 +3,7 @@ import test_tabs { css, open_tab, wait }
 import ./field { Field }
 import ./helpers { notice, pick, remark, slabs, trade, win_first_round }
 import ./logbook { Logbook }
+import ./wild_card
 
 with test_tabs
 
@@ -95,6 +96,25 @@ test "a wild card can be won in its record, and leads to another of its size" {
   expect slabs(tab) != first and tab.count(css(".slab")) == 4 * caravans
   tab.click("Rounds")
   expect tab.is_visible("0 of 12 rounds won, 0 with gold")
+}
+
+test "Draw and Next round give only the seeds that draw from the whole word list" {
+  set_time_limit(120s)
+  tab = open_tab("/")
+  by_next_round = each(false, true)
+  for _ in 0..6 {
+    if by_next_round {
+      tab.visit(salt_salt_mole)
+      trade(tab, (1, 0), (2, 0))
+      tab.click("Next round")
+    } else {
+      tab.click("Rounds")
+      tab.click("Draw 3 caravans")
+    }
+
+    seed = tab.texts(css("#fixture"))[0].strip_prefix("Wild card · Uncharted Dune 3-")?.to_int()
+    expect (seed else panic("that's no wild card")) >= wild_card.first_fresh_seed
+  }
 }
 
 test "choosing the round that's under way goes back to it" {

@@ -1,5 +1,5 @@
 import test_tabs { css, open_tab }
-import ./helpers { between, open_round, slabs, trade, win_first_round }
+import ./helpers { between, cross_to, open_round, score, slabs, trade, win_first_round }
 
 with test_tabs
 
@@ -334,4 +334,21 @@ test "a friendly's medal is found under the name that it has been saved by" {
   tab.store(:local, "dunes.cabinet", `{"best":{"SALT SALT MOLE to SALT MALT SOLE":"silver"}}`)
   tab.click("Rounds")
   expect tab.texts(css(".friendly .won")) == ["Silver"]
+}
+
+test "a wild card that was begun with the first edition resumes, and may take a new short cut" {
+  tab = open_tab("/")
+  tab.store(
+    :local,
+    "dunes.bookmark",
+    `{"stet_version":2,"last_played":{"wild_card":[14893,3]},"begun":[{"entered":{"wild_card":[14893,3]},"plan":[{"first":{"caravan":1,"place":0},"second":{"caravan":2,"place":0}}],"was_guided":false}],"friendlies":[]}`,
+  )
+  tab.reload()
+  expect slabs(tab) == "LOON LATE ROSE" and score(tab) == ["1", "2"]
+  open_round(tab, 1)
+  tab.click("Rounds")
+  tab.click("Back to Uncharted Dune 3-14893")
+  tab.click("Undo")
+  for words in ["LOON SATE LORE", "SOON LATE LORE"] { cross_to(tab, words) }
+  expect tab.texts(css(".medal text")) == ["Gold", "2", "crossings"]
 }

@@ -24,6 +24,16 @@ const lexicon = Lexicon(file.words().list().map(word => word.utf8_lossy()))
 // Every word on the list, in capitals and in alphabetical order.
 pub fn all() -> [Text] { lexicon.listed }
 
+// These joined the list in its second edition. Only an early wild card's draw tells them apart.
+const newcomers: List<Text> = [
+  "BOOR", "BOTS", "COOT", "DOFF", "HOCK", "LIDO", "MIKE", "SATE", "TAMP", "TONG", "TORT", "VAMP",
+  "WADI", "WEND",
+]
+
+pub const first_edition: List<Text> = all().filter(word => not is_newcomer(word))
+
+pub fn is_newcomer(letters: [u8]) -> Bool { newcomers.any(word => word.bytes == letters) }
+
 pub fn is_listed(letters: [u8]) -> Bool {
   claim result == any word in all() { word.bytes == letters }
 
