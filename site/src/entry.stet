@@ -50,6 +50,15 @@ pub fn Entry.fixture(self) -> Fixture? {
   }
 }
 
+// A friendly is known by its starts and orders, since its record can fall when words join the list.
+pub fn Entry.is_same_round(self, other: Entry) -> Bool {
+  match (self, other) {
+    (:friendly(one), :friendly(another)) => one.start == another.start
+      and one.orders == another.orders
+    else => self == other
+  }
+}
+
 // What the round's best medal is saved under. A wild card's isn't kept.
 pub fn Entry.medal_key(self) -> Text? {
   match self {

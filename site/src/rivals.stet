@@ -18,7 +18,7 @@ pub fn Rivals.rival(self, entered: Entry, played: Round) -> Run? {
   // Whatever was saved, no rival is shown that doesn't really win this round.
   claim if result is some(theirs) { theirs.round == played and theirs.is_won() }
 
-  saved = try @challenges.first_where(challenge => challenge.entered == entered)
+  saved = try @challenges.first_where(challenge => challenge.entered.is_same_round(entered))
   run_of(played, saved.crossings)
 }
 
@@ -35,7 +35,7 @@ pub fn Rivals.meet(edit self, entered: Entry, played: Round, crossings: Str) -> 
 
   claim every other: Entry {
     every its_round: Round {
-      if other != entered {
+      if not other.is_same_round(entered) {
         @rival(other, its_round) == (old self).rival(other, its_round)
       }
     }
@@ -52,7 +52,7 @@ pub fn Rivals.meet(edit self, entered: Entry, played: Round, crossings: Str) -> 
 }
 
 pub fn Rivals.forget(edit self, entered: Entry) {
-  @challenges.retain(challenge => challenge.entered != entered)
+  @challenges.retain(challenge => not challenge.entered.is_same_round(entered))
 }
 
 fn run_of(played: Round, crossings: Str) -> Run? {

@@ -1,4 +1,6 @@
 import ./championship { fixtures }
+import ./field { Field }
+import ./friendly { Friendly }
 import ./helpers { between }
 
 const first = Entry.championship(0)
@@ -58,4 +60,29 @@ test "a saved rival that doesn't win isn't shown, and gives way to one that does
   var rivals = Rivals { challenges: [Challenge { entered: first, crossings: "1121" }] }
   expect kept(rivals) is none
   expect rivals.meet(first, fixtures[0].round(), "1121-2133") and kept(rivals) == "1121-2133"
+}
+
+test "a friendly's rival is found, beaten and forgotten, whatever record it was saved with" {
+  played = friendly.round_of(Field("SEAR HATE GIVE"), Field("GEAR SITE HAVE"))
+  own = Friendly { start: played.start, orders: played.orders, record: 3 }
+  earlier = Challenge {
+    entered: :friendly(Friendly { ..own, record: 5 }),
+    crossings: "1423-2232-1121-1423-1131",
+  }
+
+  var rivals = Rivals { challenges: [earlier] }
+  expect rivals.rival(:friendly(own), played)?.plan.size == 5
+
+  // These share only its starts, or only its orders.
+  rivals.forget(:friendly(Friendly { ..own, orders: Field("HEAR SATE GIVE") }))
+  rivals.forget(:friendly(Friendly { ..own, start: Field("HEAR SATE GIVE") }))
+  expect rivals.challenges == [earlier]
+
+  if each(false, true) {
+    expect rivals.meet(:friendly(own), played, "1121-1131-2232")
+    expect rivals.rival(:friendly(own), played)?.plan.size == 3
+  }
+
+  rivals.forget(:friendly(own))
+  expect rivals.challenges == []
 }
