@@ -96,12 +96,32 @@ fn was_within(start: Field, orders: Field, crossings: Size) -> Bool {
 
   if start == orders { return true }
   if crossings == 0 { return false }
-  for crossing in start.allowed_crossings() {
+  allowed = start.allowed_crossings()
+  for crossing in allowed {
     next = start.after(crossing)
     if not has_newcomer(next) and was_within(next, orders, crossings - 1) { return true }
   }
 
+  proof no_early_way_on(start, orders, crossings, allowed)
   false
+}
+
+// Any plan begins with one of the allowed crossings, perhaps with its camels the other way round.
+proof fn no_early_way_on(start: Field, orders: Field, crossings: Size, allowed: [Crossing]) {
+  require start != orders and field.has_all_before(start, allowed, start.letters.size, 0)
+  require every crossing in allowed {
+    start.allows(crossing)
+      and (has_newcomer(start.after(crossing))
+        or took_more_than(start.after(crossing), orders, crossings - 1))
+  }
+
+  claim took_more_than(start, orders, crossings)
+
+  prove every plan: List<Crossing> {
+    if solver.wins(start, orders, plan) and plan.size <= crossings { meets_newcomer(start, plan) }
+  } by {
+    field.order_of_camels_is_irrelevant(start, plan[0])
+  }
 }
 
 pub fn has_newcomer(stage: Field) -> Bool {
