@@ -53,10 +53,17 @@ pub fn Entry.fixture(self) -> Fixture? {
 // A friendly is known by its starts and orders, since its record can fall when words join the list.
 pub fn Entry.is_same_round(self, other: Entry) -> Bool {
   match (self, other) {
-    (:friendly(one), :friendly(another)) => one.start == another.start
-      and one.orders == another.orders
+    (:friendly(one), :friendly(another)) =>
+      one.start == another.start and one.orders == another.orders
     else => self == other
   }
+}
+
+// The same round, with its record by today's word list.
+pub fn Entry.restated(self) -> Entry {
+  claim result.is_same_round(self)
+
+  if self is :friendly(own) { :friendly(own.restated()) } else { self }
 }
 
 // What the round's best medal is saved under. A wild card's isn't kept.

@@ -18,7 +18,7 @@ pub type Record = Int where 1 <= it <= longest_record
 pub data Friendly { start: Field, orders: Field, record: Record }
 pub Friendly is Json
 
-// Returns none if it was saved by hand, or with another word list, and its record isn't true.
+// Returns none if its record isn't true, as when it was saved by hand.
 pub fn Friendly.fixture(self) -> Fixture? {
   claim match result {
     some(billed) => billed.start == @start and billed.orders == @orders and billed.record == @record
@@ -29,6 +29,22 @@ pub fn Friendly.fixture(self) -> Fixture? {
 
   solved = try round.solve(@start, @orders, @record)
   if solved.record() == @record { fixture_of(solved) } else { none }
+}
+
+// No word ever leaves the list, so a record that was once true is either still true or too high.
+pub fn Friendly.restated(self) -> Friendly {
+  claim result.start == @start and result.orders == @orders
+
+  // Any friendly that can still be won in its saved record gets its true one, and can be opened.
+  claim every solved: Round {
+    if solved.start == @start and solved.orders == @orders and 1 <= solved.record() <= @record {
+      result.record == solved.record() and result.fixture() is not none
+    }
+  }
+
+  shorter = round.solve(@start, @orders, @record - 1) else return self
+  record = Record.of(shorter.record()) else return self
+  Friendly { ..self, record }
 }
 
 pub fn fixture_of(solved: Round) -> Fixture {

@@ -25,3 +25,10 @@ test "a round may be set if its record is 1 to 8" {
   expect round_of(start, Field("MALT POLE ROSE ROSE")) fails Refusal.other_letters
   expect round_of(Field("COLD WARM HAND"), Field("WARM COLD HAND")) fails Refusal.too_far
 }
+
+test "a record that's too high is restated, and one that's true or too low is left" {
+  (saved, restated) = each((8, 3), (4, 3), (3, 3), (1, 1))
+  own = Friendly { start: Field("SEAR HATE GIVE"), orders: Field("GEAR SITE HAVE"), record: saved }
+  expect own.restated() == Friendly { ..own, record: restated }
+  expect Friendly { ..own, orders: own.start }.restated().fixture() is none
+}

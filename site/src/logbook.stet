@@ -3,6 +3,7 @@ import json { Json }
 import ./entry { Entry }
 import ./field { Crossing }
 import ./friendly { Friendly }
+import ./words
 
 // A run is saved as its crossings, which are put through the rules again when it's resumed, so no
 // save can bring in a field that play couldn't reach.
@@ -16,6 +17,13 @@ pub Bookmark is Json
 
 pub fn Bookmark.is_begun(self) -> Bool { @was_guided or not @plan.is_empty() }
 
+pub fn Bookmark.restated(self) -> Bookmark {
+  claim result.entered == @entered.restated()
+  claim result.plan == @plan and result.was_guided == @was_guided
+
+  Bookmark { ..self, entered: @entered.restated() }
+}
+
 // A round that hasn't been begun has no bookmark here, so drawing wild cards doesn't fill it up.
 pub data Logbook {
   last_played: Entry = :championship(0),
@@ -23,12 +31,60 @@ pub data Logbook {
 
   // The oldest comes first.
   friendlies: List<Friendly> = [],
+
+  // How many words were listed when their records were worked out. The first edition didn't say.
+  word_count: Int? = none,
 }
 
 pub Logbook is Json {
   is_saved = true
   version = 2
   fn upgrade(take old: Bookmark) -> Logbook { Logbook { last_played: old.entered, begun: [old] } }
+}
+
+pub fn Logbook.new() -> Logbook { Logbook { word_count: words.all().size } }
+
+// The same runs and friendlies, with their records by today's word list.
+pub fn Logbook.restated(self) -> Logbook {
+  spec is_current = @word_count == words.all().size
+  claim if is_current { result == self }
+  claim if not is_current { result.last_played == @last_played.restated() }
+
+  // It costs a player no friendly, and no round its latest run.
+  claim if not is_current {
+    every own in @friendlies { result.friendlies.has(own.restated()) }
+  }
+
+  claim every i, saved in @begun {
+    if not is_current and is_rounds_latest(@begun, i) {
+      if saved.restated() returns kept { result.bookmark(kept.entered) == kept }
+    }
+  }
+
+  if @word_count == words.all().size { return self }
+
+  // A tab that was left open on an earlier list may have listed a friendly again. The two merge.
+  var runs = Logbook()
+  for own in @friendlies { runs.visit(:friendly(own.restated())) }
+  for noted, saved in @begun {
+    invariant every own in @friendlies { runs.friendlies.has(own.restated()) }
+    invariant every i in 0..noted {
+      if is_rounds_latest(@begun, i) {
+        if @begun[i].restated() returns kept { runs.bookmark(kept.entered) == kept }
+      }
+    }
+
+    runs.note(saved.restated())
+  }
+
+  runs.last_played = @last_played.restated()
+  runs
+}
+
+pub spec fn is_rounds_latest(begun: [Bookmark], index: Int) -> Bool {
+  every later in index + 1..begun.size {
+    not begun[later].entered.is_same_round(begun[index].entered)
+  }
 }
 
 pub fn Logbook.bookmark(self, entered: Entry) -> Bookmark {

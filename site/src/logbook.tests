@@ -1,3 +1,4 @@
+import ./field { Field }
 import ./helpers { between }
 
 test "the text that either version of the page saved is read as the same run" {
@@ -23,4 +24,18 @@ test "an erased run comes back, unless its round has a newer one" {
   runs.note(newer)
   expect runs.bring_back(first) == comes_back
   expect runs.bookmark(first.entered) == if comes_back { first } else { newer }
+}
+
+test "a friendly that was listed under two records is listed once, with its later run" {
+  own = Friendly { start: Field("SEAR HATE GIVE"), orders: Field("GEAR SITE HAVE"), record: 3 }
+  stale = Friendly { ..own, record: 5 }
+  earlier = Bookmark { entered: :friendly(own), plan: [between((0, 0), (1, 0))] }
+  later = Bookmark { entered: :friendly(stale), plan: [between((0, 3), (1, 2))] }
+  runs = Logbook { last_played: later.entered, begun: [earlier, later], friendlies: [own, stale] }
+  expect runs.restated() == Logbook {
+    last_played: :friendly(own),
+    begun: [Bookmark { ..later, entered: :friendly(own) }],
+    friendlies: [own],
+    word_count: 1931,
+  }
 }

@@ -13,13 +13,15 @@ import ./run { Run }
 data Cabinet { best: Map<Text, Medal> = Map() }
 Cabinet is Json
 
-live logbook_slot = storage.slot("dunes.bookmark", Logbook {})
+live logbook_slot = storage.slot("dunes.bookmark", Logbook(), from_text: read_logbook)
 live cabinet_slot = storage.slot("dunes.cabinet", Cabinet {})
 
 // A link's run may be of any length, so one that's too long to store mustn't hold up the logbook.
 live rivals_slot = storage.slot("dunes.rivals", Rivals {})
 
 pub live runs = @logbook_slot.value
+
+fn read_logbook(text: Str) -> Logbook? { (try json.try_decode<Logbook>(text)).restated() }
 
 pub fn note(latest: Bookmark) {
   @logbook_slot.change(it => it.note(latest))

@@ -1,5 +1,5 @@
-import test_tabs { css, open_tab }
-import ./helpers { between, cross_to, open_round, score, slabs, trade, win_first_round }
+import test_tabs { BrowserTab, css, open_blank_tab, open_tab }
+import ./helpers { between, cross_to, notice, open_round, score, slabs, trade, win_first_round }
 
 with test_tabs
 
@@ -351,4 +351,67 @@ test "a wild card that was begun with the first edition resumes, and may take a 
   tab.click("Undo")
   for words in ["LOON SATE LORE", "SOON LATE LORE"] { cross_to(tab, words) }
   expect tab.texts(css(".medal text")) == ["Gold", "2", "crossings"]
+}
+
+// The last build with the first edition saved these. SEAR HATE GIVE has a gold run, a rival and a
+// record of 5. COOS LOVE MATH BEAN has that record too, and a crossing that the guide lined up.
+fn open_with_early_friendlies(address: Str) -> BrowserTab {
+  tab = open_blank_tab()
+  tab.store(
+    :local,
+    "dunes.bookmark",
+    `{"stet_version":2,"last_played":{"friendly":{"start":{"letters":"Q09PU0xPVkVNQVRIQkVBTg=="},"orders":{"letters":"Qk9PVENPVkVNQVNITEVBTg=="},"record":5}},"begun":[{"entered":{"friendly":{"start":{"letters":"U0VBUkhBVEVHSVZF"},"orders":{"letters":"R0VBUlNJVEVIQVZF"},"record":5}},"plan":[{"first":{"caravan":0,"place":3},"second":{"caravan":1,"place":2}},{"first":{"caravan":1,"place":1},"second":{"caravan":2,"place":1}},{"first":{"caravan":0,"place":0},"second":{"caravan":1,"place":0}},{"first":{"caravan":0,"place":3},"second":{"caravan":1,"place":2}},{"first":{"caravan":0,"place":0},"second":{"caravan":2,"place":0}}],"was_guided":false},{"entered":{"friendly":{"start":{"letters":"Q09PU0xPVkVNQVRIQkVBTg=="},"orders":{"letters":"Qk9PVENPVkVNQVNITEVBTg=="},"record":5}},"plan":[{"first":{"caravan":2,"place":0},"second":{"caravan":3,"place":0}}],"was_guided":true}],"friendlies":[{"start":{"letters":"U0VBUkhBVEVHSVZF"},"orders":{"letters":"R0VBUlNJVEVIQVZF"},"record":5},{"start":{"letters":"R09MRFNBTkRURU5U"},"orders":{"letters":"U09MRFRBTkdERU5U"},"record":3},{"start":{"letters":"Q09PU0xPVkVNQVRIQkVBTg=="},"orders":{"letters":"Qk9PVENPVkVNQVNITEVBTg=="},"record":5}]}`,
+  )
+  tab.store(:local, "dunes.cabinet", `{"best":{"SEAR HATE GIVE to GEAR SITE HAVE":"gold"}}`)
+  tab.store(
+    :local,
+    "dunes.rivals",
+    `{"challenges":[{"entered":{"friendly":{"start":{"letters":"U0VBUkhBVEVHSVZF"},"orders":{"letters":"R0VBUlNJVEVIQVZF"},"record":5}},"crossings":"1423-2232-1121-1423-1131"}]}`,
+  )
+  tab.visit(address)
+  tab
+}
+
+test "a friendly that a new word makes shorter resumes with its run and its help" {
+  tab = open_with_early_friendlies("/")
+  expect slabs(tab) == "COOS LOVE BATH MEAN" and score(tab) == ["1", "3"] and notice(tab) == ""
+  tab.click("Undo")
+  for words in ["COOT LOVE MASH BEAN", "LOOT COVE MASH BEAN", "BOOT COVE MASH LEAN"] {
+    cross_to(tab, words)
+    tab.reload()
+  }
+
+  expect tab.texts(css(".medal text")) == ["Silver", "3", "crossings"]
+}
+
+test "an early friendly is listed once, in its place, and has its true record, medal and rival" {
+  is_linked = each(false, true)
+  tab = open_with_early_friendlies(
+    if is_linked { "/?from=SEAR-HATE-GIVE&to=GEAR-SITE-HAVE" } else { "/" }
+  )
+  tab.click("Rounds")
+  expect tab.texts(css(".friendly b")).map(title => title.first_bytes(4)).join(" ")
+    == "COOS GOLD SEAR"
+  expect tab.texts(css(".friendly small, .won")) == ["record 3", "record 3", "record 3", "Gold"]
+  tab.click(
+    if is_linked { css("dialog header button") } else { css(".friendly:last-child .round") }
+  )
+  expect score(tab) == ["5", "3", "5"] and notice(tab) == ""
+  expect tab.texts(css(".medal text")) == ["Silver", "5", "crossings"]
+}
+
+test "an early friendly is removed with its run, its medal and its rival" {
+  tab = open_with_early_friendlies("/")
+  for label in ["Rounds", "Remove SEAR HATE GIVE to GEAR SITE HAVE", "Remove"] { tab.click(label) }
+  tab.visit("/?from=SEAR-HATE-GIVE&to=GEAR-SITE-HAVE")
+  expect score(tab) == ["0", "3"]
+  tab.click("Rounds")
+  expect tab.count(css(".friendly")) == 3 and tab.count(css(".won")) == 0
+}
+
+test "two tabs that opened the same early save share that friendly's run" {
+  (first, second) = (open_with_early_friendlies("/"), open_tab("/"))
+  cross_to(first, "COOS MOVE BATH LEAN")
+  cross_to(second, "MOOS COVE BATH LEAN")
+  expect score(first) == ["3", "3"] and score(second) == ["3", "3"]
 }

@@ -99,7 +99,11 @@ test "a saved friendly whose record isn't true gives the first round" {
   (orders, record) = each(("SOLD TANG DENT", 2), ("SOLD TANG DENT", 4), ("SAND GOLD DUNE", 3))
   forged = Friendly { start: Field("GOLD SAND TENT"), orders: Field(orders), record }
   tab = open_blank_tab()
-  tab.store(:local, "dunes.bookmark", json.encode(Logbook { last_played: :friendly(forged) }))
+  tab.store(:local, "dunes.bookmark", json.encode(Logbook {
+    ..Logbook(),
+    last_played: :friendly(forged),
+  }))
+
   tab.visit("/")
   expect slabs(tab) == "SALT MOLE ROPE"
 }
