@@ -1,4 +1,5 @@
 import test_tabs { css, open_tab }
+import ./words
 
 with test_tabs
 
@@ -11,6 +12,21 @@ test "the word list can be read and searched" {
   expect tab.texts(css("dialog [role=status]"))[0].starts_with("2 of ")
   tab.type("Find a word", each("salty", "é"))
   expect tab.is_visible("Nothing on the list starts like that.")
+}
+
+test "the word list shows just the words that the game accepts, with the newcomers among them" {
+  tab = open_tab("/")
+  tab.click("Word list")
+  expect tab.texts(css("dialog [role=status]"))[0].starts_with("1,931 of 1,931 words")
+  expect tab.texts(css(".words")) == [words.all().join(" ")] and tab.count(css(".words *")) == 0
+  for (pattern, found) in [
+    ("?oor", "BOOR DOOR MOOR POOR"),
+    ("T?NG", "TANG TONG"),
+    ("wad", "WADE WADI WADS"),
+  ] {
+    tab.type("Find a word", pattern)
+    expect tab.texts(css(".words")) == [found]
+  }
 }
 
 test "the handbook has the rules and the keys, which do nothing while it's open" {

@@ -45,5 +45,6 @@ test "no query makes reading a link panic" (from: Text, crossings: Text) {
 test "the hardest links that are known get their answers" {
   set_time_limit(120s)
   expect round_in("from=TOTE-MIME-DALE-MORE&to=MOTE-IDLE-MATE-MORE") fails Refusal.too_far
+  expect round_in("from=PINS-ROTE-DOTE-MALE&to=PINT-ROTE-DOTE-MALE") fails Refusal.other_letters
   expect round_in("from=PANS-COTS-DOTE-MARE&to=PANS-COST-RODE-MATE")?.record() == 8
 }

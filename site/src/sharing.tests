@@ -2,7 +2,9 @@ import json
 import test_tabs { BrowserTab, css, open_blank_tab, open_tab }
 import ./field { Field }
 import ./friendly { Friendly }
-import ./helpers { cross_to, notice, open_round, saved, score, slabs, trade, win_first_round }
+import ./helpers {
+  cross_to, notice, open_round, saved, score, set_a_round, slabs, trade, win_first_round,
+}
 import ./logbook { Logbook }
 
 with test_tabs
@@ -246,4 +248,26 @@ test "a rival that couldn't be saved at first is saved with the next move" {
   cross_to(tab, "TOLD SAND GENT")
   tab.reload()
   expect score(tab) == ["1", "3", "5"]
+}
+
+test "a round that's set by way of newcomers can be won and shared" {
+  set_time_limit(120s)
+  walk: List<Text> = ["TONG SALE MOOR", "LONG SATE MOOR"]
+  tab = open_tab("/")
+  set_a_round(tab, "song tale moor")
+  for step, words in walk {
+    cross_to(tab, words)
+    expect tab.texts(css("#record")) == ["{step + 1}"]
+  }
+
+  tab.click("Make these the orders")
+  for words in walk { cross_to(tab, words) }
+  expect tab.texts(css(".medal text")) == ["Gold", "2", "crossings"]
+  expect share(tab) == "/?from=SONG-TALE-MOOR&to=LONG-SATE-MOOR&run=1121-1123"
+}
+
+test "a link may have newcomers in its starts, its orders and its run" {
+  tab = open_tab("/?from=hock-lamp-dive&to=lock-vamp-hide&run=2131-1131-2133")
+  expect tab.has_text(css("#fixture"), "Friendly") and score(tab) == ["0", "3", "3"]
+  expect notice(tab) == ""
 }

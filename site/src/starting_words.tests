@@ -149,3 +149,13 @@ test "setting the round that's open keeps its run, even a won one" {
   tab.click(make_orders)
   expect tab.texts(css(".medal text")) == ["Gold", "2", "crossings"]
 }
+
+test "a round may start with newcomers, but not with a word that didn't join the list" {
+  tab = open_tab("/")
+  set_a_round(tab, "COOT BAKE TARN")
+  expect tab.texts(css("dialog [role=alert]")) == ["“TARN” isn't on the word list."]
+  tab.type(css("dialog input"), "COOT BAKE WADI")
+  tab.click("Set off")
+  cross_to(tab, "BOOT CAKE WADI")
+  expect score(tab) == ["1", "1"]
+}
