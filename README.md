@@ -70,7 +70,8 @@ These are proved:
 - Noting a run in the logbook keeps exactly that run for its round, and changes no other round's (`Logbook.note`).
 - Erasing a run from the logbook and bringing it back leaves every round with the crossings and the help that it had, which are what decide a medal (`erased_run_comes_back`). A run is brought back exactly when its round has no crossing and no help, and that changes no run that's been begun, in any round (`Logbook.bring_back`). Making and ending the offer is only tested.
 - When the commentator says that a letter has now changed camels so many times, that's the letter and the true count of a slab in that crossing (`travel_note`, `busier_slab`). A journey that the replay follows has the true count too (`journey.starting_on`). Spelling the number is only tested.
-- A wild card's record is at least its number of caravans, and it has no word twice among its starts and orders (`wild_card.fixture`).
+- A fresh wild card's record is at least its number of caravans, and an earlier one can only be won in fewer by way of a new word. Neither has a word twice among its starts and orders (`wild_card.fixture`).
+- Reading a logbook from an earlier word list keeps every friendly, and each round's latest run with its crossings and help (`Logbook.restated`). A friendly that can still be won within its saved record gets its true record, and can be opened (`Friendly.restated`). That the page does this as it reads a save, and that the friendly keeps its place, medal and rival, are only tested.
 - The way that the guide finds is a shortest one, and she finds one whenever it's within the record plus two (`Run.way_to_market`).
 - A run has a medal exactly when it's won, and it's the one given above (`Run.medal`). Of two medals, `medals.best` gives the better.
 
@@ -84,15 +85,15 @@ These are checked as the code runs:
 
 These are only tested:
 
-- Reading words.txt into the list, which the claims rely on.
+- Reading words.txt into the list, which the claims rely on, that the Word list shows all of it, and that it's the first edition and just those fourteen.
 - That the page gives the rules the right values, and shows what they work out: the slabs, the picks, the ▼ marks, the preview, the score and the record, the guide's help, and the medal and its place in the cabinet. game.tests compares those with a plain model, and game.stet has five claims about the page's state that are tested after each event.
 - That Start over and Undo use the logbook rightly, and when the offer ends, in one tab and in two.
 - Setting a round and canceling it, Share, the notices, the verdict on a rival, and that a removed friendly's medal and rival go too.
 - What the cards show, the rest of the commentary, the replay and its scribbles.
-- That drawing a wild card comes to an end. It tries random words until it has a good round. The tests make 40 draws, and `stet run slow/every_wild_card.stet` makes all 200,000 in about two minutes, so run that after changing the words or the draw.
+- That drawing a wild card comes to an end, since it tries random words until it has a good round, and that an earlier card has the words that it had. The tests make about 300 draws, and `stet run slow/every_wild_card.stet` makes all 400,000 in about four minutes, so run that after changing the words or the draw.
 - That in each of the twelve record runs, some letter hitches a ride with a third caravan.
 - Writing and reading the saves, and keeping two tabs in step.
-- The two seconds for a link are only measured. The slowest links that a search found took under 0.9 s in Chromium on the build machine, with the slowest friendly as the round last played, and a run of 100,000 crossings took 0.7 s. link.tests has two of those links, to time again after changing the words or the solver.
+- The two seconds for a link are only measured. The slowest links that a search found took under 1 s in Chromium on the build machine, with the slowest friendly as the round last played, and a run of 100,000 crossings took 0.7 s. link.tests has three of those links, to time again after changing the words or the solver. Restating an earlier logbook adds to each load until the first save. That took 0.2 s for 200 ordinary friendlies, but about 5 s for 100 of the hardest that are known.
 - Clicks, drags, touch, keys, and the fit at widths from 320 to 1400 pixels, and on nine sizes of phone on their sides.
 
 ## The code
@@ -108,6 +109,6 @@ The page is all in site/src, with tests and styles beside the files that they be
 | The views | app, score_strip, stage, desk, booth, replay, round_list, starting_words, help |
 | The drawings | picture, scenery, figures, scribbles, ceremony |
 
-The words are in words.txt. The records are worked out from them, so changing the list can change a record, and changes which wild card a seed gives.
+The words are in words.txt. The records are worked out from them, so changing the list can change a record. A logbook notes the list's size, and has its friendlies restated when that differs, which relies on no word ever leaving. A wild card is saved as its seed, so seeds below 100,000 draw from the first edition, and the next 100,000 from today's. Any more words need another range of seeds, with these two left drawing as they do. A build from before the second edition can't read a logbook that has one of today's wild cards.
 
 The page uses Stet's look, icons, dialog, toasts, tabs, tooltips and shortcuts. It leaves out extra/data_table, since the rounds and friendlies are cards to press and the play by play is a short list, all in a fixed order; and the combobox, since the word search has nothing to pick, and starting words are one typed line that may repeat a word.
