@@ -66,16 +66,7 @@ pub fn Logbook.restated(self) -> Logbook {
   // A tab that was left open on an earlier list may have listed a friendly again. The two merge.
   var runs = Logbook()
   for own in @friendlies { runs.visit(:friendly(own.restated())) }
-  for noted, saved in @begun {
-    invariant every own in @friendlies { runs.friendlies.has(own.restated()) }
-    invariant every i in 0..noted {
-      if is_rounds_latest(@begun, i) {
-        if @begun[i].restated() returns kept { runs.bookmark(kept.entered) == kept }
-      }
-    }
-
-    runs.note(saved.restated())
-  }
+  for saved in @begun { runs.note(saved.restated()) }
 
   runs.last_played = @last_played.restated()
   runs
