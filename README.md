@@ -52,30 +52,44 @@ What was saved before they joined still opens:
 
 ## The rules, and what's proved
 
-These are proved:
+The rules below are proved, except where a line says otherwise. The proofs don't reach the buttons, what's drawn or the browser's storage, and say nothing of a call that panics or never ends.
+
+Crossings and records:
 
 - **A crossing is allowed exactly when both caravans come away as words on the list.** It exchanges the two camels' letters and no others, and one that's refused changes nothing (`Field.after`, `Run.cross`). That includes cutting the letters into words, and looking them up (`Field.word`, `words.is_listed`).
 - **No letter is ever gained or lost,** through any number of crossings and undos (`Run`).
 - **Every round can be won** (`Round`, `record_can_be_played`), and any crossing can be traded back, so there are no dead ends (`can_trade_back`).
 - **A run is won exactly when each caravan carries its own order** (`Run.is_won`).
-- **The record is the fewest crossings possible.** Some plan wins in that many, and none wins in fewer (`Round.record`, `Run.is_won`). That covers wild cards and friendlies too, whatever a link or a save says.
-- A championship round's card has the words, orders and record of the round that was solved, and of the round that it opens (`Fixture.new`, `Fixture.round`). A saved friendly can be opened exactly when its card's record is true (`Friendly.fixture`).
-- **Starts and orders may be set exactly when they make a round whose record is 1 to 8** (`friendly.round_of`), and a link gives no other kind (`link.round_in`). Such a round is a championship round exactly when it has that one's starts and orders (`entry.of`). Words are accepted exactly when there are three or four, all listed (`friendly.field_of`). Splitting what's typed, and which reason a refusal gives, are only tested.
-- **The words that a link writes are read back as the same words,** given that they're in capitals (`words_read_back`), **and a won run's crossings as the same run** (`sent_run_arrives`), given that each has the lower caravan first and only the last wins. That the page's runs are like that, and putting those in the address and finding them there, are only tested.
-- **No rival is given to the page that doesn't win its round,** whatever was saved (`Rivals.rival`). A link's run is taken only if it makes every crossing and first reaches market at its last (`winning_run`). A round keeps its shortest rival, the earlier on a tie, and no other round's changes (`Rivals.meet`).
-- Noting a link's round in the logbook changes no run, and lists a friendly only if it's new (`Logbook.visit`). Removing a friendly takes its run, and no other friendly or run (`Logbook.remove`). That a link does no more than this, and leaves the medals alone, is only tested.
-- The camels that get a ▼ are exactly those whose trade with the picked camel is allowed, and gives both caravans a new word (`Field.partners`). So a letter's twin gets none, though that trade is allowed.
-- The crossing is between the two camels that were picked, and picking two from different caravans lines up just those, whatever was picked before (`Picks.crossing`, `last_two_picks_cross`).
-- A resumed run has the saved crossings, up to the first that's refused. So one that was really played comes back whole, given the same round (`run.following`, `resumes_as_saved`).
-- Noting a run in the logbook keeps exactly that run for its round, and changes no other round's (`Logbook.note`).
-- Erasing a run from the logbook and bringing it back leaves every round with the crossings and the help that it had, which are what decide a medal (`erased_run_comes_back`). A run is brought back exactly when its round has no crossing and no help, and that changes no run that's been begun, in any round (`Logbook.bring_back`). Making and ending the offer is only tested.
-- When the commentator says that a letter has now changed camels so many times, that's the letter and the true count of a slab in that crossing (`travel_note`, `busier_slab`). A journey that the replay follows has the true count too (`journey.starting_on`). Spelling the number is only tested.
-- A fresh wild card's record is at least its number of caravans, and an earlier one can only be won in fewer by way of a new word. Neither has a word twice among its starts and orders (`wild_card.fixture`).
-- Reading a logbook from an earlier word list keeps every friendly, and each round's latest run with its crossings and help (`Logbook.restated`). A friendly that can still be won within its saved record gets its true record, and can be opened (`Friendly.restated`). That the page does this as it reads a save, and that the friendly keeps its place, medal and rival, are only tested.
-- The way that the guide finds is a shortest one, and she finds one whenever it's within the record plus two (`Run.way_to_market`).
-- A run has a medal exactly when it's won, and it's the one given above (`Run.medal`). Of two medals, `medals.best` gives the better.
+- **The record of the round in play is the fewest crossings possible.** Some plan wins in that many, and none wins in fewer (`Round.record`, `Run.is_won`). That covers wild cards and friendlies too, whatever a link or a save says.
+- A championship round's card under Rounds has the record of the round that it opens (`Fixture.new`, `Fixture.round`). A friendly's card just shows the record that was saved, but it opens exactly when that's true (`Friendly.fixture`).
+- A fresh wild card's record is at least its number of caravans. An earlier one can only be won in fewer by way of one of the fourteen new words, though spotting those words is only tested. No wild card has a word twice among its starts and orders (`wild_card.fixture`).
 
-The proofs stop at the rules. They don't reach the handlers, the views or the browser's storage, and say nothing of a call that panics or never ends.
+Playing:
+
+- A camel gets a ▼ exactly when its trade with the picked camel is allowed, and gives both caravans a new word (`Field.partners`). So a camel with the same letter gets none, though that trade is allowed.
+- Picking two camels from different caravans lines up the crossing of just those two, whatever was picked before (`Picks.crossing`, `last_two_picks_cross`).
+- The guide's way to market is a shortest one, and she finds one whenever it's within the record plus two (`Run.way_to_market`).
+- A run has a medal exactly when it's won, and it's the one given under How to play (`Run.medal`). Of a round's old medal and its new one, the better is chosen (`medals.best`).
+- When the commentator says that a letter has now changed camels so many times, that letter was in the crossing and the count is true (`travel_note`, `busier_slab`). So is the count for a letter that the replay follows (`journey.starting_on`). Spelling the number is only tested.
+
+Rounds of your own, links and rivals:
+
+- **Starts and orders may be set exactly when they make a round whose record is 1 to 8** (`friendly.round_of`), and a link gives no other kind (`link.round_in`). Such a round is a championship round exactly when it has that one's starts and orders (`entry.of`).
+- Starting words are refused unless there are three or four, all listed (`friendly.field_of`). Splitting what's typed, refusing words that no crossing can change, and the reason that's given are only tested.
+- **A shared link opens the sender's round, with the sender's run.** Only part of that is proved: a row of words in capitals, and a won run's crossings, are each read back as they were written (`words_read_back`, `sent_run_arrives`). The proof takes for granted that each crossing names the lower caravan first, and that the run stops at its first win. Building the address, and taking the starts, the orders and the run from the right parts of it, are only tested.
+- **A rival always wins its round,** whatever was saved (`Rivals.rival`). A link's run is taken only if each crossing is allowed, and it first reaches market at the last (`winning_run`).
+- A round keeps its shortest rival, and the earlier on a tie, and no other round's rival changes (`Rivals.meet`).
+
+The *logbook* is the saved list of runs and friendlies. These rules are proved of one change to it at a time, so they don't cover two tabs that save at nearly the same moment. One tab can then erase the other's change, as [REVIEWS.md](REVIEWS.md) shows.
+
+- Saving a run keeps exactly that run for its round, and changes no other round's (`Logbook.note`).
+- A run that was played comes back whole when its round is opened again (`resumes_as_saved`). If a save has a crossing that isn't allowed, the run resumes just before it (`run.following`).
+- Start over and then Undo leaves every round with the crossings and the guide's help that it had, which are what decide a medal (`erased_run_comes_back`). The erased run comes back exactly when the fresh one has no crossing and no help, so it never replaces a newer run (`Logbook.bring_back`).
+- Adding a link's round changes no run, and lists a friendly only if it's new (`Logbook.visit`). That a link does no more than this, and leaves the medals alone, is only tested.
+- Removing a friendly takes its run, and no other friendly or run (`Logbook.remove`).
+- A logbook from before the fourteen words keeps every friendly, and each round's latest run with its crossings and help (`Logbook.restated`). A friendly that can still be won within its saved record gets today's record, and can be opened (`Friendly.restated`). That the page does this as it reads a save, and that the friendly keeps its place, medal and rival, are only tested.
+
+Keeping each round's own rival, and its own run from an earlier logbook, both rely on telling one friendly from another by its starts and orders. That's only tested (`Entry.is_same_round`).
 
 These are checked as the code runs:
 
@@ -92,8 +106,8 @@ These are only tested:
 - What the cards show, the rest of the commentary, the replay and its scribbles.
 - That drawing a wild card comes to an end, since it tries random words until it has a good round, and that an earlier card has the words that it had. The tests make about 300 draws, and `stet run slow/every_wild_card.stet` makes all 400,000 in about four minutes, so run that after changing the words or the draw.
 - That in each of the twelve record runs, some letter hitches a ride with a third caravan.
-- Writing and reading the saves, and keeping two tabs in step.
-- The two seconds for a link are only measured. The slowest links that a search found took under 1 s in Chromium on the build machine, with the slowest friendly as the round last played, and a run of 100,000 crossings took 0.7 s. link.tests has three of those links, to time again after changing the words or the solver. Restating an earlier logbook adds to each load until the first save. That took 0.2 s for 200 ordinary friendlies, but about 5 s for 100 of the hardest that are known.
+- Writing and reading the saves, and keeping two tabs in step when they take turns.
+- The two seconds for a link are only measured. The slowest links that a search found took under 1 s in Chromium on the build machine, with the slowest friendly as the round last played, and a run of 100,000 crossings took 0.7 s. link.tests has three of those links, to time again after changing the words or the solver. Working out an earlier logbook's records again adds to each load until the first save. That took 0.2 s for 200 ordinary friendlies, but about 5 s for 100 of the hardest that are known.
 - Clicks, drags, touch, keys, and the fit at widths from 320 to 1400 pixels, and on nine sizes of phone on their sides.
 
 ## The code
