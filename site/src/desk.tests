@@ -1,6 +1,7 @@
-import test_tabs { css, open_tab, wait }
+import test_tabs { BrowserTab, css, open_tab, wait }
 import ./helpers {
-  make_six_of_seven_crossings, open_round, pick, remark, slabs, spot, trade, win_first_round,
+  make_six_of_seven_crossings, open_round, pick, remark, set_a_round, slabs, spot, trade,
+  win_first_round,
 }
 
 with test_tabs
@@ -36,6 +37,21 @@ test "the camels that could trade with the first pick are marked" {
   pick(tab, (0, 2))
   expect tab.count(css(".partner")) == 0
   expect tab.is_visible("No trade of this L makes two new words yet. Try another camel.")
+}
+
+fn spoken_partners(tab: BrowserTab) -> List<Text> {
+  names = List.filled_by(12, i => tab.name_of(css("#camel-{i / 4}-{i % 4}")))
+  names.filter(name => name.contains("can trade"))
+}
+
+test "a screen reader is told which camels can trade, in play and while setting a round" {
+  tab = open_tab("/")
+  if each(false, true) { set_a_round(tab, "salt mole rope") }
+  trade(tab, (0, 0), (1, 0))
+  pick(tab, (1, 0))
+  expect spoken_partners(tab) == ["M, Indigo camel 1, can trade", "P, Jade camel 3, can trade"]
+  pick(tab, (1, 0))
+  expect spoken_partners(tab) == []
 }
 
 test "a ▼ is over each camel whose trade makes two new words, and over no other" {
