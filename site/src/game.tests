@@ -198,9 +198,13 @@ fn Model.expect_shown(self, tab: BrowserTab) {
   if @medal() > 0 { return }
 
   expect_marked(tab, "[aria-pressed=true]", @lined_up)
-  expect_marked(tab, " .pointer", @camels().filter(other => {
+  marked = @camels().filter(other => {
     @lined_up is [camel] and @can_trade(camel, other) and @swapped(camel, other) != @now()
-  }))
+  })
+
+  // What's drawn is also spoken.
+  expect_marked(tab, " .pointer", marked)
+  expect_marked(tab, `[aria-label$=", can trade"]`, marked)
 
   var previews = List<Text>()
   if @lined_up.sorted() is [a, b] {
