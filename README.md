@@ -11,7 +11,7 @@ It's a page of HTML and SVG, written in Stet. Stet's pages are experimental, and
 
 ## How to play
 
-Click a camel in each of two caravans, or drag the caravans along their routes. One finger slides one caravan at a time. The preview shows what they'd become, and **Cross** makes the trade. On a keyboard, 1 to 4 choose a caravan, the arrows slide it and C crosses. Only the arrows repeat when they're held.
+Click a camel in each of two caravans, or drag the caravans along their routes. One finger slides one caravan at a time. The preview shows what they'd become, and **Cross** makes the trade. On a keyboard, 1 to 4 choose a caravan, the arrows slide it and C crosses. Only the arrows repeat when they're held. A camel's spoken name ends in ", can trade" exactly while it has a ▼.
 
 - There are twelve rounds, wild cards that are drawn at random, and friendlies that players set (below). All are open from the start.
 - Equal the record for gold, come within two for silver, or just finish for bronze. Undo is free. Trading a letter for the same letter is allowed, and counts.

@@ -32,7 +32,7 @@ test "the preview says which word isn't on the list, and the crossing can't be m
 test "the camels that could trade with the first pick are marked" {
   tab = open_tab("/")
   pick(tab, (0, 0))
-  expect tab.attribute(css(".partner"), "aria-label") == "M, Henna camel 1"
+  expect tab.attribute(css(".partner"), "aria-label") == "M, Henna camel 1, can trade"
   expect tab.is_visible("Who takes the S? Any camel under a ▼ can.")
   pick(tab, (0, 2))
   expect tab.count(css(".partner")) == 0
@@ -108,7 +108,7 @@ test "Undo takes back one crossing, and Start over takes back all" {
 test "camels can be picked with Enter and Space" {
   tab = open_tab("/")
   tab.press_in("S, Indigo camel 1", "enter")
-  tab.press_in("M, Henna camel 1", "space")
+  tab.press_in("M, Henna camel 1, can trade", "space")
   expect tab.texts(css(".preview b")) == ["MALT", "SOLE"]
 }
 

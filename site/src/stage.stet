@@ -120,6 +120,8 @@ fn destinations(grip: Grip?) -> List<Pose> {
 
 view Handle(camel: Camel, center: Point, ...g) {
   live is_partner = game.partners.has(camel)
+  live name =
+    "{Char(game.carried.letter(camel))}, {team(camel.caravan).title} camel {camel.place + 1}"
 
   <g
     id="camel-{camel.caravan}-{camel.place}"
@@ -128,7 +130,7 @@ view Handle(camel: Camel, center: Point, ...g) {
     transform="translate({center.text()})"
     role="button"
     tabindex="0"
-    aria-label="{Char(game.carried.letter(camel))}, {team(camel.caravan).title} camel {camel.place + 1}"
+    aria-label={if @is_partner { "{@name}, can trade" } else { @name }}
     aria-pressed={game.picked.camels.has(camel)}
     on.keydown.enter={if not event.repeat { game.toggle(camel) }}
     on.keydown.space.prevent={if not event.repeat { game.toggle(camel) }}
