@@ -1,7 +1,7 @@
 import json
 import test_tabs { css, open_tab, wait }
 import ./field { Field }
-import ./helpers { notice, pick, remark, slabs, trade, win_first_round }
+import ./helpers { notice, open_round, pick, remark, slabs, trade, win_first_round }
 import ./logbook { Logbook }
 import ./wild_card
 
@@ -187,4 +187,30 @@ test "a listed friendly that can't be played says so, and costs no run" {
   tab.click("Rounds")
   tab.click(css(".friendly .round"))
   expect notice(tab).contains("can't be played") and slabs(tab) == "MALT POLE ROSE"
+}
+
+test "Back to shows a won wild card as it was, until the player moves on" {
+  tab = open_tab("/")
+  for label in ["Rounds", "Draw 3 caravans"] { tab.click(label) }
+  while not tab.is_visible("Next round") {
+    for key in ["g", "c"] { tab.press(key) }
+  }
+
+  (medal, venue) = (tab.texts(css(".medal text")), tab.texts(css("#fixture"))[0])
+  tab.click("Share")
+  link = tab.copied() else panic("no link was copied")
+  expect medal[0] == "Silver" and link.contains("&run=")
+
+  for label in ["Rounds", venue.replace("Wild card ·", "Back to")] { tab.click(label) }
+  expect tab.texts(css(".medal text")) == medal
+  tab.set_clipboard("")
+  for label in ["Share", "Slow replay"] { tab.click(label) }
+  expect tab.copied() == link and tab.is_visible("Replay · crossing 1 of {medal[1]}")
+
+  for label in ["Back to live", "Next round", "Rounds"] { tab.click(label) }
+  expect tab.count(css(".unfinished")) == 0
+  tab.click(css("#round-1"))
+  win_first_round(tab)
+  open_round(tab, 1)
+  expect slabs(tab) == "SALT MOLE ROPE" and tab.is_disabled("Undo")
 }
