@@ -21,7 +21,7 @@ Click a camel in each of two caravans, or drag the caravans along their routes. 
 - The offer ends when it's used, when the fresh run gets a crossing or the guide's help in any tab, or when the tab that made it opens another round or is reloaded. Start over on a run with no crossings makes no new offer, and leaves a standing one alone. Moving on from a win makes none either, even to play the same round again.
 - A tab that the browser has frozen can miss a move that another tab makes and then takes back. Its offer then stands, since there's no newer run to lose.
 - **Slow replay** scribbles the routes over your run, and follows whichever letter you choose. The scribbles pass under the letters, and each arrow's number sits clear of the slabs. If two buttons have the same letter, each says where its own began, as in "T 4th in EAST", or "S 1st in Henna's SALT" if two caravans began as that word.
-- The browser keeps your best medal for each of the twelve rounds and each friendly, and one run for each round that you've begun, with any help from the guide. A run goes when you start it over, or move on after winning it. Unfinished wild cards are listed under **Rounds**.
+- The browser keeps your best medal for each of the twelve rounds and each friendly, and one run for each round that you've begun, with any help from the guide. A run goes when you start it over, or move on after winning it. Each wild card that has a run is listed under **Rounds**, where **Back to** shows that run as it was, won or not.
 - Tabs that show the same round share its run. The page opens at the round that you played last, in any tab.
 - If the browser refuses a save, the page says so, and tries again at each move. If another tab has saved meanwhile, that save stands, and this tab may not save again until it's reloaded.
 - Saves needn't outlast a killed browser, which can lose its last minute of them.

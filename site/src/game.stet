@@ -203,6 +203,13 @@ pub fn open(chosen: Entry) {
   save()
 }
 
+// Going back to the round in play isn't moving on, so it keeps its run, even a won one.
+pub fn go_back_to(chosen: Entry) {
+  if chosen != @entered { return open(chosen) }
+  end_replay()
+  end_setting()
+}
+
 // Opens a link's round. That isn't moving on from a win, so every run stays as it is.
 pub fn visit(linked: Round) {
   chosen = entry.of(linked)
@@ -238,11 +245,7 @@ pub fn begin_setting(start: Field) {
   clear_picks()
 }
 
-// If that makes the round in play, it keeps its run, even a won one.
-pub fn make_orders() {
-  made = entry.of(@proposed else return)
-  if made == @entered { end_setting() } else { open(made) }
-}
+pub fn make_orders() { go_back_to(entry.of(@proposed else return)) }
 
 pub fn end_setting() {
   if @setting.take() is not none { drop_toss() }

@@ -49,7 +49,7 @@ pub view RoundList(on.close, on.set) {
         <button
           class="small unfinished"
           on.click={
-            game.open(saved.entered)
+            game.go_back_to(saved.entered)
             on.close()
           }
         >

@@ -216,43 +216,34 @@ test "Back to shows a won wild card as it was, until the player moves on" {
   expect slabs(tab) == "SALT MOLE ROPE" and tab.is_disabled("Undo")
 }
 
-type Detour = ask | advance | win | undo | replay | set_a_round | link | reload
-type Detours = List<Detour> where it.size <= 4
-
-const short_card = Entry.wild_card(14893, 3)
+type Detour = nothing | replay | set_a_round | link | reload
 
 // The saved run is looked at too, since the guide's help doesn't show until a verdict.
-fn card_run(tab: BrowserTab) -> (Text, List<Text>, Bookmark) {
+fn card_run(tab: BrowserTab, card: Entry) -> (Text, List<Text>, Bookmark) {
   runs = json.decode_saved<Logbook>(tab.stored(:local, "dunes.bookmark") else panic("no save"))
-  (slabs(tab), tab.texts(css("#fixture, #crossings, #verdict")), runs.bookmark(short_card))
+  (slabs(tab), tab.texts(css("#fixture, #crossings, #verdict")), runs.bookmark(card))
 }
 
-test "Back to never changes a card's run, however it stands" (detours: Detours) {
+test "Back to never changes a card's run, however it stands or was left" {
   set_time_limit(120s)
+  card = Entry.wild_card(14893, 3)
   tab = open_blank_tab()
-  tab.store(:local, "dunes.bookmark", json.encode(Logbook { ..Logbook(), last_played: short_card }))
+  tab.store(:local, "dunes.bookmark", json.encode(Logbook { ..Logbook(), last_played: card }))
   tab.visit("/")
   cross_to(tab, "LOON LATE ROSE")
-  for detour in detours {
-    match detour {
-      :ask => tab.press("g")
-      :advance => for key in ["g", "c"] { tab.press(key) }
-      :win => for key in ["g", "c", "g", "c", "g", "c"] { tab.press(key) }
-      :undo => tab.press("u")
-      else => {}
-    }
-
-    left_as = card_run(tab)
-    if not left_as.2.is_begun() { return }
-    match detour {
-      :replay if tab.is_enabled("Slow replay") => tab.click("Slow replay")
-      :set_a_round => helpers.set_a_round(tab, "salt mole dune")
-      :link => tab.visit("/?from=SALT-MOLE-ROPE&to=MALT-POLE-ROSE")
-      :reload => tab.reload()
-      else => {}
-    }
-
-    for label in ["Rounds", "Back to Uncharted Dune 3-14893"] { tab.click(label) }
-    expect card_run(tab) == left_as
+  for key in each("escape", "g", "g c", "g c g c g c", "g c g c g c u").split(' ') {
+    tab.press(key)
   }
+
+  left_as = card_run(tab, card)
+  match Detour.all[each(0..Detour.all.size)] {
+    :nothing => {}
+    :replay => tab.click("Slow replay")
+    :set_a_round => helpers.set_a_round(tab, "salt mole dune")
+    :link => tab.visit("/?from=SALT-MOLE-ROPE&to=MALT-POLE-ROSE")
+    :reload => tab.reload()
+  }
+
+  for label in ["Rounds", "Back to Uncharted Dune 3-14893"] { tab.click(label) }
+  expect card_run(tab, card) == left_as
 }
