@@ -61,6 +61,8 @@ pub fn score(tab: BrowserTab) -> List<Text> { tab.texts(css(".strip dd")) }
 
 pub fn notice(tab: BrowserTab) -> Text { tab.texts(css(".toast")).join("") }
 
+pub fn warns_of_saving(tab: BrowserTab) -> Bool { tab.has_text(css("body"), "couldn't be saved") }
+
 // Everything that the browser has saved.
 pub fn saved(tab: BrowserTab) -> List<(Text, Text?)> {
   tab.stored_keys(:local).sorted().map(key => (key, tab.stored(:local, key)))

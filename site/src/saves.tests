@@ -1,5 +1,8 @@
-import test_tabs { BrowserTab, css, open_blank_tab, open_tab }
-import ./helpers { between, cross_to, notice, open_round, score, slabs, trade, win_first_round }
+import test_tabs { BrowserTab, css, open_blank_tab, open_tab, role }
+import ./helpers {
+  between, cross_to, notice, open_round, score, set_a_round, slabs, trade, warns_of_saving,
+  win_first_round,
+}
 
 with test_tabs
 
@@ -189,6 +192,66 @@ test "once there's room again, any move saves all that the page shows, or it say
   expect slabs(tab) == saved
   tab.click("Rounds")
   expect tab.texts(css(".won")).join(" ") == if other_wins { "Silver" } else { "Gold" }
+}
+
+// The round and its run, and then the medals and the friendlies.
+fn progress(tab: BrowserTab) -> List<Text> {
+  tab.click("Rounds")
+  shown = [slabs(tab)] + tab.texts(css("#fixture, .strip dd, #verdict, .won, .friendly b"))
+  tab.click("Close")
+  shown
+}
+
+fn expect_saved_or_warning(tab: BrowserTab) {
+  if warns_of_saving(tab) { return }
+  fresh = open_tab("/")
+  expect progress(fresh) == progress(tab)
+  fresh.close()
+}
+
+fn dismiss_any_warning(tab: BrowserTab) {
+  if tab.count(role(:button, "Dismiss")) > 0 { tab.click("Dismiss") }
+}
+
+test "after a refused save and another tab's, no move is lost without a word" {
+  (tab, other) = (open_tab("/"), open_tab("/"))
+  tab.set_storage_full(true)
+  cross_to(tab, "MALT SOLE ROPE")
+  expect warns_of_saving(tab)
+  dismiss_any_warning(tab)
+  tab.set_storage_full(false)
+  open_round(other, 5)
+
+  cross_to(tab, "MALT POLE ROSE")
+  expect_saved_or_warning(tab)
+  tab.click("Next round")
+  expect_saved_or_warning(tab)
+  for words in ["BEAD TILE RACE", "BEAD TIRE LACE"] {
+    cross_to(tab, words)
+    expect_saved_or_warning(tab)
+  }
+
+  set_a_round(tab, "song tale moor")
+  cross_to(tab, "TONG SALE MOOR")
+  tab.click("Make these the orders")
+  expect not warns_of_saving(tab)
+  tab.reload()
+  open_round(tab, 2)
+  expect score(tab) == ["2", "3"]
+  tab.click("Rounds")
+  expect tab.texts(css("#round-1 .won, .friendly b")) == ["Gold", "SONG TALE MOOR → TONG SALE MOOR"]
+}
+
+test "the warning goes once everything is saved" {
+  tab = open_tab("/")
+  tab.set_storage_full(true)
+  cross_to(tab, "MALT SOLE ROPE")
+  expect warns_of_saving(tab)
+  tab.set_storage_full(false)
+  cross_to(tab, "MALT POLE ROSE")
+  expect not warns_of_saving(tab)
+  tab.reload()
+  expect tab.texts(css(".medal text")) == ["Gold", "2", "crossings"]
 }
 
 test "Undo doesn't put an erased run over a newer one that this tab hasn't heard of" {
