@@ -242,6 +242,45 @@ test "after a refused save and another tab's, no move is lost without a word" {
   expect tab.texts(css("#round-1 .won, .friendly b")) == ["Gold", "SONG TALE MOOR → TONG SALE MOOR"]
 }
 
+// Each of these changes what's saved. After one crossing in round 1, `advance` wins a medal.
+type Change = advance | take_back | next_door | link | set
+
+fn make(tab: BrowserTab, change: Change) {
+  match change {
+    :advance => for key in ["g", "c"] { tab.press(key) }
+    :take_back => tab.press("u")
+    :next_door => open_round(tab, 2)
+    :link => tab.visit("/?from=gold-sand-tent&to=sold-tang-dent&run=1131-2431-1121")
+    :set => {
+      set_a_round(tab, "salt mole dune")
+      for key in ["1", "2", "c"] { tab.press(key) }
+      tab.click("Make these the orders")
+    }
+  }
+}
+
+fn run_shown(tab: BrowserTab) -> List<Text> {
+  [slabs(tab)] + tab.texts(css("#fixture, #crossings, #verdict"))
+}
+
+test "whatever was refused, each move is saved or warned of, and another tab's save stands" {
+  set_time_limit(120s)
+  (tab, other) = (open_tab("/"), open_tab("/"))
+  cross_to(tab, "MALT SOLE ROPE")
+  tab.set_storage_full(true)
+  make(tab, Change.all[each(0..Change.all.size)])
+  expect warns_of_saving(tab)
+  dismiss_any_warning(tab)
+  tab.set_storage_full(false)
+
+  make(other, Change.all[each(0..Change.all.size)])
+  theirs = run_shown(other)
+  plays_on_from_theirs = run_shown(tab) == theirs
+  make(tab, each(Change.advance, :next_door))
+  expect_saved_or_warning(tab)
+  expect plays_on_from_theirs or run_shown(other) == theirs
+}
+
 test "the warning goes once everything is saved" {
   tab = open_tab("/")
   tab.set_storage_full(true)
