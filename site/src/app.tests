@@ -51,8 +51,8 @@ test "at every width, the whole score shows and nothing spills sideways" {
   expect too_narrow == []
 }
 
-fn open_on_phone(width: Int, height: Int) -> BrowserTab {
-  tab = open_blank_tab()
+fn open_on_phone(width: Int, height: Int, browser: Str = "tab") -> BrowserTab {
+  tab = open_blank_tab(browser: browser)
   tab.add_touch_screen()
   tab.set_reduced_motion(true)
   tab.resize(width, height)
@@ -221,6 +221,50 @@ test "on any phone, a rival, a notice and a setting leave the game in sight" {
   }
 
   expect faults == []
+}
+
+fn save_warning() -> Text { css("div:has(> [role=alert])", showing: "couldn't be saved") }
+
+// What's wrong with where the warning about saving is.
+fn warning_faults(tab: BrowserTab, width: Int, height: Int) -> List<Text> {
+  warning = tab.bounding_box(save_warning())
+  kept_clear: List<Text> = [
+    ".salt", ".wanted", ".pointer", ".strip", ".previews", "button", ".toast", "#prospect",
+    ".caption",
+  ]
+
+  var faults = kept_clear.filter(part => {
+    tab.count(css(part)) > 0 and tab.bounding_boxes(css(part)).any(box => box.overlaps(warning))
+  })
+
+  window = BoundingBox { x: 0.0, y: 0.0, width: F64(width), height: F64(height) }
+  if not is_within(warning, window) { faults.push("the warning is out of sight") }
+  faults
+}
+
+test "on an upright phone, a round can be won by touch with the warning about saving in sight" {
+  set_time_limit(120s)
+  (width, height) = each((375, 667), (360, 640), (390, 664))
+  tab = open_on_phone(width, height)
+  tab.set_storage_full(true)
+  for target in [css("#camel-0-0"), css("#camel-1-0"), "Cross"] { tab.tap(target) }
+  wait(1s)
+  for target in [css("#camel-1-0"), css("#camel-2-2")] { tab.tap(target) }
+  wait(1s)
+  expect warning_faults(tab, width, height) == []
+  tab.tap("Cross")
+  expect tab.has_text(css(".medal"), "Gold") and warning_faults(tab, width, height) == []
+}
+
+test "a phone on its side shows the warning about saving together with all of round 7" {
+  set_time_limit(120s)
+  (width, height) = each((667, 375), (844, 390))
+  tab = open_on_phone(width, height)
+  tab.set_storage_full(true)
+  open_round(tab, 7)
+  wait(1s)
+  expect tab.count(css(".salt")) == 16
+  expect warning_faults(tab, width, height) + misfits(tab, width, height) == []
 }
 
 test "random clicks, keys and reloads never break the page" {
