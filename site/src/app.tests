@@ -94,6 +94,8 @@ const sideways_phones: List<(Int, Int)> = [
   (1099, 412),
 ]
 
+const upright_phones: List<(Int, Int)> = [(320, 568), (360, 640), (375, 667), (390, 664)]
+
 test "on any phone on its side, all that's needed is in sight and big enough, at each stage of a run" {
   set_time_limit(5m)
   tab = open_on_phone(667, 375)
@@ -265,6 +267,61 @@ test "a phone on its side shows the warning about saving together with all of ro
   wait(1s)
   expect tab.count(css(".salt")) == 16
   expect warning_faults(tab, width, height) + misfits(tab, width, height) == []
+}
+
+test "at any size and stage, the warning about saving is in sight, and covers and moves nothing" {
+  set_time_limit(5m)
+  (tab, unwarned) = (open_on_phone(667, 375), open_on_phone(667, 375, browser: "roomy"))
+  tab.set_storage_full(true)
+  stage = each("marks", "preview", "win", "replay", "setting", "notice")
+  for shown in [tab, unwarned] {
+    shown.visit(if stage == "notice" { "/?from=COLD-WARM-HAND&to=WARM-COLD-HAND" } else { "/" })
+    open_round(shown, 7)
+    if stage == "setting" { set_a_round(shown, "SALT MOLE ROPE DUNE") }
+    presses = match stage {
+      "marks" => "2"
+      "win" | "replay" => "g c g c g c"
+      else => "1 2"
+    }
+
+    for key in presses.split(' ') { shown.press(key) }
+    if stage == "replay" { shown.click("Slow replay") }
+  }
+
+  wait(1s)
+  var faults = List<Text>()
+  for (width, height) in sideways_phones + upright_phones + [(768, 1024), (1280, 800)] {
+    for shown in [tab, unwarned] { shown.resize(width, height) }
+    var found = warning_faults(tab, width, height)
+    parts = css(".strip, .stage, .desk, .desk button")
+    if tab.bounding_boxes(parts) != unwarned.bounding_boxes(parts) { found.push("the game moved") }
+    for fault in found { faults.push("{width} by {height}: {fault}") }
+  }
+
+  expect faults == []
+}
+
+test "the warning about saving stays in sight as a phone is scrolled, and under Rounds" {
+  set_time_limit(120s)
+  (width, height) = each((320, 568), (360, 640), (667, 375), (844, 390))
+  tab = open_on_phone(width, height)
+  tab.visit(wide_friendly)
+  tab.set_storage_full(true)
+  open_round(tab, 7)
+  for pixels in [40.0, 40.0, 60.0, 60.0, 60.0, -260.0] {
+    tab.scroll_by(css(".stage"), 0.0, pixels)
+    wait(100ms)
+    expect warning_faults(tab, width, height) == []
+  }
+
+  for label in ["Rounds", "Remove MOWS WOOD COWS WOMB to WOWS MOOD WOWS COMB", "Remove"] {
+    tab.click(label)
+  }
+
+  wait(1s)
+  expect tab.has_text(css("dialog"), "couldn't be saved")
+  expect out_of_sight(tab, width, height, ["dialog [role=alert]"]) == []
+  expect not tab.bounding_box(css("dialog [role=alert]")).overlaps(tab.bounding_box(css("dialog")))
 }
 
 test "random clicks, keys and reloads never break the page" {
