@@ -10,6 +10,11 @@
   --studio: #14122b;
   --panel: #232046;
   --font-letters: Rockwell, "Roboto Slab", Georgia, "DejaVu Serif", serif;
+  --warning-height: 1rem;
+}
+
+@media (width >= 760px) and (height > 500px) {
+  :root { --warning-height: 1.5rem }
 }
 
 html, body { background: var(--studio) }
@@ -56,6 +61,9 @@ html, body { background: var(--studio) }
 }
 
 .screen { position: relative; overflow: clip }
+
+/* A caption in the sky goes under the warning about saving. */
+.save-warning + p { translate: 0 var(--warning-height) }
 
 /* The picture always fills the stage's height, so that alone gives its scale. */
 .stage {
@@ -112,4 +120,5 @@ dialog.wide-dialog { width: min(52rem, 100vw - 16px); max-width: none }
 
 @media (640px <= width < 1100px) and (height <= 500px) {
   .toasts { --toasts-inset: 68px auto auto 4px; width: 72vw; max-width: none }
+  body:has(.save-warning) .toasts { --toasts-inset: calc(58px + var(--warning-height)) auto auto 4px }
 }

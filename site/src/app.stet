@@ -12,6 +12,7 @@ import ./help { Help }
 import ./keys
 import ./replay { Replay }
 import ./round_list { RoundList }
+import ./save_warning { SaveWarning }
 import ./score_strip { ScoreStrip }
 import ./sharing { BrowserCopier, Copier, Share }
 import ./stage { Stage }
@@ -94,6 +95,7 @@ view Live() {
     />
     <div class="screen">
       <Stage key={(game.entered, game.setting?.round.start)}/>
+      <SaveWarning/>
       if game.setting is not none { <p id="prospect" role="status">{prospect()}</p> }
     </div>
     <Desk/>

@@ -293,6 +293,13 @@ test "at any size and stage, the warning about saving is in sight, and covers an
   for (width, height) in sideways_phones + upright_phones + [(768, 1024), (1280, 800)] {
     for shown in [tab, unwarned] { shown.resize(width, height) }
     var found = warning_faults(tab, width, height)
+    if stage == "notice" {
+      notice = tab.bounding_box(css(".toast"))
+      if tab.bounding_boxes(css(".salt")).any(slab => slab.overlaps(notice)) {
+        found.push("the notice was pushed onto a letter")
+      }
+    }
+
     parts = css(".strip, .stage, .desk, .desk button")
     if tab.bounding_boxes(parts) != unwarned.bounding_boxes(parts) { found.push("the game moved") }
     for fault in found { faults.push("{width} by {height}: {fault}") }
@@ -308,6 +315,7 @@ test "the warning about saving stays in sight as a phone is scrolled, and under 
   tab.visit(wide_friendly)
   tab.set_storage_full(true)
   open_round(tab, 7)
+  expect warning_faults(tab, width, height) == []
   for pixels in [40.0, 40.0, 60.0, 60.0, 60.0, -260.0] {
     tab.scroll_by(css(".stage"), 0.0, pixels)
     wait(100ms)

@@ -8,6 +8,7 @@ import ./journey
 import ./layout
 import ./picture { Picture }
 import ./run { Run }
+import ./save_warning { SaveWarning }
 import ./score_strip { ScoreStrip }
 import ./scribbles { JourneyScribbles, RouteScribbles }
 import ./teams { team }
@@ -87,6 +88,7 @@ pub view Replay(attempt: Run, rival: Int?, is_rivals: Bool, on.close) {
           }
         </Picture>
       </svg>
+      <SaveWarning/>
       <p class="caption" class.theirs={is_rivals}>
         if is_rivals { "Your rival's run" } else { "Replay" }
         " · crossing {@frame.step + 1} of {attempt.plan.size}"

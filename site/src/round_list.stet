@@ -4,6 +4,7 @@ import widgets/dialog
 import ./championship { Fixture, fixtures }
 import ./friendly { Friendly }
 import ./game
+import ./save_warning { SaveWarning }
 import ./saves
 import ./wild_card
 
@@ -79,6 +80,7 @@ pub view RoundList(on.close, on.set) {
         />
       }
     </div>
+    <SaveWarning/>
   </dialog.Dialog>
 }
 

@@ -13,13 +13,15 @@ import ./run { Run }
 data Cabinet { best: Map<Text, Medal> = Map() }
 Cabinet is Json
 
-live logbook_slot = storage.slot("dunes.bookmark", Logbook(), from_text: read_logbook)
-live cabinet_slot = storage.slot("dunes.cabinet", Cabinet {})
+live logbook_slot =
+  storage.slot("dunes.bookmark", Logbook(), from_text: read_logbook, shows_notice: false)
+live cabinet_slot = storage.slot("dunes.cabinet", Cabinet {}, shows_notice: false)
 
 // A link's run may be of any length, so one that's too long to store mustn't hold up the logbook.
-live rivals_slot = storage.slot("dunes.rivals", Rivals {})
+live rivals_slot = storage.slot("dunes.rivals", Rivals {}, shows_notice: false)
 
 pub live runs = @logbook_slot.value
+pub live has_failed = @logbook_slot.has_failed or @cabinet_slot.has_failed or @rivals_slot.has_failed
 
 fn read_logbook(text: Str) -> Logbook? { (try json.try_decode<Logbook>(text)).restated() }
 

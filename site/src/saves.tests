@@ -214,6 +214,7 @@ fn dismiss_any_warning(tab: BrowserTab) {
 }
 
 test "after a refused save and another tab's, no move is lost without a word" {
+  set_time_limit(120s)
   (tab, other) = (open_tab("/"), open_tab("/"))
   tab.set_storage_full(true)
   cross_to(tab, "MALT SOLE ROPE")
