@@ -159,6 +159,70 @@ pub fn Logbook.bring_back(edit self, erased: Bookmark) -> Bool {
   true
 }
 
+// Adds this tab's changes since `base` to a newer save. Returns none if they clash.
+pub fn Logbook.merged(self, base: Logbook, theirs: Logbook) -> Logbook? {
+  claim (result is none) == any entered: Entry { @clashes(base, theirs, entered) }
+
+  // It never costs the other tab a run, nor this one a crossing that it has made or taken back.
+  claim if result is some(both) {
+    every entered: Entry {
+      was = base.bookmark(entered)
+      is_mine = @bookmark(entered) != was and not theirs.has_changed(base, entered)
+      both.bookmark(entered) == if is_mine { @bookmark(entered) } else { theirs.bookmark(entered) }
+        and if @bookmark(entered).plan != was.plan { both.bookmark(entered) == @bookmark(entered) }
+    }
+  }
+
+  // Nor does it cost either of them a new friendly.
+  claim if result is some(both) {
+    every own: Friendly {
+      if (@friendlies.has(own) or theirs.friendlies.has(own)) and not base.friendlies.has(own) {
+        both.friendlies.has(own)
+      }
+    }
+  }
+
+  moved = (base.begun + @begun)
+    .map(saved => saved.entered)
+    .filter(entered => @bookmark(entered) != base.bookmark(entered))
+  if moved.any(entered => @clashes(base, theirs, entered)) { return none }
+
+  var both = theirs
+  for own in @friendlies {
+    if not base.friendlies.has(own) { both.visit(:friendly(own)) }
+  }
+
+  for entered in moved {
+    if not theirs.has_changed(base, entered) { both.note(@bookmark(entered)) }
+  }
+
+  has_played = @last_played != base.last_played or moved.has(@last_played)
+  is_still_listed = not theirs.has_removed(base, @last_played)
+  both.last_played = if has_played and is_still_listed { @last_played } else { theirs.last_played }
+  for own in base.friendlies {
+    if @has_removed(base, :friendly(own)) and not theirs.has_changed(base, :friendly(own)) {
+      both.remove(own, @last_played)
+    }
+  }
+
+  both
+}
+
+// Help from the guide never clashes. It was for a run that the other tab has moved on from.
+fn Logbook.clashes(self, base: Logbook, theirs: Logbook, entered: Entry) -> Bool {
+  @bookmark(entered).plan != base.bookmark(entered).plan
+    and theirs.has_changed(base, entered)
+    and @bookmark(entered) != theirs.bookmark(entered)
+}
+
+fn Logbook.has_changed(self, base: Logbook, entered: Entry) -> Bool {
+  @bookmark(entered) != base.bookmark(entered) or @has_removed(base, entered)
+}
+
+fn Logbook.has_removed(self, base: Logbook, entered: Entry) -> Bool {
+  entered is :friendly(own) and base.friendlies.has(own) and not @friendlies.has(own)
+}
+
 // Erasing a run and bringing it back leaves every round with the crossings and the help that it
 // had.
 pub proof fn erased_run_comes_back(runs: Logbook, entered: Entry) {

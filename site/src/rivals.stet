@@ -55,6 +55,24 @@ pub fn Rivals.forget(edit self, entered: Entry) {
   @challenges.retain(challenge => not challenge.entered.is_same_round(entered))
 }
 
+// Adds this tab's changes since `base` to a newer save.
+pub fn Rivals.merged(self, base: Rivals, theirs: Rivals) -> Rivals? {
+  var both = theirs
+  both.challenges.retain(held => @challenges.has(held) or not base.challenges.has(held))
+  for met in @challenges {
+    // Both runs were checked as they came, and each crossing is written in as many bytes.
+    is_beaten = both.challenges.any(held => {
+      held.entered.is_same_round(met.entered) and held.crossings.size <= met.crossings.size
+    })
+
+    if is_beaten or base.challenges.has(met) { continue }
+    both.forget(met.entered)
+    both.challenges.push(met)
+  }
+
+  both
+}
+
 fn run_of(played: Round, crossings: Str) -> Run? {
   winning_run(played, try link.read_plan(crossings))
 }

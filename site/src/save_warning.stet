@@ -7,8 +7,10 @@ pub view SaveWarning() {
   var is_sky_out_of_sight = false
 
   task follow_scrolling {
-    run while saves.has_failed
+    run while saves.trouble is not none
 
+    // A link's save can fail before the page is first drawn.
+    await next_draw()
     loop {
       screen = document.query_selector(".screen") else panic("the page always has a picture")
       @is_sky_out_of_sight = screen.get_bounding_client_rect().top < 0.0
@@ -16,9 +18,9 @@ pub view SaveWarning() {
     }
   }
 
-  if saves.has_failed {
+  if saves.trouble is some(trouble) {
     <div class="save-warning" class.at-foot={@is_sky_out_of_sight}>
-      <p role="alert">"Your moves couldn't be saved."</p>
+      <p role="alert">{trouble.warning}</p>
     </div>
   }
 }

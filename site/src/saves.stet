@@ -1,6 +1,7 @@
 // What the browser keeps between visits.
 import json { Json }
 import storage
+import ./drafts { Trouble, draft }
 import ./entry { Entry }
 import ./friendly { Friendly }
 import ./logbook { Bookmark, Logbook }
@@ -13,66 +14,92 @@ import ./run { Run }
 data Cabinet { best: Map<Text, Medal> = Map() }
 Cabinet is Json
 
-live logbook_slot =
-  storage.slot("dunes.bookmark", Logbook(), from_text: read_logbook, shows_notice: false)
-live cabinet_slot = storage.slot("dunes.cabinet", Cabinet {}, shows_notice: false)
+// Adds this tab's changes since `base` to a newer save.
+fn Cabinet.merged(self, base: Cabinet, theirs: Cabinet) -> Cabinet? {
+  // A medal that either tab has won since is kept, unless the other's is better.
+  claim result is some(both) and every key: Text {
+    every won in [@best.get(key), theirs.best.get(key)] {
+      if won is some(medal) and won != base.best.get(key) {
+        both.best.get(key) is some(kept) and Int(kept) >= Int(medal)
+      }
+    }
+  }
+
+  var best = theirs.best
+  best.retain((key, medal) => @best.has(key) or base.best.get(key) != medal)
+  for key, medal in @best {
+    if base.best.get(key) != medal { best[key] = medals.best(best.get(key), medal) }
+  }
+
+  Cabinet { best }
+}
+
+const logbook_key = "dunes.bookmark"
+const cabinet_key = "dunes.cabinet"
 
 // A link's run may be of any length, so one that's too long to store mustn't hold up the logbook.
-live rivals_slot = storage.slot("dunes.rivals", Rivals {}, shows_notice: false)
+const rivals_key = "dunes.rivals"
 
-pub live runs = @logbook_slot.value
-pub live has_failed = @logbook_slot.has_failed or @cabinet_slot.has_failed or @rivals_slot.has_failed
+live logbook_slot = storage.slot(logbook_key, Logbook(), from_text: read_logbook)
+live cabinet_slot = storage.slot(cabinet_key, Cabinet {})
+live rivals_slot = storage.slot(rivals_key, Rivals {})
+
+live logbook_draft = draft(logbook_key, @logbook_slot, Logbook.merged)
+live cabinet_draft = draft(cabinet_key, @cabinet_slot, Cabinet.merged)
+live rivals_draft = draft(rivals_key, @rivals_slot, Rivals.merged)
+
+pub live runs = @logbook_draft.value
+
+pub live trouble: Trouble? = [@logbook_draft.trouble, @cabinet_draft.trouble, @rivals_draft.trouble]
+  .filter_map(one => one)
+  .max_by(one => Int(one))
 
 fn read_logbook(text: Str) -> Logbook? { (try json.try_decode<Logbook>(text)).restated() }
 
 pub fn note(latest: Bookmark) {
-  @logbook_slot.change(it => it.note(latest))
-  retry_other_slots()
+  @logbook_draft.change(it => it.note(latest))
+  retry_other_drafts()
 }
 
-pub fn visit(entered: Entry) { @logbook_slot.change(it => it.visit(entered)) }
+pub fn visit(entered: Entry) { @logbook_draft.change(it => it.visit(entered)) }
 
 // These two go by the newest save, which may be another tab's that this one hasn't heard of.
 pub fn erase(entered: Entry) -> Bookmark {
-  erased = @logbook_slot.change(it => it.erase(entered))
-  retry_other_slots()
+  @logbook_draft.take_in()
+  erased = @logbook_draft.change(it => it.erase(entered))
+  retry_other_drafts()
   erased
 }
 
 pub fn bring_back(erased: Bookmark) -> Bool {
-  is_back = @logbook_slot.change(it => it.bring_back(erased))
-  retry_other_slots()
+  @logbook_draft.take_in()
+  is_back = @logbook_draft.change(it => it.bring_back(erased))
+  retry_other_drafts()
   is_back
 }
 
 pub fn remove(removed: Friendly, open: Entry) {
   key = removed.name()
-  @logbook_slot.change(it => it.remove(removed, open))
-  @cabinet_slot.change(it => it.best.retain((other, _) => other != key))
-  @rivals_slot.change(it => it.forget(:friendly(removed)))
+  @logbook_draft.change(it => it.remove(removed, open))
+  @cabinet_draft.change(it => it.best.retain((other, _) => other != key))
+  @rivals_draft.change(it => it.forget(:friendly(removed)))
 }
 
-// A slot holds on to a medal or a rival that it couldn't store, but only tries again at its next
-// change.
-fn retry_other_slots() {
-  if @cabinet_slot.has_failed {
-    @cabinet_slot.change(_ => {})
-  }
-
-  if @rivals_slot.has_failed {
-    @rivals_slot.change(_ => {})
-  }
+// A medal or a rival that couldn't be saved is tried again at each move.
+fn retry_other_drafts() {
+  if @cabinet_draft.trouble is not none { @cabinet_draft.save() }
+  if @rivals_draft.trouble is not none { @rivals_draft.save() }
 }
 
-pub fn medal_at(key: Str) -> Medal? { @cabinet_slot.value.best.get(key) }
+pub fn medal_at(key: Str) -> Medal? { @cabinet_draft.value.best.get(key) }
 
 pub fn award(entered: Entry, medal: Medal) {
   key = entered.medal_key() else return
-  @cabinet_slot.change(it => it.best[key] = medals.best(it.best.get(key), medal))
+  @cabinet_draft.change(it => it.best[key] = medals.best(it.best.get(key), medal))
 }
 
-pub fn rival(entered: Entry, played: Round) -> Run? { @rivals_slot.value.rival(entered, played) }
+pub fn rival(entered: Entry, played: Round) -> Run? { @rivals_draft.value.rival(entered, played) }
 
 pub fn meet_rival(entered: Entry, played: Round, crossings: Str) -> Bool {
-  @rivals_slot.change(it => it.meet(entered, played, crossings))
+  @rivals_draft.change(it => it.meet(entered, played, crossings))
 }

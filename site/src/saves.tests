@@ -168,7 +168,7 @@ test "a medal that couldn't be saved at first is saved with the next round" {
   expect tab.is_visible("1 of 12 rounds won, 1 with gold")
 }
 
-test "once there's room again, any move saves all that the page shows, or it says that it can't" {
+test "once there's room again, any move saves all that the page shows, beside another tab's save" {
   set_time_limit(120s)
   (tab, other) = (open_tab("/"), open_tab("/"))
   open_round(other, 2)
@@ -185,13 +185,83 @@ test "once there's room again, any move saves all that the page shows, or it say
   move = each("Undo", "Start over", "Rounds")
   if move == "Rounds" { open_round(tab, 3) } else { tab.click(move) }
 
-  // A slot that has missed another tab's save won't write over it, and the player is told so.
-  expect tab.has_text(css("body"), "couldn't be saved") == other_wins
-  saved = slabs(if other_wins { other } else { tab })
+  expect not warns_of_saving(tab) and other.is_visible("Next round") == other_wins
+  saved = slabs(tab)
   tab.reload()
   expect slabs(tab) == saved
   tab.click("Rounds")
-  expect tab.texts(css(".won")).join(" ") == if other_wins { "Silver" } else { "Gold" }
+  expect tab.texts(css(".won")).join(" ") == if other_wins { "Gold Silver" } else { "Gold" }
+}
+
+const reload_warning = "Your moves couldn't be saved. Reload to save again."
+
+test "if both tabs have moved in one round, the saved run stands and the other tab says to reload" {
+  (tab, other) = (open_tab("/"), open_tab("/"))
+  tab.set_storage_full(true)
+  cross_to(tab, "MALT SOLE ROPE")
+  expect tab.texts(role(:alert)) == ["Your moves couldn't be saved."]
+  tab.set_storage_full(false)
+  cross_to(other, "SALT ROLE MOPE")
+  expect slabs(tab) == "MALT SOLE ROPE" and tab.texts(role(:alert)) == [reload_warning]
+
+  cross_to(tab, "MALT POLE ROSE")
+  expect slabs(other) == "SALT ROLE MOPE" and tab.texts(role(:alert)) == [reload_warning]
+  tab.reload()
+  expect slabs(tab) == "SALT ROLE MOPE" and not warns_of_saving(tab)
+  tab.click("Rounds")
+  expect tab.texts(css(".won")) == ["Gold"]
+}
+
+test "a tab that was left open doesn't save over what a later build has saved" {
+  later = each(`{"stet_version":2,"streak":3}`, `{"stet_version":3}`)
+  tab = open_tab("/")
+  tab.store(:local, "dunes.bookmark", later)
+  cross_to(tab, "MALT SOLE ROPE")
+  expect tab.texts(role(:alert)) == [reload_warning]
+  expect tab.stored(:local, "dunes.bookmark") == later
+}
+
+test "a save that can't be read is set aside before it's replaced" {
+  tab = open_blank_tab()
+  tab.store(:local, "dunes.bookmark", "banana")
+  tab.visit("/")
+  win_first_round(tab)
+  tab.reload()
+  expect score(tab) == ["2", "2"] and tab.stored(:local, "dunes.bookmark.unread") == "banana"
+}
+
+test "a removal that was refused is made later, unless another tab has played that friendly since" {
+  other = open_tab("/?from=gold-sand-tent&to=sold-tang-dent")
+  tab = open_tab("/?from=SALT-MOLE-ROPE&to=MALT-POLE-ROSE")
+  tab.set_storage_full(true)
+  for label in ["Rounds", "Remove GOLD SAND TENT to SOLD TANG DENT", "Remove", "Close"] {
+    tab.click(label)
+  }
+
+  expect warns_of_saving(tab)
+  tab.set_storage_full(false)
+  plays_on = each(false, true)
+  if plays_on { cross_to(other, "TOLD SAND GENT") } else { open_round(other, 2) }
+  cross_to(tab, "MALT SOLE ROPE")
+  tab.reload()
+  tab.click("Rounds")
+  expect slabs(tab) == "MALT SOLE ROPE"
+  expect tab.count(css(".friendly")) == if plays_on { 1 } else { 0 }
+}
+
+test "of a rival that was refused and one that another tab has saved, the shorter is kept" {
+  link = "/?from=SALT-MOLE-ROPE&to=MALT-POLE-ROSE&run="
+  (refused, taken) = each(("1121-2133", "1323-1121-2133"), ("1323-1121-2133", "1121-2133"))
+  tab = open_tab("/?from=gold-sand-tent&to=sold-tang-dent&run=1131-2431-1121")
+  tab.set_storage_full(true)
+  tab.visit(link + refused)
+  expect warns_of_saving(tab)
+  tab.set_storage_full(false)
+  other = open_tab(link + taken)
+  cross_to(tab, "MALT SOLE ROPE")
+  expect not warns_of_saving(tab) and score(other) == ["1", "2", "2"]
+  other.visit("/?from=gold-sand-tent&to=sold-tang-dent")
+  expect score(other) == ["0", "3", "3"]
 }
 
 // The round and its run, and then the medals and the friendlies.

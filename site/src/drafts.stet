@@ -1,0 +1,74 @@
+// A draft is this tab's copy of a saved value. Its changes show at once, and are then saved on top
+// of whatever other tabs have saved.
+import json { Json }
+import storage
+
+// The troubles are in rising order.
+pub table Trouble | warning: Str {
+  refused         | "Your moves couldn't be saved."
+  needs_reload    | "Your moves couldn't be saved. Reload to save again."
+}
+
+// `slot` only reads `key`, since a slot that has failed to save stops following other tabs.
+// `merged` is given the draft, the save that it began from and a newer one, and returns none if the
+// draft's changes clash with the newer one's.
+pub helper draft<T: Json + Equal + Copy + Owned>(
+  key: Str,
+  slot: storage.slot<T>,
+  merged: fn(T, T, T) -> T?,
+) {
+  pub var value = slot.value
+  pub var trouble: Trouble? = none
+
+  // The save that `value` builds on.
+  var base = slot.value
+  var base_text = Storage.get(:local, key)
+
+  pub fn change<R: Owned>(make_change: fn(edit T) -> R) -> R {
+    outcome = make_change(edit @value)
+    save()
+    outcome
+  }
+
+  task follow_other_tabs {
+    restart on slot.value
+
+    take_in()
+  }
+
+  // Builds on the newest save, unless that would cost either it or this tab's changes.
+  pub fn take_in() {
+    text = Storage.get(:local, key)
+    if text == @base_text { return }
+    slot.read_again()
+    joined = if @value == @base { some(slot.value) } else { merged(@value, @base, slot.value) }
+    if joined is some(both) and not is_from_a_later_build<T>(text) {
+      (@value, @base, @base_text) = (both, slot.value, text)
+    }
+
+    if @value == @base { @trouble = none } else if @base_text != text { @trouble = :needs_reload }
+  }
+
+  pub fn save() {
+    take_in()
+    if @value == @base {
+      @trouble = none
+      return
+    }
+
+    if Storage.get(:local, key) != @base_text { return }
+    text = json.encode(@value)
+    is_backed_up = not slot.is_unreadable or Storage.set(:local, "{key}.unread", @base_text)
+    if is_backed_up and Storage.set_if_unchanged(:local, key, @base_text, text) {
+      (@base, @base_text, @trouble) = (@value, text, none)
+    } else {
+      @trouble = :refused
+    }
+  }
+}
+
+// Saving over such a text would erase the parts that this build can't read.
+fn is_from_a_later_build<T: Json + Owned>(text: Text?) -> Bool {
+  _ = json.decode_strict<T>(text else return false) catch _ { return true }
+  false
+}
