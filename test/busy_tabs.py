@@ -1,0 +1,88 @@
+#!/usr/bin/env python3
+"""What one tab saves while another is busy stands, and so does the busy tab's move."""
+import os
+import sys
+
+sys.dont_write_bytecode = True
+from support.chromium import Browser, expect
+
+FIRST_ROUND = "/?from=SALT-MOLE-ROPE&to=MALT-POLE-ROSE"
+HARD_LINK = "/?from=PANS-COTS-DOTE-MARE&to=PANS-COST-RODE-MATE"
+RIVAL_LINK = "/?from=gold-sand-tent&to=sold-tang-dent&run=1131-2431-1121"
+GUIDE_LINK = "/?from=PATE-CARE-DOME-TINS&to=PATS-CAME-DONE-TIER"
+GOLD = "Gold! Home in 2 crossings, which equals the record."
+
+
+def line_up_win(tab):
+    tab.visit(FIRST_ROUND)
+    tab.click("#camel-0-0", "#camel-1-0", "Cross", "#camel-1-0", "#camel-2-2")
+
+
+def expect_win_stands(tab):
+    tab.settle()
+    expect(lambda: tab.texts("#verdict"), [GOLD])
+    tab.visit(FIRST_ROUND)
+    expect(lambda: tab.texts("#verdict"), [GOLD])
+    tab.click("Rounds")
+    expect(lambda: tab.texts("#round-1 .won"), ["Gold"])
+
+
+def friendlies(tab):
+    return sorted(title[:4] for title in tab.texts(".friendly b"))
+
+
+def a_win_stands_while_a_link_opens(a, b):
+    line_up_win(a)
+    with b.busy_visiting(HARD_LINK):
+        a.click("Cross")
+    b.settle()
+    expect_win_stands(a)
+    expect(lambda: friendlies(a), ["PANS"])
+
+
+def two_links_that_open_together_are_both_kept(a, b):
+    with b.busy_visiting(HARD_LINK):
+        a.visit(RIVAL_LINK)
+    b.settle()
+    a.visit("/")
+    a.click("Rounds")
+    expect(lambda: friendlies(a), ["GOLD", "PANS"])
+    a.visit(RIVAL_LINK.partition("&run")[0])
+    expect(lambda: a.texts("#rival"), ["3"])
+
+
+def a_win_stands_while_the_guide_thinks(a, b):
+    b.visit(GUIDE_LINK)
+    b.click("#camel-0-3", "#camel-3-3", "Cross", "#camel-2-2", "#camel-3-0", "Cross")
+    line_up_win(a)
+    with b.busy_clicking("Ask the guide"):
+        a.click("Cross")
+    b.settle()
+    expect_win_stands(a)
+    b.visit(GUIDE_LINK)
+    expect(lambda: "".join(b.texts(".slab, #crossings")), "2PATSCAREDOTEMINE")
+
+
+CASES = [
+    a_win_stands_while_a_link_opens,
+    two_links_that_open_together_are_both_kept,
+    a_win_stands_while_the_guide_thinks,
+]
+
+
+def main():
+    failures = 0
+    with Browser(os.environ["SITE"]) as browser:
+        for case in CASES:
+            with browser.tabs(2) as tabs:
+                try:
+                    case(*tabs)
+                except AssertionError as fault:
+                    browser.may_go.set()
+                    print(f"{case.__name__}: {fault}")
+                    failures += 1
+    sys.exit(1 if failures else 0)
+
+
+if __name__ == "__main__":
+    main()
