@@ -11,6 +11,7 @@ HARD_LINK = "/?from=PANS-COTS-DOTE-MARE&to=PANS-COST-RODE-MATE"
 RIVAL_LINK = "/?from=gold-sand-tent&to=sold-tang-dent&run=1131-2431-1121"
 GUIDE_LINK = "/?from=PATE-CARE-DOME-TINS&to=PATS-CAME-DONE-TIER"
 GOLD = "Gold! Home in 2 crossings, which equals the record."
+RELOAD = "Your moves couldn't be saved. Reload to save again."
 
 
 def line_up_win(tab):
@@ -63,23 +64,74 @@ def a_win_stands_while_the_guide_thinks(a, b):
     expect(lambda: "".join(b.texts(".slab, #crossings")), "2PATSCAREDOTEMINE")
 
 
+# The clicks of each kind of move that saves, from MALT SOLE ROPE. The tab is busy before the last.
+MOVES = {
+    "cross": ["#camel-0-2", "#camel-1-2", "Cross"],
+    "win": ["#camel-1-0", "#camel-2-2", "Cross"],
+    "undo": ["Undo"],
+    "start over": ["Start over"],
+    "guide": ["Ask the guide"],
+    "open": ["Rounds", "#round-2"],
+    "draw": ["Rounds", "Draw 3"],
+    "set": ["Rounds", "Set a round", "Set off", "#camel-1-0", "#camel-2-0", "Cross", "Make these"],
+    "remove": ["Rounds", "Remove GOLD", "Remove"],
+}
+
+
+def progress(tab):
+    if not tab.texts(".rounds"):
+        tab.click("Rounds")
+    return tab.texts("#fixture, .slab, .strip dd, #verdict, .won, .friendly b")
+
+
+def a_win_stands_through_any_move(a, b, move, is_same_round):
+    if move == "remove":
+        b.visit(RIVAL_LINK)
+    line_up_win(a)
+    if is_same_round:
+        b.visit(FIRST_ROUND)
+    else:
+        b.visit("/?from=SALT-MOLE-ROPE-DUNE&to=MALT-POLE-ROSE-DUNE")
+        b.click("#camel-0-0", "#camel-1-0", "Cross")
+
+    b.click(*MOVES[move][:-1])
+    before = b.texts("#fixture, #crossings, .friendly b")
+    with b.busy_clicking(MOVES[move][-1]):
+        a.click("Cross")
+    b.settle()
+
+    if is_same_round and move in ["cross", "undo", "start over"]:
+        expect(lambda: b.texts("[role=alert]"), [RELOAD])
+    else:
+        shown = progress(b)
+        assert b.texts("[role=alert]") == [], "the busy tab warns"
+        assert move == "guide" or b.texts("#fixture, #crossings, .friendly b") != before
+        b.visit("/")
+        if move == "remove":  # That leaves round 1 as the one last played.
+            assert "GOLD" not in "".join(progress(b)), "the friendly is back"
+        else:
+            expect(lambda: progress(b), shown)
+    expect_win_stands(a)
+
+
 CASES = [
-    a_win_stands_while_a_link_opens,
-    two_links_that_open_together_are_both_kept,
-    a_win_stands_while_the_guide_thinks,
+    (a_win_stands_while_a_link_opens,),
+    (two_links_that_open_together_are_both_kept,),
+    (a_win_stands_while_the_guide_thinks,),
+    *((a_win_stands_through_any_move, move, same) for move in MOVES for same in [False, True]),
 ]
 
 
 def main():
     failures = 0
     with Browser(os.environ["SITE"]) as browser:
-        for case in CASES:
+        for case, *choices in CASES:
             with browser.tabs(2) as tabs:
                 try:
-                    case(*tabs)
+                    case(*tabs, *choices)
                 except AssertionError as fault:
                     browser.may_go.set()
-                    print(f"{case.__name__}: {fault}")
+                    print(f"{case.__name__} {choices}: {fault}")
                     failures += 1
     sys.exit(1 if failures else 0)
 
