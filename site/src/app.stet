@@ -6,6 +6,7 @@ import widgets/toasts
 import widgets/tooltips
 import ./booth { Booth }
 import ./desk { Desk }
+import ./drafts
 import ./friendly { longest_record }
 import ./game
 import ./help { Help }
@@ -19,6 +20,9 @@ import ./stage { Stage }
 import ./starting_words { StartingWords }
 
 with Copier = BrowserCopier {}
+
+// No save is written over unless it's been compared, by a tab that has heard from the others.
+claim before Storage.set_if_unchanged(_, _, _, _) { drafts.hear_other_tabs returned _ }
 
 view Page() {
   var shows_rounds = false

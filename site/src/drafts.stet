@@ -49,21 +49,40 @@ pub helper draft<T: Json + Equal + Copy + Owned>(
     if @value == @base { @trouble = none } else if @base_text != text { @trouble = :needs_reload }
   }
 
-  pub fn save() {
+  pub action save() {
+    skip if running
+
     take_in()
-    if @value == @base {
-      @trouble = none
-      return
+    while @value != @base and Storage.get(:local, key) == @base_text {
+      // Anything slow comes before the wait, so that the write follows it at once.
+      (written, replaced) = (copy @value, copy @base_text)
+      text = json.encode(written)
+      is_backed_up = not slot.is_unreadable or Storage.set(:local, "{key}.unread", replaced)
+      await hear_other_tabs()
+      if is_backed_up and Storage.set_if_unchanged(:local, key, replaced, text) {
+        (@base, @base_text) = (written, text)
+      } else if Storage.get(:local, key) == replaced {
+        @trouble = :refused
+        break
+      }
+
+      take_in()
     }
 
-    if Storage.get(:local, key) != @base_text { return }
-    text = json.encode(@value)
-    is_backed_up = not slot.is_unreadable or Storage.set(:local, "{key}.unread", @base_text)
-    if is_backed_up and Storage.set_if_unchanged(:local, key, @base_text, text) {
-      (@base, @base_text, @trouble) = (@value, text, none)
-    } else {
-      @trouble = :refused
-    }
+    if @value == @base { @trouble = none }
+  }
+}
+
+// A tab reads its own copy of the storage, which only learns of other tabs' saves between pieces of
+// work. So this lets the browser in, until that takes so little time that nothing can have kept
+// the tab busy since. The allowance creeps up, so that even the slowest device gets to save.
+pub fn hear_other_tabs() {
+  var allowance = 3ms
+  loop {
+    before = Clock.monotonic()
+    await sleep(0s)
+    if Clock.monotonic() - before <= allowance { return }
+    allowance += 0.25ms
   }
 }
 

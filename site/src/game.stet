@@ -197,7 +197,11 @@ pub fn open(chosen: Entry) {
 
   end_replay()
   end_setting()
-  if @is_won { _ = erase_run() }
+  if @is_won {
+    resume(Bookmark { entered: @entered })
+    save()
+  }
+
   if chosen == @entered { return }
   enter(chosen, billed, billed.round())
   save()
@@ -252,17 +256,13 @@ pub fn end_setting() {
 }
 
 pub fn start_over() {
-  erased = erase_run()
+  resume(Bookmark { entered: @entered })
+  erased = saves.erase(@entered)
 
   // The second click of a double click erases nothing, so it leaves the first one's offer.
   if erased.is_begun() {
     @offer = if erased.plan.is_empty() { none } else { erased }
   }
-}
-
-fn erase_run() -> Bookmark {
-  resume(Bookmark { entered: @entered })
-  saves.erase(@entered)
 }
 
 // Another tab may be playing this round too, and a move from a stale run would erase its crossings.
