@@ -161,19 +161,21 @@ pub fn Logbook.bring_back(edit self, erased: Bookmark) -> Bool {
 
 // Adds this tab's changes since `base` to a newer save. Returns none if they clash.
 pub fn Logbook.merged(self, base: Logbook, theirs: Logbook) -> Logbook? {
-  claim (result is none) == any entered: Entry { @clashes(base, theirs, entered) }
-
-  // It never costs the other tab a run, nor this one a crossing that it has made or taken back.
-  claim if result is some(both) {
-    every entered: Entry {
-      was = base.bookmark(entered)
-      is_mine = @bookmark(entered) != was and not theirs.has_changed(base, entered)
-      both.bookmark(entered) == if is_mine { @bookmark(entered) } else { theirs.bookmark(entered) }
-        and if @bookmark(entered).plan != was.plan { both.bookmark(entered) == @bookmark(entered) }
+  // It's only refused if both tabs have taken one round's run their own ways.
+  claim if result is none {
+    any entered: Entry {
+      (mine, was) = (@bookmark(entered), base.bookmark(entered))
+      mine.plan != was.plan
+        and mine.plan != theirs.bookmark(entered).plan
+        and theirs.has_changed(base, entered)
     }
   }
 
-  // Nor does it cost either of them a new friendly.
+  claim if result is some(both) {
+    every entered: Entry { @survives_merging(base, theirs, both, entered) }
+  }
+
+  // It costs neither tab a new friendly.
   claim if result is some(both) {
     every own: Friendly {
       if (@friendlies.has(own) or theirs.friendlies.has(own)) and not base.friendlies.has(own) {
@@ -182,37 +184,72 @@ pub fn Logbook.merged(self, base: Logbook, theirs: Logbook) -> Logbook? {
     }
   }
 
-  moved = (base.begun + @begun)
-    .map(saved => saved.entered)
-    .filter(entered => @bookmark(entered) != base.bookmark(entered))
-  if moved.any(entered => @clashes(base, theirs, entered)) { return none }
-
   var both = theirs
-  for own in @friendlies {
+  for at, own in @friendlies {
+    invariant both.begun == theirs.begun
+    invariant every listed in theirs.friendlies { both.friendlies.has(listed) }
+    invariant every added in @friendlies[..at] {
+      base.friendlies.has(added) or both.friendlies.has(added)
+    }
+
     if not base.friendlies.has(own) { both.visit(:friendly(own)) }
   }
 
-  for entered in moved {
-    if not theirs.has_changed(base, entered) { both.note(@bookmark(entered)) }
+  moved = (base.begun + @begun)
+    .map(saved => saved.entered)
+    .filter(entered => @bookmark(entered) != base.bookmark(entered))
+  spec all_listed = both.friendlies
+  for at, entered in moved {
+    invariant every own in all_listed { both.friendlies.has(own) }
+    invariant every round: Entry {
+      if moved[..at].has(round) {
+        @merged_run(base, theirs, round) == both.bookmark(round)
+      } else {
+        both.bookmark(round) == theirs.bookmark(round)
+      }
+    }
+
+    kept = try @merged_run(base, theirs, entered)
+    if kept != both.bookmark(entered) { both.note(kept) }
   }
+
+  both.friendlies.retain(own => {
+    not @has_removed(base, :friendly(own)) or theirs.has_changed(base, :friendly(own))
+  })
 
   has_played = @last_played != base.last_played or moved.has(@last_played)
-  is_still_listed = not theirs.has_removed(base, @last_played)
-  both.last_played = if has_played and is_still_listed { @last_played } else { theirs.last_played }
-  for own in base.friendlies {
-    if @has_removed(base, :friendly(own)) and not theirs.has_changed(base, :friendly(own)) {
-      both.remove(own, @last_played)
-    }
-  }
-
+  is_mine_last = (has_played and not both.has_removed(base, @last_played))
+    or both.has_removed(base, theirs.last_played)
+  both.last_played = if is_mine_last { @last_played } else { theirs.last_played }
   both
 }
 
-// Help from the guide never clashes. It was for a run that the other tab has moved on from.
-fn Logbook.clashes(self, base: Logbook, theirs: Logbook, entered: Entry) -> Bool {
-  @bookmark(entered).plan != base.bookmark(entered).plan
-    and theirs.has_changed(base, entered)
-    and @bookmark(entered) != theirs.bookmark(entered)
+spec fn Logbook.survives_merging(
+  self,
+  base: Logbook,
+  theirs: Logbook,
+  both: Logbook,
+  entered: Entry,
+) -> Bool {
+  (mine, was) = (@bookmark(entered), base.bookmark(entered))
+  (newer, kept) = (theirs.bookmark(entered), both.bookmark(entered))
+
+  // The other tab's crossings stand as it saved them, so help that's asked here can't cost it gold.
+  (if newer.plan != was.plan or mine == was { kept == newer })
+    and (if newer.was_guided and not was.was_guided { kept.was_guided })
+    // So do this tab's, and all of its run if the other tab has left that round alone.
+    and (if mine.plan != was.plan { kept.plan == mine.plan })
+    and (if not theirs.has_changed(base, entered) { kept == mine })
+}
+
+fn Logbook.merged_run(self, base: Logbook, theirs: Logbook, entered: Entry) -> Bookmark? {
+  (mine, was, newer) = (@bookmark(entered), base.bookmark(entered), theirs.bookmark(entered))
+  if not theirs.has_changed(base, entered) { return mine }
+
+  // Any help that this tab has had was for a run that the other has moved on from.
+  if mine.plan == was.plan or mine.plan == newer.plan { return newer }
+  has_only_asked = newer == Bookmark { ..was, was_guided: true }
+  if has_only_asked { Bookmark { ..mine, was_guided: true } } else { none }
 }
 
 fn Logbook.has_changed(self, base: Logbook, entered: Entry) -> Bool {

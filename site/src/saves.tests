@@ -212,6 +212,19 @@ test "if both tabs have moved in one round, the saved run stands and the other t
   expect tab.texts(css(".won")) == ["Gold"]
 }
 
+test "the guide's help in one tab doesn't clash with a crossing in another" {
+  (tab, other) = (open_tab("/"), open_tab("/"))
+  is_help_refused = each(false, true)
+  tab.set_storage_full(true)
+  if is_help_refused { tab.press("g") } else { cross_to(tab, "MALT SOLE ROPE") }
+  tab.set_storage_full(false)
+  if is_help_refused { cross_to(other, "MALT SOLE ROPE") } else { other.press("g") }
+
+  cross_to(tab, "MALT POLE ROSE")
+  expect not warns_of_saving(tab)
+  expect other.has_text(css(".medal"), if is_help_refused { "Gold" } else { "Silver" })
+}
+
 test "a tab that was left open doesn't save over what a later build has saved" {
   later = each(`{"stet_version":2,"streak":3}`, `{"stet_version":3}`)
   tab = open_tab("/")
