@@ -26,6 +26,7 @@ Click a camel in each of two caravans, or drag the caravans along their routes. 
 - If the browser refuses a save, a warning stays on the screen until everything is saved, and the page tries again at each move. The warning lies along the top of the sky, or at the foot of the window once that's scrolled away or Rounds is open.
 - If another tab has saved meanwhile, that save stands, and this tab's moves are added to it. If both have moved in the same round, or the other is a later build whose save this one can't read, the warning says to reload. This tab keeps showing its own runs until then, but saves no run or friendly.
 - What one tab saves while another is busy stands in the same way, whatever keeps that one busy and for however long. Two saves within a few milliseconds of each other may still clash, and one is then lost without a warning.
+- A move is saved a few milliseconds after it's made. If its tab is closed or reloaded first, the next page that opens saves it, unless another tab has since moved in that round.
 - Saves needn't outlast a killed browser, which can lose its last minute of them.
 - An upright phone doesn't show the market's stalls. The orders are in the score strip.
 - A phone on its side has the controls beside the picture. From 667 by 375 up, the score strip, the whole picture, the preview, Cross and Undo, or a replay's slider, are on the screen together, and the commentary is a scroll away. That layout is for windows from 640 to 1099 pixels wide and at most 500 high.

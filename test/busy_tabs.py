@@ -114,18 +114,38 @@ def a_win_stands_through_any_move(a, b, move, is_same_round):
     expect_win_stands(a)
 
 
+# The page goes as soon as it's free, with no further turn.
+LEAVE = "setTimeout = MessagePort.prototype.postMessage = () => {}; location.href = '/icon.svg'"
+
+
+def a_tab_that_leaves_while_busy_loses_nothing(a, b):
+    b.visit("/?from=SALT-MOLE-ROPE-DUNE&to=MALT-POLE-ROSE-DUNE")
+    b.click("#camel-0-0", "#camel-1-0", "Cross", "#camel-1-0", "#camel-2-2")
+    line_up_win(a)
+    with b.busy_clicking("Cross", then=LEAVE):
+        a.click("Cross")
+    expect(lambda: b.run("location.pathname"), "/icon.svg")
+
+    b.visit("/")
+    expect(lambda: b.texts("#fixture, #verdict"), ["Friendly · The Caravanserai", GOLD])
+    expect(lambda: b.run("Object.keys(localStorage).sort()"), ["dunes.bookmark", "dunes.cabinet"])
+    expect_win_stands(a)
+    expect(lambda: a.texts(".won"), ["Gold", "Gold"])
+
+
 CASES = [
     (a_win_stands_while_a_link_opens,),
     (two_links_that_open_together_are_both_kept,),
     (a_win_stands_while_the_guide_thinks,),
+    (a_tab_that_leaves_while_busy_loses_nothing,),
     *((a_win_stands_through_any_move, move, same) for move in MOVES for same in [False, True]),
 ]
 
 
-def main():
+def run_cases(cases):
     failures = 0
     with Browser(os.environ["SITE"]) as browser:
-        for case, *choices in CASES:
+        for case, *choices in cases:
             with browser.tabs(2) as tabs:
                 try:
                     case(*tabs, *choices)
@@ -137,4 +157,4 @@ def main():
 
 
 if __name__ == "__main__":
-    main()
+    run_cases(CASES)

@@ -1,6 +1,7 @@
 // A draft is this tab's copy of a saved value. Its changes show at once, and are then saved on top
 // of whatever other tabs have saved.
 import json { Json }
+import page
 import storage
 
 // The troubles are in rising order.
@@ -17,12 +18,14 @@ pub helper draft<T: Json + Equal + Copy + Owned>(
   slot: storage.slot<T>,
   merged: fn(T, T, T) -> T?,
 ) {
-  pub var value = slot.value
+  var left_keys = Storage.keys(:local).filter(other => other.starts_with("{key}.left/"))
+  pub var value = with_what_was_left(@left_keys, slot.value, merged)
   pub var trouble: Trouble? = none
 
   // The save that `value` builds on.
   var base = slot.value
   var base_text = Storage.get(:local, key)
+  var left_at: Text? = none
 
   pub fn change<R: Owned>(make_change: fn(edit T) -> R) -> R {
     outcome = make_change(edit @value)
@@ -34,6 +37,23 @@ pub helper draft<T: Json + Equal + Copy + Owned>(
     restart on slot.value
 
     take_in()
+  }
+
+  // A tab that's closing has no time to hear from the others, so it leaves its draft under a key of
+  // its own, for the next page that opens.
+  task leave_behind {
+    loop {
+      await Window.wait_for(["pagehide"])
+      if @value == @base or @trouble is not none { continue }
+      own_key = @left_at else "{key}.left/{page.uuid()}"
+      _ = Storage.set(:local, own_key, json.encode<List<T>>([@base, @value]))
+      @left_at = own_key
+    }
+  }
+
+  task save_what_was_left {
+    for left_key in @left_keys { _ = Storage.set(:local, left_key, none) }
+    save()
   }
 
   // Builds on the newest save, unless that would cost either it or this tab's changes.
@@ -70,7 +90,25 @@ pub helper draft<T: Json + Equal + Copy + Owned>(
     }
 
     if @value == @base { @trouble = none }
+
+    // The browser can bring a page back after hiding it.
+    if @left_at.take() is some(own_key) { _ = Storage.set(:local, own_key, none) }
   }
+}
+
+// If a draft that was left clashes with what has been saved since, the save stands.
+fn with_what_was_left<T: Json + Copy + Owned>(
+  left_keys: [Text],
+  take saved: T,
+  merged: fn(T, T, T) -> T?,
+) -> T {
+  for left_key in left_keys {
+    text = Storage.get(:local, left_key) else continue
+    some([base, left]) = json.try_decode<List<T>>(text) else continue
+    if merged(left, base, saved) is some(both) { saved = both }
+  }
+
+  saved
 }
 
 // A tab reads its own copy of the storage, which only learns of other tabs' saves between pieces of
