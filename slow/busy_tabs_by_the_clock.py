@@ -60,8 +60,18 @@ def a_win_stands_while_the_guide_thinks(a, b, delay, keys):
     expect(lambda: b.texts("#crossings"), [str(2 + keys.count("c"))])
 
 
+def a_slow_device_saves_before_it_animates(a, _):
+    a.call("Emulation.setEmulatedMedia", features=[])
+    line_up_win(a)
+    a.call("Emulation.setCPUThrottlingRate", rate=6)
+    a.send("Runtime.evaluate", expression="click('Cross')")
+    time.sleep(1)
+    assert a.run("'dunes.cabinet' in localStorage"), "the medal isn't saved after a second"
+
+
 run_cases(
-    [(a_win_stands_while_a_link_opens, delay) for delay in range(50, 401, 25)]
+    [(a_slow_device_saves_before_it_animates,)]
+    + [(a_win_stands_while_a_link_opens, delay) for delay in range(50, 401, 25)]
     + [(two_links_are_both_kept, delay) for delay in range(0, 301, 20)]
     + [
         (a_win_stands_while_the_guide_thinks, delay, keys)

@@ -14,6 +14,7 @@ import ./keys
 import ./replay { Replay }
 import ./round_list { RoundList }
 import ./save_warning { SaveWarning }
+import ./saves
 import ./score_strip { ScoreStrip }
 import ./sharing { BrowserCopier, Copier, Share }
 import ./stage { Stage }
@@ -32,6 +33,7 @@ view Page() {
 
   <div
     class="page dark"
+    class.saving={saves.is_saving}
     on.keydown={
       shortcut = @listener.press(event, keys.available()) else return
 

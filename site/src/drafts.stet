@@ -21,6 +21,7 @@ pub helper draft<T: Json + Equal + Copy + Owned>(
   var left_keys = Storage.keys(:local).filter(other => other.starts_with("{key}.left/"))
   pub var value = with_what_was_left(@left_keys, slot.value, merged)
   pub var trouble: Trouble? = none
+  pub live is_saving = save.running
 
   // The save that `value` builds on.
   var base = slot.value
@@ -120,7 +121,7 @@ pub fn hear_other_tabs() {
     before = Clock.monotonic()
     await sleep(0s)
     if Clock.monotonic() - before <= allowance { return }
-    allowance += 0.25ms
+    allowance += 1ms
   }
 }
 

@@ -314,14 +314,20 @@ fn save() {
 
 pub fn prefers_stillness() -> Bool { Window.matches_media("(prefers-reduced-motion: reduce)") }
 
+// A save waits for a quiet moment, and a slow device has none while it's animating.
+pub fn next_frame() -> F64 {
+  await until not saves.is_saving
+  await Window.next_frame()
+}
+
 // This is only for show. The crossing has been made already, so play can go on meanwhile.
 action toss_slabs(crossing: Crossing) {
   restart if running
 
   @toss = Toss { crossing, progress: 0.0 }
-  start = await Window.next_frame()
+  start = await next_frame()
   while not prefers_stillness() {
-    progress = (await Window.next_frame() - start) / toss_milliseconds
+    progress = (await next_frame() - start) / toss_milliseconds
     if progress >= 1.0 { break }
     @toss = Toss { crossing, progress }
   }

@@ -4,6 +4,7 @@ import ./booth { Booth }
 import ./commentary
 import ./field { Camel, Caravan, Field }
 import ./footage
+import ./game
 import ./journey
 import ./layout
 import ./picture { Picture }
@@ -38,9 +39,9 @@ pub view Replay(attempt: Run, rival: Int?, is_rivals: Bool, on.close) {
   task roll {
     run while @is_playing
 
-    var last_frame = await Window.next_frame()
+    var last_frame = await game.next_frame()
     while @time < @length {
-      now = await Window.next_frame()
+      now = await game.next_frame()
 
       // A hidden tab gets no frames, and shouldn't miss the replay.
       @time = min(@time + min(now - last_frame, 250.0) / milliseconds_a_crossing, @length)

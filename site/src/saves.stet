@@ -50,6 +50,8 @@ live rivals_draft = draft(rivals_key, @rivals_slot, Rivals.merged)
 
 pub live runs = @logbook_draft.value
 
+pub live is_saving = @logbook_draft.is_saving or @cabinet_draft.is_saving or @rivals_draft.is_saving
+
 pub live trouble: Trouble? = [@logbook_draft.trouble, @cabinet_draft.trouble, @rivals_draft.trouble]
   .filter_map(one => one)
   .max_by(one => Int(one))

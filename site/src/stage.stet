@@ -24,9 +24,9 @@ pub view Stage() {
   task walk {
     run while @poses != @targets
 
-    var last_frame = await Window.next_frame()
+    var last_frame = await game.next_frame()
     loop {
-      now = await Window.next_frame()
+      now = await game.next_frame()
       @poses = if game.prefers_stillness() {
         @targets
       } else {
