@@ -36,7 +36,7 @@ def a_win_stands_while_a_link_opens(a, b):
     line_up_win(a)
     with b.busy_visiting(HARD_LINK):
         a.click("Cross")
-    b.settle()
+    b.wait_for_page()
     expect_win_stands(a)
     expect(lambda: friendlies(a), ["PANS"])
 
@@ -44,7 +44,7 @@ def a_win_stands_while_a_link_opens(a, b):
 def two_links_that_open_together_are_both_kept(a, b):
     with b.busy_visiting(HARD_LINK):
         a.visit(RIVAL_LINK)
-    b.settle()
+    b.wait_for_page()
     a.visit("/")
     a.click("Rounds")
     expect(lambda: friendlies(a), ["GOLD", "PANS"])

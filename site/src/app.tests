@@ -272,10 +272,14 @@ test "a phone on its side shows the warning about saving together with all of ro
 test "at any size and stage, the warning about saving is in sight, and covers and moves nothing" {
   set_time_limit(5m)
   (tab, unwarned) = (open_on_phone(667, 375), open_on_phone(667, 375, browser: "roomy"))
-  tab.set_storage_full(true)
   stage = each("marks", "preview", "win", "replay", "setting", "notice")
   for shown in [tab, unwarned] {
     shown.visit(if stage == "notice" { "/?from=COLD-WARM-HAND&to=WARM-COLD-HAND" } else { "/" })
+  }
+
+  // A later build's save brings the longer of the two warnings.
+  tab.store(:local, "dunes.bookmark", `{"stet_version":3}`)
+  for shown in [tab, unwarned] {
     open_round(shown, 7)
     if stage == "setting" { set_a_round(shown, "SALT MOLE ROPE DUNE") }
     presses = match stage {

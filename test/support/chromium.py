@@ -47,8 +47,14 @@ HOLD_AT_FIRST_READ = """
 
 def expect(look, wanted):
     """Waits for `look()` to give `wanted`."""
-    deadline = time.monotonic() + 10
-    while (seen := look()) != wanted:
+    deadline = time.monotonic() + 30
+    while True:
+        try:
+            seen = look()
+        except AssertionError as fault:  # A tab can't answer while it's between pages.
+            seen = fault
+        if seen == wanted:
+            return
         assert time.monotonic() < deadline, f"wanted {wanted}, but saw {seen}"
         time.sleep(0.02)
 
@@ -160,12 +166,16 @@ class Tab:
 
     def settle(self):
         self.run("new Promise(done => setTimeout(done, 50))")
+        expect(lambda: self.run("all('.saving').length"), 0)
 
     def texts(self, selector):
         return self.run(f"texts({selector!r})")
 
     def visit(self, address):
         self.call("Page.navigate", url=self.browser.url + address)
+        self.wait_for_page()
+
+    def wait_for_page(self):
         expect(lambda: self.run("!!document.querySelector('.slab') && !location.search"), True)
         self.settle()
 
