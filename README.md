@@ -6,6 +6,7 @@ It's a page of HTML and SVG, written in Stet. Stet's pages are experimental, and
 
     stet run --watch    # serves the page, and prints its address
     stet test           # runs the tests, some of them in Chromium
+    stet test --scripts # also runs tabs side by side, which needs Python
     stet prove          # proves the claims
     stet release        # writes the site to site/dist
 
@@ -24,12 +25,13 @@ Click a camel in each of two caravans, or drag the caravans along their routes. 
 - The browser keeps your best medal for each of the twelve rounds and each friendly, and one run for each round that you've begun, with any help from the guide. A run goes when you start it over, or move on after winning it. Each wild card that has a run is listed under **Rounds**, where **Back to** shows that run as it was, won or not.
 - Tabs that show the same round share its run. The page opens at the round that you played last, in any tab.
 - If the browser refuses a save, a warning stays on the screen until everything is saved, and the page tries again at each move. The warning lies along the top of the sky, or at the foot of the window once that's scrolled away or Rounds is open.
-- If another tab has saved meanwhile, that save stands, and this tab's moves are added to it. If both have moved in the same round, or the other is a later build whose save this one can't read, the warning says to reload. This tab keeps showing its own runs until then, but saves no run or friendly.
+- If another tab has saved meanwhile, that save stands, and this tab's moves are added to it. If both have taken one round's run their own ways, or the other is a later build whose save this one can't read, the warning says to reload. This tab keeps showing its own runs until then, but saves no run or friendly.
+- The guide's help never clashes like that. Help that's already saved counts against the other tab's crossing, and help that isn't yet is dropped, along with her directions, when another tab moves in that round.
 - What one tab saves while another is busy stands in the same way, whatever keeps that one busy and for however long. Two saves within a few milliseconds of each other may still clash, and one is then lost without a warning.
-- A move is saved a few milliseconds after it's made. If its tab is closed or reloaded first, the next page that opens saves it, unless another tab has since moved in that round.
-- Saves needn't outlast a killed browser, which can lose its last minute of them.
+- A move is saved as soon as its tab is free, which is usually once it's been drawn. If the tab is closed or reloaded first, the next page that opens saves it, unless another tab has since moved in that round.
+- Saves needn't outlast a killed browser, which can lose its last minute of them. Going back to an older build isn't supported.
 - An upright phone doesn't show the market's stalls. The orders are in the score strip.
-- A phone on its side has the controls beside the picture. From 667 by 375 up, the score strip, the whole picture, the preview, Cross and Undo, or a replay's slider, are on the screen together, and the commentary is a scroll away. That layout is for windows from 640 to 1099 pixels wide and at most 500 high.
+- A phone on its side has the controls beside the picture. From 667 by 375 up, the score strip, the whole picture, the preview, Cross and Undo, or a replay's slider, are on the screen together, and the commentary is a scroll away. That layout is for windows from 640 to 1099 pixels wide and at most 500 high. The fit on phones is for the browser's usual text size.
 
 ### Rounds of your own
 
@@ -42,6 +44,7 @@ Click a camel in each of two caravans, or drag the caravans along their routes. 
 - A link whose round couldn't have been set is refused, and nothing is saved. Orders that can never be reached get the same answer as those that need more than 8 crossings, since telling them apart could take longer than the two seconds that a link may have.
 - A link's run becomes the round's *rival*. Each round keeps its shortest, and the earlier on a tie. The strip shows its crossings, the verdict compares them with yours, and while your run is won, **Watch their run** replays it at no cost. A run that's malformed, has a refused crossing, stops short or goes on after winning is dropped with a notice, and its round still opens.
 - A notice about a link stays until it's dismissed. A run in a link may be of any length, so several of megabytes each could fill the browser's storage, and the page would then say that it can't save.
+- A link's two seconds are for a desktop computer, and a run that a person could play.
 
 ### The word list
 
@@ -83,13 +86,16 @@ Rounds of your own, links and rivals:
 - **A rival always wins its round,** whatever was saved (`Rivals.rival`). A link's run is taken only if each crossing is allowed, and it first reaches market at the last (`winning_run`).
 - A round keeps its shortest rival, and the earlier on a tie, and no other round's rival changes (`Rivals.meet`).
 
-The *logbook* is the saved list of runs and friendlies. These rules are proved of one change to it at a time, so they don't cover two tabs that save at nearly the same moment. One tab can then erase the other's change, as [REVIEWS.md](REVIEWS.md) shows.
+The *logbook* is the saved list of runs and friendlies. Each tab changes its own copy, and merges that with any newer save before it writes.
 
 - Saving a run keeps exactly that run for its round, and changes no other round's (`Logbook.note`).
 - A run that was played comes back whole when its round is opened again (`resumes_as_saved`). If a save has a crossing that isn't allowed, the run resumes just before it (`run.following`).
 - Start over and then Undo leaves every round with the crossings and the guide's help that it had, which are what decide a medal (`erased_run_comes_back`). The erased run comes back exactly when the fresh one has no crossing and no help, so it never replaces a newer run (`Logbook.bring_back`).
 - Adding a link's round changes no run, and lists a friendly only if it's new (`Logbook.visit`). That a link does no more than this, and leaves the medals alone, is only tested.
 - Removing a friendly takes its run, and no other friendly or run (`Logbook.remove`).
+- **A merge keeps both tabs' moves** (`Logbook.merged`). Each round has the crossings of whichever tab changed them, with any help that the other tab has newly saved, and every new friendly is listed. It's refused only where this tab has changed a round's crossings, and the other has changed that round differently. Removals, the order of the lists and the round last played are only tested.
+- A medal that either tab has newly won is kept by a merge, or a better one is (`Cabinet.merged`). Merging rivals is only tested.
+- The page only calls `Storage.set_if_unchanged` after waiting to hear from the other tabs (app.stet). That every save goes that way, and that the wait is long enough and comes just before it, are only tested.
 - A logbook from before the fourteen words keeps every friendly, and each round's latest run with its crossings and help (`Logbook.restated`). A friendly that can still be won within its saved record gets today's record, and can be opened (`Friendly.restated`). That the page does this as it reads a save, and that the friendly keeps its place, medal and rival, are only tested.
 
 Keeping each round's own rival, and its own run from an earlier logbook, both rely on telling one friendly from another by its starts and orders. That's only tested (`Entry.is_same_round`).
@@ -103,13 +109,15 @@ These are checked as the code runs:
 These are only tested:
 
 - Reading words.txt into the list, which the claims rely on, that the Word list shows all of it, and that it's the first edition and just those fourteen.
-- That the page gives the rules the right values, and shows what they work out: the slabs, the picks, the ▼ marks, the preview, the score and the record, the guide's help, and the medal and its place in the cabinet. game.tests compares those with a plain model, and game.stet has five claims about the page's state that are tested after each event.
+- That the page gives the rules the right values, and shows what they work out: the slabs, the picks, the ▼ marks and their spoken names, the preview, the score and the record, the guide's help, and the medal and its place in the cabinet. game.tests compares those with a plain model, and game.stet has five claims about the page's state that are tested after each event.
 - That Start over and Undo use the logbook rightly, and when the offer ends, in one tab and in two.
 - Setting a round and canceling it, Share, the notices, the verdict on a rival, and that a removed friendly's medal and rival go too.
 - What the cards show, the rest of the commentary, the replay and its scribbles.
 - That drawing a wild card comes to an end, since it tries random words until it has a good round, and that an earlier card has the words that it had. The tests make about 300 draws, and `stet run slow/every_wild_card.stet` makes all 400,000 in about four minutes, so run that after changing the words or the draw.
 - That in each of the twelve record runs, some letter hitches a ride with a third caravan.
-- Writing and reading the saves, and keeping two tabs in step when they take turns.
+- Writing and reading the saves, keeping two tabs in step, and that Back to keeps a card's run.
+- That each move is saved or warned of, and where the warning is. Its contrast of 7.6 to 1 is only worked out from its colors.
+- That a busy or closing tab erases nothing. test/busy_tabs.py holds a real tab busy before each kind of move, and slow/busy_tabs_by_the_clock.py uses real searches and delays, so run that after changing how saves are made, with the built site in SITE.
 - The two seconds for a link are only measured. The slowest links that a search found took under 1 s in Chromium on the build machine, with the slowest friendly as the round last played, and a run of 100,000 crossings took 0.7 s. link.tests has three of those links, to time again after changing the words or the solver. Working out an earlier logbook's records again adds to each load until the first save. That took 0.2 s for 200 ordinary friendlies, but about 5 s for 100 of the hardest that are known.
 - Clicks, drags, touch, keys, and the fit at widths from 320 to 1400 pixels, and on nine sizes of phone on their sides.
 
@@ -122,10 +130,10 @@ The page is all in site/src, with tests and styles beside the files that they be
 | The rules | words, field, solver (with its lemmas in proofs/), round, run, picks, medals, logbook, link, rivals |
 | The rounds | championship, wild_card, friendly, entry |
 | Patter and geometry | journey, commentary, teams, layout, footage, marker |
-| The state | game, saves, keys, sharing |
-| The views | app, score_strip, stage, desk, booth, replay, round_list, starting_words, help |
+| The state | game, saves, drafts, keys, sharing |
+| The views | app, score_strip, stage, desk, booth, replay, round_list, starting_words, help, save_warning |
 | The drawings | picture, scenery, figures, scribbles, ceremony |
 
-The words are in words.txt. The records are worked out from them, so changing the list can change a record. A logbook notes the list's size, and has its friendlies restated when that differs, which relies on no word ever leaving. A wild card is saved as its seed, so seeds below 100,000 draw from the first edition, and the next 100,000 from today's. Any more words need another range of seeds, with these two left drawing as they do. A build from before the second edition can't read a logbook that has one of today's wild cards.
+The words are in words.txt. The records are worked out from them, so changing the list can change a record. A logbook notes the list's size, and has its friendlies restated when that differs, which relies on no word ever leaving. A wild card is saved as its seed, so seeds below 100,000 draw from the first edition, and the next 100,000 from today's. Any more words need another range of seeds, with these two left drawing as they do.
 
-The page uses Stet's look, icons, dialog, toasts, tabs, tooltips and shortcuts. It leaves out extra/data_table, since the rounds and friendlies are cards to press and the play by play is a short list, all in a fixed order; and the combobox, since the word search has nothing to pick, and starting words are one typed line that may repeat a word.
+The page uses Stet's look, icons, dialog, toasts, tabs, tooltips and shortcuts. It leaves out extra/data_table, since the rounds and friendlies are cards to press and the play by play is a short list, all in a fixed order; and the combobox, since the word search has nothing to pick, and starting words are one typed line that may repeat a word. The warning about saving is neither a toast nor Stet's own notice, since those can be dismissed, and lie over the game on a phone.

@@ -1,5 +1,7 @@
 # Reviews
 
+Each bug below has since been fixed, and each question settled. README.md says what holds today.
+
 ## 2027-01-08, at f68b874
 
 One bug, in two tabs' saves. None in the crossings, the records or the fourteen new words.
