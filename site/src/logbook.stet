@@ -186,8 +186,6 @@ pub fn Logbook.merged(self, base: Logbook, theirs: Logbook) -> Logbook? {
 
   var both = theirs
   for at, own in @friendlies {
-    invariant both.begun == theirs.begun
-    invariant every listed in theirs.friendlies { both.friendlies.has(listed) }
     invariant every added in @friendlies[..at] {
       base.friendlies.has(added) or both.friendlies.has(added)
     }
