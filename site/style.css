@@ -120,5 +120,5 @@ dialog.wide-dialog { width: min(52rem, 100vw - 16px); max-width: none }
 
 @media (640px <= width < 1100px) and (height <= 500px) {
   .toasts { --toasts-inset: 68px auto auto 4px; width: 72vw; max-width: none }
-  body:has(.save-warning) .toasts { --toasts-inset: calc(58px + var(--warning-height)) auto auto 4px }
+  .toasts.under-warning { --toasts-inset: calc(58px + var(--warning-height)) auto auto 4px }
 }

@@ -85,7 +85,7 @@ view Page() {
       <Help first_topic={topic} on.close={@help_topic = none}/>
     }
     <dialog.ConfirmDialog/>
-    <toasts.ToastList/>
+    <toasts.ToastList class.under-warning={saves.trouble is not none}/>
     <tooltips.Tooltips/>
   </div>
 }
