@@ -24,7 +24,7 @@ Click a camel in each of two caravans, or drag the caravans along their routes. 
 - **Slow replay** scribbles the routes over your run, and follows whichever letter you choose. The scribbles pass under the letters, and each arrow's number sits clear of the slabs. If two buttons have the same letter, each says where its own began, as in "T 4th in EAST", or "S 1st in Henna's SALT" if two caravans began as that word.
 - The browser keeps your best medal for each of the twelve rounds and each friendly, and one run for each round that you've begun, with any help from the guide. A run goes when you start it over, or move on after winning it. Each wild card that has a run is listed under **Rounds**, where **Back to** shows that run as it was, won or not.
 - Tabs that show the same round share its run. The page opens at the round that you played last, in any tab.
-- If the browser refuses a save, a warning stays on the screen until everything is saved, and the page tries again at each move. The warning lies along the top of the sky, or at the foot of the window once that's scrolled away or Rounds is open.
+- If the browser refuses a save, a warning stays on the screen until everything is saved, and the page tries again at each move. The warning lies along the top of the sky, or at the foot of the window once that's scrolled away or Rounds is open. In a window too short for the game, such as 568 by 320, it may lie over what's scrolled past it.
 - If another tab has saved meanwhile, that save stands, and this tab's moves are added to it. If both have taken one round's run their own ways, or the other is a later build whose save this one can't read, the warning says to reload. This tab keeps showing its own runs until then, but saves no run or friendly.
 - The guide's help never clashes like that. Help that's already saved counts against the other tab's crossing, and help that isn't yet is dropped, along with her directions, when another tab moves in that round.
 - What one tab saves while another is busy stands in the same way, whatever keeps that one busy and for however long. Two saves within a few milliseconds of each other may still clash, and one is then lost without a warning. That's how long the browser takes to pass a save on: in 130 tries on the build machine, none was lost when they were more than 13 ms apart.
