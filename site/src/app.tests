@@ -1,5 +1,8 @@
-import test_tabs { BoundingBox, BrowserTab, css, open_blank_tab, open_tab, wait }
-import ./helpers { make_six_of_seven_crossings, open_round, pick, score, set_a_round, slabs }
+import test_tabs { BoundingBox, BrowserTab, css, open_tab, wait }
+import ./helpers {
+  bookmark_key, gold_sand_tent, make_six_of_seven_crossings, open_on_phone, open_round, pick, score,
+  set_a_round, slabs,
+}
 
 with test_tabs
 
@@ -20,8 +23,7 @@ test "letters that are already in their places are gold, on the camels and at th
 test "on a phone, the page fits and the camels stay on the screen however they're slid" {
   tab = open_tab("/")
   tab.resize(360, 740)
-  tab.click("Rounds")
-  tab.click(css("#round-12"))
+  open_round(tab, 12)
   pick(tab, (0, 3))
   pick(tab, (3, 0))
   wait(2s)
@@ -35,8 +37,7 @@ test "at every width, the whole score shows and nothing spills sideways" {
   set_time_limit(5m)
   tab = open_tab("/")
   tab.set_reduced_motion(true)
-  tab.click("Rounds")
-  tab.click(css("#round-{each(6, 12)}"))
+  open_round(tab, each(6, 12))
   for key in ["g", "c", "g"] { tab.press(key) }
   if each(false, true) { tab.click("Slow replay") }
 
@@ -49,15 +50,6 @@ test "at every width, the whole score shows and nothing spills sideways" {
   }
 
   expect too_narrow == []
-}
-
-fn open_on_phone(width: Int, height: Int, browser: Str = "tab") -> BrowserTab {
-  tab = open_blank_tab(browser: browser)
-  tab.add_touch_screen()
-  tab.set_reduced_motion(true)
-  tab.resize(width, height)
-  tab.visit("/")
-  tab
 }
 
 fn is_within(inner: BoundingBox, outer: BoundingBox) -> Bool {
@@ -176,7 +168,7 @@ test "upright phones and larger screens have the controls under the picture" {
 test "at 667 by 375, a link shows the letters, orders, record, rival, Cross and Undo together" {
   set_time_limit(120s)
   tab = open_on_phone(667, 375)
-  tab.visit("/?from=gold-sand-tent&to=sold-tang-dent&run=2333-1131-2333-2431-1121")
+  tab.visit("{gold_sand_tent}&run=2333-1131-2333-2431-1121")
   wait(200ms)
   expect slabs(tab) == "GOLD SAND TENT" and score(tab) == ["0", "3", "5"]
   expect tab.texts(css(".strip li b")) == ["GOLD → SOLD", "SAND → TANG", "TENT → DENT"]
@@ -278,7 +270,7 @@ test "at any size and stage, the warning about saving is in sight, and covers an
   }
 
   // A later build's save brings the longer of the two warnings.
-  tab.store(:local, "dunes.bookmark", `{"stet_version":3}`)
+  tab.store(:local, bookmark_key, `{"stet_version":3}`)
   for shown in [tab, unwarned] {
     open_round(shown, 7)
     if stage == "setting" { set_a_round(shown, "SALT MOLE ROPE DUNE") }

@@ -1,6 +1,6 @@
 import ./championship { fixtures }
 import ./field { camel_at }
-import ./helpers { between }
+import ./helpers { between, wander }
 import ./run
 
 const noses = between((0, 0), (1, 0))
@@ -37,12 +37,7 @@ test "a letter traded for its twin neither fills an order nor gives one away" {
 
 // The model numbers the slabs, moves them with the crossings, and keeps a tally for each.
 test "the commentator's counts agree with a tally of numbered slabs" (choices: List<u8>) {
-  var attempt = Run(fixtures[each(0, 6)].round())
-  for choice in choices {
-    allowed = attempt.field().allowed_crossings()
-    expect attempt.cross(allowed[Int(choice) % allowed.size])
-  }
-
+  attempt = wander(Run(fixtures[each(0, 6)].round()), choices)
   letters = attempt.round.start.letters
   var loads = List.filled_by(letters.size, slab => Int(slab)), tally = List.filled(letters.size, 0)
   for step, crossing in attempt.plan {

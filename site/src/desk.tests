@@ -1,7 +1,7 @@
 import test_tabs { BrowserTab, css, open_tab, wait }
 import ./helpers {
-  make_six_of_seven_crossings, open_round, pick, remark, set_a_round, slabs, spot, trade,
-  win_first_round,
+  make_six_of_seven_crossings, open_round, pick, remark, salt_salt_mole, set_a_round, slabs, spot,
+  trade, win_first_round,
 }
 
 with test_tabs
@@ -246,7 +246,7 @@ test "choosing the same round keeps an offer, but doesn't make one of a win" {
 }
 
 test "a win in one crossing is spoken of in the singular" {
-  tab = open_tab("/?from=SALT-SALT-MOLE&to=SALT-MALT-SOLE")
+  tab = open_tab(salt_salt_mole)
   expect remark(tab).contains("The record is 1 crossing,")
   trade(tab, (1, 0), (2, 0))
   expect tab.is_visible("Gold! Home in 1 crossing, which equals the record.")

@@ -1,6 +1,6 @@
 // Plays the page beside a plain model of the game, which shares nothing with it but the word list.
 import test_tabs { BrowserTab, css, open_tab }
-import ./helpers { slabs }
+import ./helpers { slabs, trade }
 import ./words
 
 // `best` is a record run, and `idle` is a crossing that changes nothing at the start.

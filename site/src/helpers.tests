@@ -1,5 +1,16 @@
-import test_tabs { BrowserTab, css }
+import json
+import test_tabs { BrowserTab, css, open_blank_tab }
 import ./field { Camel, Crossing }
+import ./logbook { Logbook }
+import ./run { Run }
+
+// Links to round 1, and to friendlies whose records are 3 and 1.
+pub const first_round = "/?from=SALT-MOLE-ROPE&to=MALT-POLE-ROSE"
+pub const gold_sand_tent = "/?from=gold-sand-tent&to=sold-tang-dent"
+pub const salt_salt_mole = "/?from=SALT-SALT-MOLE&to=SALT-MALT-SOLE"
+
+// Where the logbook is saved. This isn't taken from saves.stet, so that a change there is noticed.
+pub const bookmark_key = "dunes.bookmark"
 
 // Each camel is written as (caravan, place).
 pub fn between(first: (Int, Int), second: (Int, Int)) -> Crossing {
@@ -7,6 +18,31 @@ pub fn between(first: (Int, Int), second: (Int, Int)) -> Crossing {
     first: Camel { caravan: first.0, place: first.1 },
     second: Camel { caravan: second.0, place: second.1 },
   }
+}
+
+// Each choice picks one of the crossings that are allowed at its turn.
+pub fn wander(take attempt: Run, choices: [u8]) -> Run {
+  for choice in choices {
+    allowed = attempt.field().allowed_crossings()
+    expect attempt.cross(allowed[Int(choice) % allowed.size])
+  }
+
+  attempt
+}
+
+// A phone that `is_still` asks for less motion, so things go straight to their places.
+pub fn open_on_phone(
+  width: Int,
+  height: Int,
+  is_still: Bool = true,
+  browser: Str = "tab",
+) -> BrowserTab {
+  tab = open_blank_tab(browser: browser)
+  tab.add_touch_screen()
+  tab.set_reduced_motion(is_still)
+  tab.resize(width, height)
+  tab.visit("/")
+  tab
 }
 
 // The letters that are drawn on the camels, as words.
@@ -66,6 +102,10 @@ pub fn warns_of_saving(tab: BrowserTab) -> Bool { tab.has_text(css("body"), "cou
 // Everything that the browser has saved.
 pub fn saved(tab: BrowserTab) -> List<(Text, Text?)> {
   tab.stored_keys(:local).sorted().map(key => (key, tab.stored(:local, key)))
+}
+
+pub fn stored_logbook(tab: BrowserTab) -> Logbook {
+  json.decode_saved<Logbook>(tab.stored(:local, bookmark_key) else panic("no save"))
 }
 
 pub fn set_a_round(tab: BrowserTab, typed: Str) {

@@ -1,14 +1,10 @@
 import ./championship { fixtures }
 import ./field { camel_at }
+import ./helpers { wander }
 import ./run { Run }
 
 test "a journey ends on the camel that really has that slab" (choices: List<u8>) {
-  var attempt = Run(fixtures[11].round())
-  for choice in choices {
-    allowed = attempt.field().allowed_crossings()
-    expect attempt.cross(allowed[Int(choice) % allowed.size])
-  }
-
+  attempt = wander(Run(fixtures[11].round()), choices)
   journeys = List.filled_by(16, index => starting_on(camel_at(index), attempt.plan))
   expect journeys.sum(slab => slab.changes()) == 2 * choices.size
   for index, slab in journeys {

@@ -1,9 +1,9 @@
 import ./championship { fixtures }
 import ./entry
+import ./helpers { wander }
 import ./rivals { Rivals }
 import ./run
 
-// Each choice picks one of the crossings that are allowed at its turn.
 type Choices = List<u8> where it.size <= 6
 
 test "a link carries any round that's set, and the setter's run, in either case" (
@@ -11,12 +11,7 @@ test "a link carries any round that's set, and the setter's run, in either case"
 ) {
   set_time_limit(120s)
   start = each(fixtures[0].start, fixtures[10].start, Field("SALT SALT MOLE"))
-  var walk = run.walk_from(start)
-  for choice in choices {
-    allowed = walk.field().allowed_crossings()
-    expect walk.cross(allowed[Int(choice) % allowed.size])
-  }
-
+  walk = wander(run.walk_from(start), choices)
   if walk.field() == start { return }
   made = friendly.round_of(start, walk.field())
   arrival = walk.fields.find(made.orders) else panic("the walk ends there")

@@ -1,6 +1,7 @@
 import ./championship { fixtures }
 import ./field { Camel }
 import ./footage
+import ./helpers { wander }
 import ./run { Run }
 
 type Choices = List<u8> where 1 <= it.size <= 12
@@ -13,12 +14,7 @@ fn is_covered(scene: Scene, point: Point, reach: F64) -> Bool {
 }
 
 fn expect_readable_numbers(round_index: Int, choices: Choices, tick: Tick) {
-  var attempt = Run(fixtures[round_index].round())
-  for choice in choices {
-    allowed = attempt.field().allowed_crossings()
-    expect attempt.cross(allowed[Int(choice) % allowed.size])
-  }
-
+  attempt = wander(Run(fixtures[round_index].round()), choices)
   frame = footage.frame_at(attempt, F64(choices.size - 1) + F64(tick) / 100.0)
   for slab in journey.travelers(attempt.plan[..frame.made]) {
     drawn = hops(frame.scene, slab)

@@ -1,7 +1,10 @@
 import json
 import test_tabs { css, open_tab, wait }
 import ./championship { fixtures }
-import ./helpers { make_six_of_seven_crossings, remark, slabs, spot, trade, win_first_round }
+import ./helpers {
+  bookmark_key, make_six_of_seven_crossings, open_round, remark, salt_salt_mole, slabs, spot, trade,
+  win_first_round,
+}
 import ./logbook { Bookmark }
 
 with test_tabs
@@ -67,8 +70,7 @@ test "choosing a round ends the replay" {
   tab = open_tab("/")
   trade(tab, (0, 0), (1, 0))
   tab.click("Slow replay")
-  tab.click("Rounds")
-  tab.click(css("#round-{each(1, 7)}"))
+  open_round(tab, each(1, 7))
   expect tab.is_visible("Ask the guide")
 }
 
@@ -87,7 +89,7 @@ test "in every round, no two buttons read alike, and a twin's says where it bega
   twin_trades = round.start.allowed_crossings().filter(one => round.start.after(one) == round.start)
   plan = twin_trades + round.record_plan
   tab = open_tab("/")
-  tab.store(:local, "dunes.bookmark", json.encode(Bookmark { entered: :championship(index), plan }))
+  tab.store(:local, bookmark_key, json.encode(Bookmark { entered: :championship(index), plan }))
   tab.reload()
   tab.click("Slow replay")
 
@@ -104,7 +106,7 @@ test "in every round, no two buttons read alike, and a twin's says where it bega
 }
 
 test "twins from two caravans that began as the same word are told apart by their teams" {
-  tab = open_tab("/?from=SALT-SALT-MOLE&to=SALT-MALT-SOLE")
+  tab = open_tab(salt_salt_mole)
   trade(tab, (0, 0), (2, 0))
   trade(tab, (0, 0), (1, 0))
   tab.click("Slow replay")

@@ -2,7 +2,10 @@ import json
 import test_tabs { BrowserTab, css, open_blank_tab, open_tab, wait }
 import ./entry { Entry }
 import ./field { Field }
-import ./helpers { cross_to, notice, open_round, pick, remark, slabs, trade, win_first_round }
+import ./helpers {
+  bookmark_key, cross_to, first_round, gold_sand_tent, notice, open_round, pick, remark,
+  salt_salt_mole, slabs, stored_logbook, trade, win_first_round,
+}
 import ./logbook { Bookmark, Logbook }
 import ./wild_card
 
@@ -69,13 +72,11 @@ test "a better run improves a round's medal" {
 
 test "leaving four caravans for three, in the middle of a crossing, leaves nothing behind" {
   tab = open_tab("/")
-  tab.click("Rounds")
-  tab.click(css("#round-8"))
+  open_round(tab, 8)
   trade(tab, (0, 3), (3, 2))
   pick(tab, (3, 0))
   expect slabs(tab) == "RAIL HEAT POOL SINK"
-  tab.click("Rounds")
-  tab.click(css("#round-2"))
+  open_round(tab, 2)
   wait(1s)
   expect slabs(tab) == "BEAD TALE RICE" and tab.texts(css("#crossings, #record")) == ["0", "3"]
   expect tab.count(css(".handle[aria-pressed=true]")) == 0
@@ -121,21 +122,16 @@ test "Draw and Next round give only the seeds that draw from the whole word list
 test "choosing the round that's under way goes back to it" {
   tab = open_tab("/")
   trade(tab, (0, 0), (1, 0))
-  tab.click("Rounds")
-  tab.click(css("#round-1"))
+  open_round(tab, 1)
   expect slabs(tab) == "MALT SOLE ROPE" and tab.count(css("dialog")) == 0
 }
 
-const salt_salt_mole = "/?from=SALT-SALT-MOLE&to=SALT-MALT-SOLE"
-const gold_sand_tent = "/?from=GOLD-SAND-TENT&to=SOLD-TANG-DENT"
 const remove_first = "Remove SALT SALT MOLE to SALT MALT SOLE"
 
 test "Rounds lists each friendly once, newest first, with its words, record and best medal" {
   tab = open_tab(salt_salt_mole)
   trade(tab, (1, 0), (2, 0))
-  for address in [gold_sand_tent, "/?from=SALT-MOLE-ROPE&to=MALT-POLE-ROSE", salt_salt_mole] {
-    tab.visit(address)
-  }
+  for address in [gold_sand_tent, first_round, salt_salt_mole] { tab.visit(address) }
 
   tab.click("Rounds")
   expect tab.texts(css(".friendly b"))
@@ -183,7 +179,7 @@ test "a friendly that's removed while another tab has it open is listed again if
 test "a listed friendly that can't be played says so, and costs no run" {
   forged = Friendly { start: Field("GOLD SAND TENT"), orders: Field("SOLD TANG DENT"), record: 2 }
   tab = open_tab("/")
-  tab.store(:local, "dunes.bookmark", json.encode(Logbook { friendlies: [forged] }))
+  tab.store(:local, bookmark_key, json.encode(Logbook { friendlies: [forged] }))
   win_first_round(tab)
   tab.click("Rounds")
   tab.click(css(".friendly .round"))
@@ -220,15 +216,15 @@ type Detour = nothing | replay | set_a_round | link | reload
 
 // The saved run is looked at too, since the guide's help doesn't show until a verdict.
 fn card_run(tab: BrowserTab, card: Entry) -> (Text, List<Text>, Bookmark) {
-  runs = json.decode_saved<Logbook>(tab.stored(:local, "dunes.bookmark") else panic("no save"))
-  (slabs(tab), tab.texts(css("#fixture, #crossings, #verdict")), runs.bookmark(card))
+  shown = tab.texts(css("#fixture, #crossings, #verdict"))
+  (slabs(tab), shown, stored_logbook(tab).bookmark(card))
 }
 
 test "Back to never changes a card's run, however it stands or was left" {
   set_time_limit(120s)
   card = Entry.wild_card(14893, 3)
   tab = open_blank_tab()
-  tab.store(:local, "dunes.bookmark", json.encode(Logbook { ..Logbook(), last_played: card }))
+  tab.store(:local, bookmark_key, json.encode(Logbook { ..Logbook(), last_played: card }))
   tab.visit("/")
   cross_to(tab, "LOON LATE ROSE")
   for key in each("escape", "g", "g c", "g c g c g c", "g c g c g c u").split(' ') {
@@ -240,7 +236,7 @@ test "Back to never changes a card's run, however it stands or was left" {
     :nothing => {}
     :replay => tab.click("Slow replay")
     :set_a_round => helpers.set_a_round(tab, "salt mole dune")
-    :link => tab.visit("/?from=SALT-MOLE-ROPE&to=MALT-POLE-ROSE")
+    :link => tab.visit(first_round)
     :reload => tab.reload()
   }
 

@@ -1,6 +1,6 @@
 import ./championship { fixtures }
 import ./field { Field }
-import ./helpers { between }
+import ./helpers { between, wander }
 
 const noses = between((0, 0), (1, 0))
 
@@ -26,12 +26,7 @@ test "every round's record plan wins it" {
 }
 
 test "a run that wanders keeps its letters" (choices: List<u8>) {
-  var run = Run(fixtures[11].round())
-  for choice in choices {
-    allowed = run.field().allowed_crossings()
-    expect run.cross(allowed[Int(choice) % allowed.size])
-  }
-
+  run = wander(Run(fixtures[11].round()), choices)
   expect run.field().letters.sorted() == "AEEFIIKLLMMNOORT".bytes
 }
 

@@ -1,7 +1,7 @@
 import test_tabs { BrowserTab, css, open_blank_tab, open_tab, role }
 import ./helpers {
-  between, cross_to, notice, open_round, score, set_a_round, slabs, trade, warns_of_saving,
-  win_first_round,
+  between, bookmark_key, cross_to, first_round, gold_sand_tent, notice, open_round, salt_salt_mole,
+  score, set_a_round, slabs, stored_logbook, trade, warns_of_saving, win_first_round,
 }
 
 with test_tabs
@@ -36,8 +36,7 @@ test "a wild card is the same after a reload" {
 
 test "medals that are won in two tabs at once are both kept" {
   (first, second) = (open_tab("/"), open_tab("/"))
-  second.click("Rounds")
-  second.click(css("#round-2"))
+  open_round(second, 2)
   trade(second, (1, 1), (2, 1))
   win_first_round(first)
   trade(second, (1, 2), (2, 0))
@@ -50,9 +49,7 @@ test "medals that are won in two tabs at once are both kept" {
 test "a saved crossing that isn't allowed is dropped" {
   forged = each(between((0, 1), (2, 0)), between((0, 0), (3, 0)))
   tab = open_tab("/")
-  tab.store(:local, "dunes.bookmark", json.encode(Bookmark {
-    plan: [between((0, 0), (1, 0)), forged],
-  }))
+  tab.store(:local, bookmark_key, json.encode(Bookmark { plan: [between((0, 0), (1, 0)), forged] }))
 
   tab.reload()
   expect slabs(tab) == "MALT SOLE ROPE" and tab.texts(css("#crossings")) == ["1"]
@@ -62,7 +59,7 @@ test "a save of a round that doesn't exist gives the first round" {
   tab = open_tab("/")
   tab.store(
     :local,
-    "dunes.bookmark",
+    bookmark_key,
     json.encode(Bookmark { entered: :championship(11) }).replace("11", "12"),
   )
   tab.reload()
@@ -118,7 +115,7 @@ test "a wild card that was begun can be gone back to, until it's been won" {
 
 test "a run that was saved as a lone bookmark is resumed, and kept" {
   tab = open_tab("/")
-  tab.store(:local, "dunes.bookmark", json.encode(Bookmark {
+  tab.store(:local, bookmark_key, json.encode(Bookmark {
     entered: :championship(1),
     plan: [between((1, 1), (2, 1))],
   }))
@@ -228,24 +225,24 @@ test "the guide's help in one tab doesn't clash with a crossing in another" {
 test "a tab that was left open doesn't save over what a later build has saved" {
   later = each(`{"stet_version":2,"streak":3}`, `{"stet_version":3}`)
   tab = open_tab("/")
-  tab.store(:local, "dunes.bookmark", later)
+  tab.store(:local, bookmark_key, later)
   cross_to(tab, "MALT SOLE ROPE")
   expect tab.texts(role(:alert)) == [reload_warning]
-  expect tab.stored(:local, "dunes.bookmark") == later
+  expect tab.stored(:local, bookmark_key) == later
 }
 
 test "a save that can't be read is set aside before it's replaced" {
   tab = open_blank_tab()
-  tab.store(:local, "dunes.bookmark", "banana")
+  tab.store(:local, bookmark_key, "banana")
   tab.visit("/")
   win_first_round(tab)
   tab.reload()
-  expect score(tab) == ["2", "2"] and tab.stored(:local, "dunes.bookmark.unread") == "banana"
+  expect score(tab) == ["2", "2"] and tab.stored(:local, "{bookmark_key}.unread") == "banana"
 }
 
 test "a removal that was refused is made later, unless another tab has played that friendly since" {
-  other = open_tab("/?from=gold-sand-tent&to=sold-tang-dent")
-  tab = open_tab("/?from=SALT-MOLE-ROPE&to=MALT-POLE-ROSE")
+  other = open_tab(gold_sand_tent)
+  tab = open_tab(first_round)
   tab.set_storage_full(true)
   for label in ["Rounds", "Remove GOLD SAND TENT to SOLD TANG DENT", "Remove", "Close"] {
     tab.click(label)
@@ -263,9 +260,9 @@ test "a removal that was refused is made later, unless another tab has played th
 }
 
 test "of a rival that was refused and one that another tab has saved, the shorter is kept" {
-  link = "/?from=SALT-MOLE-ROPE&to=MALT-POLE-ROSE&run="
+  link = "{first_round}&run="
   (refused, taken) = each(("1121-2133", "1323-1121-2133"), ("1323-1121-2133", "1121-2133"))
-  tab = open_tab("/?from=gold-sand-tent&to=sold-tang-dent&run=1131-2431-1121")
+  tab = open_tab("{gold_sand_tent}&run=1131-2431-1121")
   tab.set_storage_full(true)
   tab.visit(link + refused)
   expect warns_of_saving(tab)
@@ -273,7 +270,7 @@ test "of a rival that was refused and one that another tab has saved, the shorte
   other = open_tab(link + taken)
   cross_to(tab, "MALT SOLE ROPE")
   expect not warns_of_saving(tab) and score(other) == ["1", "2", "2"]
-  other.visit("/?from=gold-sand-tent&to=sold-tang-dent")
+  other.visit(gold_sand_tent)
   expect score(other) == ["0", "3", "3"]
 }
 
@@ -292,17 +289,12 @@ fn expect_saved_or_warning(tab: BrowserTab) {
   fresh.close()
 }
 
-fn dismiss_any_warning(tab: BrowserTab) {
-  if tab.count(role(:button, "Dismiss")) > 0 { tab.click("Dismiss") }
-}
-
 test "after a refused save and another tab's, no move is lost without a word" {
   set_time_limit(120s)
   (tab, other) = (open_tab("/"), open_tab("/"))
   tab.set_storage_full(true)
   cross_to(tab, "MALT SOLE ROPE")
   expect warns_of_saving(tab)
-  dismiss_any_warning(tab)
   tab.set_storage_full(false)
   open_round(other, 5)
 
@@ -334,7 +326,7 @@ fn make(tab: BrowserTab, change: Change) {
     :advance => for key in ["g", "c"] { tab.press(key) }
     :take_back => tab.press("u")
     :next_door => open_round(tab, 2)
-    :link => tab.visit("/?from=gold-sand-tent&to=sold-tang-dent&run=1131-2431-1121")
+    :link => tab.visit("{gold_sand_tent}&run=1131-2431-1121")
     :set => {
       set_a_round(tab, "salt mole dune")
       for key in ["1", "2", "c"] { tab.press(key) }
@@ -354,7 +346,6 @@ test "whatever was refused, each move is saved or warned of, and another tab's s
   tab.set_storage_full(true)
   make(tab, Change.all[each(0..Change.all.size)])
   expect warns_of_saving(tab)
-  dismiss_any_warning(tab)
   tab.set_storage_full(false)
 
   make(other, Change.all[each(0..Change.all.size)])
@@ -365,11 +356,11 @@ test "whatever was refused, each move is saved or warned of, and another tab's s
   expect plays_on_from_theirs or run_shown(other) == theirs
 }
 
-test "the warning goes once everything is saved" {
+test "the warning can't be dismissed, and goes once everything is saved" {
   tab = open_tab("/")
   tab.set_storage_full(true)
   cross_to(tab, "MALT SOLE ROPE")
-  expect warns_of_saving(tab)
+  expect warns_of_saving(tab) and tab.count(role(:button, "Dismiss")) == 0
   tab.set_storage_full(false)
   cross_to(tab, "MALT POLE ROSE")
   expect not warns_of_saving(tab)
@@ -378,7 +369,7 @@ test "the warning goes once everything is saved" {
 }
 
 test "Undo doesn't put an erased run over a newer one that this tab hasn't heard of" {
-  (newer, first_round) = each(
+  (newer, shown) = each(
     (Bookmark { plan: [between((1, 0), (2, 0))] }, "SALT ROLE MOPE"),
     (Bookmark { was_guided: true }, "SALT MOLE ROPE"),
     (Bookmark { entered: :championship(1), plan: [between((1, 1), (2, 1))] }, "MALT SOLE ROPE"),
@@ -386,18 +377,17 @@ test "Undo doesn't put an erased run over a newer one that this tab hasn't heard
   tab = open_tab("/")
   trade(tab, (0, 0), (1, 0))
   tab.click("Start over")
-  tab.store(:local, "dunes.bookmark", json.encode(Logbook { begun: [newer] }), is_heard: false)
+  tab.store(:local, bookmark_key, json.encode(Logbook { begun: [newer] }), is_heard: false)
   tab.click("Undo")
-  expect slabs(tab) == first_round
-  saved = json.decode_saved<Logbook>(tab.stored(:local, "dunes.bookmark") else panic("no save"))
-  expect saved.bookmark(newer.entered) == newer
+  expect slabs(tab) == shown
+  expect stored_logbook(tab).bookmark(newer.entered) == newer
 }
 
 test "Undo brings back the run that was really erased, though this tab hadn't heard of it" {
   tab = open_tab("/")
   trade(tab, (0, 0), (1, 0))
   helped = Bookmark { plan: [between((0, 0), (1, 0))], was_guided: true }
-  tab.store(:local, "dunes.bookmark", json.encode(Logbook { begun: [helped] }), is_heard: false)
+  tab.store(:local, bookmark_key, json.encode(Logbook { begun: [helped] }), is_heard: false)
   tab.click("Start over")
   tab.click("Undo")
   trade(tab, (1, 0), (2, 2))
@@ -501,13 +491,13 @@ test "saves from before there were friendlies still open, and a link leaves them
   tab = open_tab("/")
   tab.store(
     :local,
-    "dunes.bookmark",
+    bookmark_key,
     `{"stet_version":2,"last_played":{"championship":1},"begun":[{"entered":{"championship":1},"plan":[{"first":{"caravan":1,"place":1},"second":{"caravan":2,"place":1}}],"was_guided":true}]}`,
   )
   tab.store(:local, "dunes.cabinet", `{"best":{"The Salt Mine Gate":"gold"}}`)
   tab.reload()
   expect slabs(tab) == "BEAD TILE RACE"
-  tab.visit("/?from=SALT-SALT-MOLE&to=SALT-MALT-SOLE&run=2131")
+  tab.visit("{salt_salt_mole}&run=2131")
   tab.click("Rounds")
   expect tab.is_visible("1 of 12 rounds won, 1 with gold")
   tab.click(css("#round-2"))
@@ -516,7 +506,7 @@ test "saves from before there were friendlies still open, and a link leaves them
 
 // A friendly's medal is saved under its words, and the check of saved types can't see how.
 test "a friendly's medal is found under the name that it has been saved by" {
-  tab = open_tab("/?from=SALT-SALT-MOLE&to=SALT-MALT-SOLE")
+  tab = open_tab(salt_salt_mole)
   tab.store(:local, "dunes.cabinet", `{"best":{"SALT SALT MOLE to SALT MALT SOLE":"silver"}}`)
   tab.click("Rounds")
   expect tab.texts(css(".friendly .won")) == ["Silver"]
@@ -526,7 +516,7 @@ test "a wild card that was begun with the first edition resumes, and may take a 
   tab = open_tab("/")
   tab.store(
     :local,
-    "dunes.bookmark",
+    bookmark_key,
     `{"stet_version":2,"last_played":{"wild_card":[14893,3]},"begun":[{"entered":{"wild_card":[14893,3]},"plan":[{"first":{"caravan":1,"place":0},"second":{"caravan":2,"place":0}}],"was_guided":false}],"friendlies":[]}`,
   )
   tab.reload()
@@ -545,7 +535,7 @@ fn open_with_early_friendlies(address: Str) -> BrowserTab {
   tab = open_blank_tab()
   tab.store(
     :local,
-    "dunes.bookmark",
+    bookmark_key,
     `{"stet_version":2,"last_played":{"friendly":{"start":{"letters":"Q09PU0xPVkVNQVRIQkVBTg=="},"orders":{"letters":"Qk9PVENPVkVNQVNITEVBTg=="},"record":5}},"begun":[{"entered":{"friendly":{"start":{"letters":"U0VBUkhBVEVHSVZF"},"orders":{"letters":"R0VBUlNJVEVIQVZF"},"record":5}},"plan":[{"first":{"caravan":0,"place":3},"second":{"caravan":1,"place":2}},{"first":{"caravan":1,"place":1},"second":{"caravan":2,"place":1}},{"first":{"caravan":0,"place":0},"second":{"caravan":1,"place":0}},{"first":{"caravan":0,"place":3},"second":{"caravan":1,"place":2}},{"first":{"caravan":0,"place":0},"second":{"caravan":2,"place":0}}],"was_guided":false},{"entered":{"friendly":{"start":{"letters":"Q09PU0xPVkVNQVRIQkVBTg=="},"orders":{"letters":"Qk9PVENPVkVNQVNITEVBTg=="},"record":5}},"plan":[{"first":{"caravan":2,"place":0},"second":{"caravan":3,"place":0}}],"was_guided":true}],"friendlies":[{"start":{"letters":"U0VBUkhBVEVHSVZF"},"orders":{"letters":"R0VBUlNJVEVIQVZF"},"record":5},{"start":{"letters":"R09MRFNBTkRURU5U"},"orders":{"letters":"U09MRFRBTkdERU5U"},"record":3},{"start":{"letters":"Q09PU0xPVkVNQVRIQkVBTg=="},"orders":{"letters":"Qk9PVENPVkVNQVNITEVBTg=="},"record":5}]}`,
   )
   tab.store(:local, "dunes.cabinet", `{"best":{"SEAR HATE GIVE to GEAR SITE HAVE":"gold"}}`)

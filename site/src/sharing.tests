@@ -3,14 +3,12 @@ import test_tabs { BrowserTab, css, open_blank_tab, open_tab }
 import ./field { Field }
 import ./friendly { Friendly }
 import ./helpers {
-  cross_to, notice, open_round, saved, score, set_a_round, slabs, trade, win_first_round,
+  bookmark_key, cross_to, first_round, gold_sand_tent, notice, open_round, saved, score,
+  set_a_round, slabs, trade, win_first_round,
 }
 import ./logbook { Logbook }
 
 with test_tabs
-
-const first_round = "/?from=SALT-MOLE-ROPE&to=MALT-POLE-ROSE"
-const gold_sand_tent = "/?from=gold-sand-tent&to=sold-tang-dent"
 
 test "a link in either case opens a friendly, which keeps its run and leads to a wild card" {
   tab = open_tab(
@@ -101,7 +99,7 @@ test "a saved friendly whose record isn't true gives the first round" {
   (orders, record) = each(("SOLD TANG DENT", 2), ("SOLD TANG DENT", 4), ("SAND GOLD DUNE", 3))
   forged = Friendly { start: Field("GOLD SAND TENT"), orders: Field(orders), record }
   tab = open_blank_tab()
-  tab.store(:local, "dunes.bookmark", json.encode(Logbook {
+  tab.store(:local, bookmark_key, json.encode(Logbook {
     ..Logbook(),
     last_played: :friendly(forged),
   }))

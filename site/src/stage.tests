@@ -1,5 +1,5 @@
 import test_tabs { BrowserTab, css, open_blank_tab, open_tab, wait }
-import ./helpers { pick, slabs, spot, trade }
+import ./helpers { open_on_phone, pick, slabs, spot, trade }
 
 with test_tabs
 
@@ -48,17 +48,9 @@ test "a finger slides a caravan too" {
   expect tab.texts(css(".preview b")) == ["SOLT", "MALE"]
 }
 
-fn open_on_phone() -> BrowserTab {
-  tab = open_blank_tab()
-  tab.add_touch_screen()
-  tab.resize(390, 600)
-  tab.visit("/")
-  wait(2s)
-  tab
-}
-
 test "a tap on the T picks the T, though the finger rolls a little" {
-  tab = open_on_phone()
+  tab = open_on_phone(390, 600, is_still: false)
+  wait(2s)
   tab.finger_down(css(".stage"), 868.0, 203.0)
   tab.finger_move(css(".stage"), 883.0, 203.0)
   tab.finger_up()
@@ -69,8 +61,8 @@ test "a tap on the T picks the T, though the finger rolls a little" {
 test "a press that only wobbles picks the camel that was pressed, and no other" {
   set_time_limit(120s)
   is_finger = each(true, false)
-  tab = open_on_phone()
-  tab.set_reduced_motion(true)
+  tab = open_on_phone(390, 600)
+  wait(2s)
   for place in 0..4 {
     for wobble in [-28.0, -14.0, 4.0, 20.0, 28.0] {
       (x, y) = spot(tab, (1, place))
@@ -157,7 +149,8 @@ test "a dragged camel stays under the pointer, however small the picture is" {
 }
 
 test "a finger that goes on to scroll the page picks nothing" {
-  tab = open_on_phone()
+  tab = open_on_phone(390, 600, is_still: false)
+  wait(2s)
   tab.finger_down(css(".stage"), 544.0, 523.0)
 
   // This is too little for the browser to rule out a scroll.
@@ -170,7 +163,8 @@ test "a finger that goes on to scroll the page picks nothing" {
 }
 
 test "a drag that's interrupted lets go of its caravan" {
-  tab = open_on_phone()
+  tab = open_on_phone(390, 600, is_still: false)
+  wait(2s)
   tab.finger_down(css(".stage"), 544.0, 523.0)
   tab.finger_move(css(".stage"), 624.0, 523.0)
   tab.cancel_touch()

@@ -1,7 +1,8 @@
 // Setting a round, from its starting words to its orders.
 import test_tabs { BrowserTab, css, open_tab }
 import ./helpers {
-  cross_to, open_round, remark, saved, score, set_a_round, slabs, trade, win_first_round,
+  cross_to, open_round, remark, salt_salt_mole, saved, score, set_a_round, slabs, trade,
+  win_first_round,
 }
 
 with test_tabs
@@ -91,7 +92,7 @@ test "a friendly's record is the fewest crossings, and not the setter's, and it 
   expect tab.is_visible("0 of 12 rounds won, 0 with gold")
   tab.click("Remove SALT SALT MOLE to SALT MALT SOLE")
   tab.click("Remove")
-  tab.visit("/?from=SALT-SALT-MOLE&to=SALT-MALT-SOLE")
+  tab.visit(salt_salt_mole)
   tab.click("Rounds")
   expect tab.count(css(".friendly")) == 1 and tab.count(css(".won")) == 0
 }
