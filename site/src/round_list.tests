@@ -2,10 +2,7 @@ import json
 import test_tabs { BrowserTab, css, open_blank_tab, open_tab, wait }
 import ./entry { Entry }
 import ./field { Field }
-import ./helpers {
-  bookmark_key, cross_to, first_round, gold_sand_tent, notice, open_round, pick, remark,
-  salt_salt_mole, slabs, stored_logbook, trade, win_first_round,
-}
+import ./helpers { bookmark_key, cross_to, first_round, gold_sand_tent, notice, open_round, pick, remark, salt_salt_mole, slabs, stored_logbook, trade, win_first_round }
 import ./logbook { Bookmark, Logbook }
 import ./wild_card
 
@@ -184,6 +181,28 @@ test "a listed friendly that can't be played says so, and costs no run" {
   tab.click("Rounds")
   tab.click(css(".friendly .round"))
   expect notice(tab).contains("can't be played") and slabs(tab) == "MALT POLE ROSE"
+}
+
+test "a wild card that was begun can be gone back to, until it's been won" {
+  tab = open_tab("/")
+  for _ in 0..2 {
+    tab.click("Rounds")
+    expect tab.count(css(".unfinished")) == 0
+    tab.click("Draw 3 caravans")
+  }
+
+  for key in ["g", "c"] { tab.press(key) }
+  (venue, left_as) = (tab.texts(css("#fixture"))[0].replace("Wild card · ", ""), slabs(tab))
+  open_round(tab, 12)
+  tab.reload()
+  tab.click("Rounds")
+  tab.click("Back to {venue}")
+  expect slabs(tab) == left_as and tab.texts(css("#crossings")) == ["1"]
+
+  for key in ["g", "c", "g", "c", "g", "c", "g", "c"] { tab.press(key) }
+  tab.click("Next round")
+  tab.click("Rounds")
+  expect tab.count(css(".unfinished")) == 0
 }
 
 test "Back to shows a won wild card as it was, until the player moves on" {

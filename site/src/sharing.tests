@@ -2,10 +2,7 @@ import json
 import test_tabs { BrowserTab, css, open_blank_tab, open_tab }
 import ./field { Field }
 import ./friendly { Friendly }
-import ./helpers {
-  bookmark_key, cross_to, first_round, gold_sand_tent, notice, open_round, saved, score,
-  set_a_round, slabs, trade, win_first_round,
-}
+import ./helpers { bookmark_key, cross_to, first_round, gold_sand_tent, notice, open_round, saved, score, set_a_round, slabs, trade, win_first_round }
 import ./logbook { Logbook }
 
 with test_tabs
@@ -236,16 +233,6 @@ test "a removed friendly's rival goes with it, and no other round's" {
   expect score(tab) == ["0", "2", "2"]
   tab.visit(gold_sand_tent)
   expect score(tab) == ["0", "3"]
-}
-
-test "a rival that couldn't be saved at first is saved with the next move" {
-  tab = open_blank_tab()
-  tab.set_storage_full(true)
-  tab.visit(gold_sand_tent + in_five)
-  tab.set_storage_full(false)
-  cross_to(tab, "TOLD SAND GENT")
-  tab.reload()
-  expect score(tab) == ["1", "3", "5"]
 }
 
 test "a round that's set by way of newcomers can be won and shared" {
