@@ -1,7 +1,7 @@
 import test_tabs { BrowserTab, css, open_tab, wait }
 import ./helpers {
-  make_six_of_seven_crossings, open_round, pick, remark, salt_salt_mole, set_a_round, slabs, spot,
-  trade, win_first_round,
+  cross_to, make_six_of_seven_crossings, open_round, pick, remark, salt_salt_mole, score,
+  set_a_round, slabs, spot, trade, win_first_round,
 }
 
 with test_tabs
@@ -251,4 +251,36 @@ test "a win in one crossing is spoken of in the singular" {
   trade(tab, (1, 0), (2, 0))
   expect tab.is_visible("Gold! Home in 1 crossing, which equals the record.")
   expect tab.texts(css(".medal text")) == ["Gold", "1", "crossing"]
+}
+
+test "a newcomer counts for the marks, the preview, a crossing, a reload and the guide" {
+  tab = open_tab("/")
+  open_round(tab, 7)
+  cross_to(tab, "NOSE BEAD MOOR HILL")
+  pick(tab, (1, 0))
+  expect tab.count(css(".handle .pointer")) == 2
+  expect tab.count(css("#camel-2-0 .pointer, #camel-3-0 .pointer")) == 2
+  pick(tab, (2, 0))
+  expect tab.texts(css(".preview")) == ["BEAD → MEAD ✓ on the list", "MOOR → BOOR ✓ on the list"]
+  tab.click("Cross")
+  tab.reload()
+  expect slabs(tab) == "NOSE MEAD BOOR HILL" and score(tab) == ["2", "3"]
+  tab.click("Ask the guide")
+  expect remark(tab).contains("the market is 3 crossings away")
+}
+
+test "a crossing that makes a newcomer can be undone" {
+  tab = open_tab("/")
+  open_round(tab, 6)
+  for words in ["MOOS WENT RIDE", "MOOS WEND RITE"] { cross_to(tab, words) }
+  tab.click("Undo")
+  expect slabs(tab) == "MOOS WENT RIDE"
+}
+
+test "a crossing that makes a word that didn't join the list is still refused" {
+  tab = open_tab("/")
+  for camel in [(0, 0), (2, 0)] { pick(tab, camel) }
+  expect tab.texts(css(".preview"))[0] == "SALT → RALT ✗ not on the list"
+  tab.press("c")
+  expect tab.is_disabled("Cross") and slabs(tab) == "SALT MOLE ROPE"
 }

@@ -1,7 +1,9 @@
 // What earlier builds of the page saved still opens.
 import json
 import test_tabs { BrowserTab, css, open_blank_tab, open_tab }
-import ./helpers { between, bookmark_key, cross_to, notice, open_round, salt_salt_mole, score, slabs }
+import ./helpers {
+  between, bookmark_key, cross_to, notice, open_round, salt_salt_mole, score, slabs,
+}
 import ./logbook { Bookmark }
 
 with test_tabs

@@ -2,7 +2,10 @@ import json
 import test_tabs { BrowserTab, css, open_blank_tab, open_tab, wait }
 import ./entry { Entry }
 import ./field { Field }
-import ./helpers { bookmark_key, cross_to, first_round, gold_sand_tent, notice, open_round, pick, remark, salt_salt_mole, slabs, stored_logbook, trade, win_first_round }
+import ./helpers {
+  bookmark_key, cross_to, first_round, gold_sand_tent, notice, open_round, pick, remark,
+  salt_salt_mole, slabs, stored_logbook, trade, win_first_round,
+}
 import ./logbook { Bookmark, Logbook }
 import ./wild_card
 

@@ -2,7 +2,10 @@ import json
 import test_tabs { BrowserTab, css, open_blank_tab, open_tab }
 import ./field { Field }
 import ./friendly { Friendly }
-import ./helpers { bookmark_key, cross_to, first_round, gold_sand_tent, notice, open_round, saved, score, set_a_round, slabs, trade, win_first_round }
+import ./helpers {
+  bookmark_key, cross_to, first_round, gold_sand_tent, notice, open_round, saved, score,
+  set_a_round, slabs, trade, win_first_round,
+}
 import ./logbook { Logbook }
 
 with test_tabs

@@ -1,7 +1,9 @@
 // Tabs that share a storage. These take turns, and test/busy_tabs.py runs them side by side.
 import json
 import test_tabs { css, open_tab }
-import ./helpers { between, bookmark_key, open_round, slabs, stored_logbook, trade, win_first_round }
+import ./helpers {
+  between, bookmark_key, open_round, slabs, stored_logbook, trade, win_first_round,
+}
 import ./logbook { Bookmark, Logbook }
 
 with test_tabs
