@@ -10,10 +10,10 @@ import time
 
 sys.dont_write_bytecode = True
 sys.path.insert(0, os.path.join(os.path.dirname(__file__), "..", "test"))
-from busy_tabs import (
-    GUIDE_LINK, HARD_LINK, RIVAL_LINK, expect_win_stands, friendlies, line_up_win, run_cases
+from support.chromium import run_cases
+from support.races import (
+    HARD_LINK, RIVAL_LINK, line_up_win, link_against_link, win_against_guide, win_against_link
 )
-from support.chromium import expect
 
 
 def press(tab, key):
@@ -26,38 +26,29 @@ def start_visit(tab, address):
 
 
 def a_win_stands_while_a_link_opens(a, b, delay):
-    line_up_win(a)
-    start_visit(b, HARD_LINK)
-    time.sleep(delay / 1000)
-    press(a, "c")
-    time.sleep(1)
-    expect_win_stands(a)
-    expect(lambda: friendlies(a), ["PANS"])
+    with win_against_link(a):
+        start_visit(b, HARD_LINK)
+        time.sleep(delay / 1000)
+        press(a, "c")
+        time.sleep(1)
 
 
 def two_links_are_both_kept(a, b, delay):
-    start_visit(b, HARD_LINK)
-    time.sleep(delay / 1000)
-    start_visit(a, RIVAL_LINK)
-    time.sleep(1)
-    a.visit("/")
-    a.click("Rounds")
-    expect(lambda: friendlies(a), ["GOLD", "PANS"])
+    with link_against_link(a):
+        start_visit(b, HARD_LINK)
+        time.sleep(delay / 1000)
+        start_visit(a, RIVAL_LINK)
+        time.sleep(1)
 
 
 # The browser gives a tab the keys that were pressed while it was busy before any other news.
 def a_win_stands_while_the_guide_thinks(a, b, delay, keys):
-    b.visit(GUIDE_LINK)
-    b.click("#camel-0-3", "#camel-3-3", "Cross", "#camel-2-2", "#camel-3-0", "Cross")
-    line_up_win(a)
-    for key in keys:
-        press(b, key)
-    time.sleep(delay / 1000)
-    press(a, "c")
-    time.sleep(1.5)
-    expect_win_stands(a)
-    b.visit(GUIDE_LINK)
-    expect(lambda: b.texts("#crossings"), [str(2 + keys.count("c"))])
+    with win_against_guide(a, b, followed=keys.count("c")):
+        for key in keys:
+            press(b, key)
+        time.sleep(delay / 1000)
+        press(a, "c")
+        time.sleep(1.5)
 
 
 def a_slow_device_saves_before_it_animates(a, _):

@@ -1,67 +1,36 @@
 #!/usr/bin/env python3
 """What one tab saves while another is busy stands, and so does the busy tab's move."""
-import os
 import sys
 
 sys.dont_write_bytecode = True
-from support.chromium import Browser, expect
+from support.chromium import expect, run_cases
+from support.races import (
+    FIRST_ROUND, GOLD, HARD_LINK, RIVAL_LINK, expect_win_stands, line_up_win, link_against_link,
+    win_against_guide, win_against_link,
+)
 
-FIRST_ROUND = "/?from=SALT-MOLE-ROPE&to=MALT-POLE-ROSE"
-HARD_LINK = "/?from=PANS-COTS-DOTE-MARE&to=PANS-COST-RODE-MATE"
-RIVAL_LINK = "/?from=gold-sand-tent&to=sold-tang-dent&run=1131-2431-1121"
-GUIDE_LINK = "/?from=PATE-CARE-DOME-TINS&to=PATS-CAME-DONE-TIER"
-GOLD = "Gold! Home in 2 crossings, which equals the record."
 RELOAD = "Your moves couldn't be saved. Reload to save again."
 
 
-def line_up_win(tab):
-    tab.visit(FIRST_ROUND)
-    tab.click("#camel-0-0", "#camel-1-0", "Cross", "#camel-1-0", "#camel-2-2")
-
-
-def expect_win_stands(tab):
-    tab.settle()
-    expect(lambda: tab.texts("#verdict"), [GOLD])
-    tab.visit(FIRST_ROUND)
-    expect(lambda: tab.texts("#verdict"), [GOLD])
-    tab.click("Rounds")
-    expect(lambda: tab.texts("#round-1 .won"), ["Gold"])
-
-
-def friendlies(tab):
-    return sorted(title[:4] for title in tab.texts(".friendly b"))
-
-
 def a_win_stands_while_a_link_opens(a, b):
-    line_up_win(a)
-    with b.busy_visiting(HARD_LINK):
-        a.click("Cross")
-    b.wait_for_page()
-    expect_win_stands(a)
-    expect(lambda: friendlies(a), ["PANS"])
+    with win_against_link(a):
+        with b.busy_visiting(HARD_LINK):
+            a.click("Cross")
+        b.wait_for_page()
 
 
 def two_links_that_open_together_are_both_kept(a, b):
-    with b.busy_visiting(HARD_LINK):
-        a.visit(RIVAL_LINK)
-    b.wait_for_page()
-    a.visit("/")
-    a.click("Rounds")
-    expect(lambda: friendlies(a), ["GOLD", "PANS"])
-    a.visit(RIVAL_LINK.partition("&run")[0])
-    expect(lambda: a.texts("#rival"), ["3"])
+    with link_against_link(a):
+        with b.busy_visiting(HARD_LINK):
+            a.visit(RIVAL_LINK)
+        b.wait_for_page()
 
 
 def a_win_stands_while_the_guide_thinks(a, b):
-    b.visit(GUIDE_LINK)
-    b.click("#camel-0-3", "#camel-3-3", "Cross", "#camel-2-2", "#camel-3-0", "Cross")
-    line_up_win(a)
-    with b.busy_clicking("Ask the guide"):
-        a.click("Cross")
-    b.settle()
-    expect_win_stands(a)
-    b.visit(GUIDE_LINK)
-    expect(lambda: "".join(b.texts(".slab, #crossings")), "2PATSCAREDOTEMINE")
+    with win_against_guide(a, b):
+        with b.busy_clicking("Ask the guide"):
+            a.click("Cross")
+        b.settle()
 
 
 # The clicks of each kind of move that saves, from MALT SOLE ROPE. The tab is busy before the last.
@@ -133,28 +102,10 @@ def a_tab_that_leaves_while_busy_loses_nothing(a, b):
     expect(lambda: a.texts(".won"), ["Gold", "Gold"])
 
 
-CASES = [
+run_cases([
     (a_win_stands_while_a_link_opens,),
     (two_links_that_open_together_are_both_kept,),
     (a_win_stands_while_the_guide_thinks,),
     (a_tab_that_leaves_while_busy_loses_nothing,),
     *((a_win_stands_through_any_move, move, same) for move in MOVES for same in [False, True]),
-]
-
-
-def run_cases(cases):
-    failures = 0
-    with Browser(os.environ["SITE"]) as browser:
-        for case, *choices in cases:
-            with browser.tabs(2) as tabs:
-                try:
-                    case(*tabs, *choices)
-                except AssertionError as fault:
-                    browser.may_go.set()
-                    print(f"{case.__name__} {choices}: {fault}")
-                    failures += 1
-    sys.exit(1 if failures else 0)
-
-
-if __name__ == "__main__":
-    run_cases(CASES)
+])

@@ -8,6 +8,7 @@ import json
 import os
 import shutil
 import subprocess
+import sys
 import tempfile
 import threading
 import time
@@ -199,3 +200,18 @@ class Tab:
         """Runs a block while the tab is busy, and has it click as soon as it's free."""
         script = f"hold(); click({target!r}); {then}"
         return self.browser.holding(lambda: self.send("Runtime.evaluate", expression=script))
+
+
+def run_cases(cases):
+    """Each case is a function and its choices. It's given two fresh tabs of the site in SITE."""
+    failures = 0
+    with Browser(os.environ["SITE"]) as browser:
+        for case, *choices in cases:
+            with browser.tabs(2) as tabs:
+                try:
+                    case(*tabs, *choices)
+                except AssertionError as fault:
+                    browser.may_go.set()
+                    print(f"{case.__name__} {choices}: {fault}")
+                    failures += 1
+    sys.exit(1 if failures else 0)
