@@ -102,10 +102,27 @@ def a_tab_that_leaves_while_busy_loses_nothing(a, b):
     expect(lambda: a.texts(".won"), ["Gold", "Gold"])
 
 
+def a_move_that_was_left_gives_way_to_a_later_one(a, b):
+    a.visit("/")
+    b.visit("/")
+    b.click("#camel-0-0", "#camel-1-0")
+    b.send("Runtime.evaluate", expression=f"click('Cross'); {LEAVE}")
+    expect(lambda: b.run("location.pathname"), "/icon.svg")
+    expect(lambda: a.run("Object.keys(localStorage).some(key => key.includes('.left/'))"), True)
+    expect(lambda: "".join(a.texts(".slab")), "SALTMOLEROPE")
+    a.click("#camel-1-0", "#camel-2-0", "Cross")
+    expect(lambda: b.run("'dunes.bookmark' in localStorage"), True)
+
+    b.visit("/")
+    expect(lambda: "".join(b.texts("#crossings, .slab, [role=alert]")), "1SALTROLEMOPE")
+    expect(lambda: b.run("Object.keys(localStorage)"), ["dunes.bookmark"])
+
+
 run_cases([
     (a_win_stands_while_a_link_opens,),
     (two_links_that_open_together_are_both_kept,),
     (a_win_stands_while_the_guide_thinks,),
     (a_tab_that_leaves_while_busy_loses_nothing,),
+    (a_move_that_was_left_gives_way_to_a_later_one,),
     *((a_win_stands_through_any_move, move, same) for move in MOVES for same in [False, True]),
 ])

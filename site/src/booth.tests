@@ -1,5 +1,5 @@
 import test_tabs { css, open_tab }
-import ./helpers { remark, trade }
+import ./helpers { cross_to, remark, score, trade }
 
 with test_tabs
 
@@ -27,4 +27,21 @@ test "a crossing that was taken back doesn't count as a change of camels" {
   tab.click("Undo")
   trade(tab, (1, 0), (2, 2))
   expect remark(tab).contains("The S has now changed camels twice, hitching a ride with Henna")
+}
+
+test "the commentator notes a meeting of tails, and two orders that are filled at once" {
+  tab = open_tab("/?from=SALT-MOLE-MOOD-HILL&to=MALT-SOLE-HOOD-MILL")
+  expect score(tab) == ["0", "2"]
+  cross_to(tab, "SALE MOLT MOOD HILL")
+  expect remark(tab).starts_with("SALT and MOLE brush tail to tail, and walk on as SALE and MOLT.")
+  tab.click("Undo")
+  cross_to(tab, "MALT SOLE MOOD HILL")
+  expect remark(tab)
+    == "SALT and MOLE meet nose to nose, and walk on as MALT and SOLE."
+      + " Two orders filled in one crossing!"
+
+  cross_to(tab, "MALT SOLE HOOD MILL")
+  expect tab.has_text(css(".medal"), "Gold")
+  tab.click("Next round")
+  expect tab.has_text(css("#fixture"), "Wild card") and tab.count(css(".strip li")) == 4
 }

@@ -123,3 +123,5 @@ pub fn cross_to(tab: BrowserTab, words: Str) {
   trade(tab, (a / 5, a % 5), (b / 5, b % 5))
   expect slabs(tab) == words
 }
+
+pub fn verdict(tab: BrowserTab) -> Text { tab.texts(css("#verdict")).join("") }

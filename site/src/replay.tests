@@ -2,8 +2,8 @@ import json
 import test_tabs { css, open_tab, wait }
 import ./championship { fixtures }
 import ./helpers {
-  bookmark_key, make_six_of_seven_crossings, open_round, remark, salt_salt_mole, slabs, spot, trade,
-  win_first_round,
+  bookmark_key, first_round, make_six_of_seven_crossings, open_round, remark, salt_salt_mole, slabs,
+  spot, trade, verdict, win_first_round,
 }
 import ./logbook { Bookmark }
 
@@ -112,4 +112,22 @@ test "twins from two caravans that began as the same word are told apart by thei
   tab.click("Slow replay")
   expect tab.texts(css(".follow button")).sorted()
     == ["M", "S 1st in Henna's SALT", "S 1st in Indigo's SALT"]
+}
+
+test "each replay has its own run and caption, whichever was watched before" {
+  tab = open_tab("{first_round}&run=1323-1121-2133")
+  for _ in 0..2 { trade(tab, (0, 2), (1, 2)) }
+  win_first_round(tab)
+  for (button, caption) in [
+    ("Watch their run", "Your rival's run · crossing 1 of 3"),
+    ("Watch the record run", "Replay · crossing 1 of 2"),
+    ("Slow replay", "Replay · crossing 1 of 4"),
+  ] {
+    tab.click(button)
+    expect tab.texts(css(".caption")) == [caption]
+    tab.press("escape")
+  }
+
+  expect verdict(tab)
+    == "Silver! Home in 4 crossings, 2 more than the record. You're 1 behind your rival."
 }

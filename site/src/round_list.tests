@@ -234,6 +234,24 @@ test "Back to shows a won wild card as it was, until the player moves on" {
   expect slabs(tab) == "SALT MOLE ROPE" and tab.is_disabled("Undo")
 }
 
+test "going back to one wild card moves on from another's win" {
+  tab = open_tab("/")
+  for label in ["Rounds", "Draw 3 caravans"] { tab.click(label) }
+  for key in ["g", "c"] { tab.press(key) }
+  (back, left_as) = (tab.texts(css("#fixture"))[0].replace("Wild card ·", "Back to"), slabs(tab))
+  for label in ["Rounds", "Draw 4 caravans"] { tab.click(label) }
+  while not tab.is_visible("Next round") {
+    for key in ["g", "c"] { tab.press(key) }
+  }
+
+  tab.click("Rounds")
+  expect tab.count(css(".unfinished")) == 2
+  tab.click(back)
+  expect slabs(tab) == left_as and tab.texts(css("#crossings")) == ["1"]
+  tab.click("Rounds")
+  expect tab.texts(css(".unfinished")) == [back]
+}
+
 type Detour = nothing | replay | set_a_round | link | reload
 
 // The saved run is looked at too, since the guide's help doesn't show until a verdict.

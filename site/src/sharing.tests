@@ -4,7 +4,7 @@ import ./field { Field }
 import ./friendly { Friendly }
 import ./helpers {
   bookmark_key, cross_to, first_round, gold_sand_tent, notice, open_round, saved, score,
-  set_a_round, slabs, trade, win_first_round,
+  set_a_round, slabs, trade, verdict, win_first_round,
 }
 import ./logbook { Logbook }
 
@@ -154,8 +154,6 @@ test "if the browser won't copy the link, it's shown" with Copier = RefusingCopi
   tab.press("escape")
   expect tab.count(css("dialog")) == 0
 }
-
-fn verdict(tab: BrowserTab) -> Text { tab.texts(css("#verdict")).join("") }
 
 const in_five = "&run=2333-1131-2333-2431-1121"
 

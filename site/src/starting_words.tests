@@ -1,8 +1,8 @@
 // Setting a round, from its starting words to its orders.
 import test_tabs { BrowserTab, css, open_tab }
 import ./helpers {
-  cross_to, open_round, remark, salt_salt_mole, saved, score, set_a_round, slabs, trade,
-  win_first_round,
+  cross_to, first_round, open_round, pick, remark, salt_salt_mole, saved, score, set_a_round, slabs,
+  trade, win_first_round,
 }
 
 with test_tabs
@@ -23,6 +23,10 @@ test "the open round's starting words are suggested, and bad ones are refused wi
   for (typed, reason) in [
     ("SALT MOLX", "A round needs three or four words, not 2."),
     ("SALT MOLX ROPX", "“MOLX” isn't on the word list."),
+    (
+      "salt mole abcdefghijabcdefghijabcdefghijabcdefghij",
+      "“ABCDEFGHIJABCDEFGHIJABCDEFGHIJ” isn't on the word list.",
+    ),
     ("JINX QUIZ ECHO", "No crossing changes any of these words."),
   ] {
     tab.type(css("dialog input"), typed)
@@ -159,4 +163,23 @@ test "a round may start with newcomers, but not with a word that didn't join the
   tab.click("Set off")
   cross_to(tab, "BOOT CAKE WADI")
   expect score(tab) == ["1", "1"]
+}
+
+test "a setting ends a replay, and the run's picks and rival wait for Cancel" {
+  tab = open_tab("{first_round}&run=1121-2133")
+  cross_to(tab, "MALT SOLE ROPE")
+  for camel in [(1, 0), (2, 2)] { pick(tab, camel) }
+  tab.click("Slow replay")
+  set_a_round(tab, "gold sand tent")
+  expect slabs(tab) == "GOLD SAND TENT" and tab.is_disabled("Share")
+  expect tab.count(css(".caption, #rival, .preview")) == 0
+
+  for camel in [(0, 0), (2, 0)] { pick(tab, camel) }
+  expect tab.texts(css(".preview b")) == ["TOLD", "GENT"]
+  tab.press("escape")
+  expect tab.count(css(".preview, .handle[aria-pressed=true]")) == 0
+
+  tab.click("Cancel")
+  expect slabs(tab) == "MALT SOLE ROPE" and tab.count(css(".caption")) == 0
+  expect tab.texts(css("#rival, .preview b")) == ["2", "POLE", "ROSE"]
 }

@@ -2,7 +2,7 @@
 import json
 import test_tabs { css, open_tab }
 import ./helpers {
-  between, bookmark_key, open_round, slabs, stored_logbook, trade, win_first_round,
+  between, bookmark_key, open_round, score, slabs, stored_logbook, trade, verdict, win_first_round,
 }
 import ./logbook { Bookmark, Logbook }
 
@@ -89,6 +89,19 @@ test "a hidden tab's offer ends at another tab's crossing, even if that's taken 
   busy.click(each("Undo", "Start over"))
   idle.show()
   expect idle.is_disabled("Undo")
+}
+
+test "a replay goes on showing a run that another tab has started over" {
+  (watcher, other) = (open_tab("/"), open_tab("/"))
+  win_first_round(watcher)
+  for label in ["Slow replay", "Pause"] { watcher.click(label) }
+  other.click("Start over")
+  expect watcher.texts(css(".caption")) == ["Replay · crossing 1 of 2"]
+  watcher.click("Back to live")
+  expect slabs(watcher) == "SALT MOLE ROPE" and score(watcher) == ["0", "2"]
+  expect watcher.is_disabled("Undo")
+  other.click("Undo")
+  expect verdict(watcher) == "Gold! Home in 2 crossings, which equals the record."
 }
 
 type Move = cross | undo | ask_guide | start_over | change_round | reload

@@ -6,6 +6,7 @@ import contextlib
 import http.server
 import json
 import os
+import pathlib
 import shutil
 import subprocess
 import sys
@@ -61,7 +62,7 @@ def expect(look, wanted):
 
 
 class Browser:
-    def __init__(self, site):
+    def __init__(self, site, preferences):
         self.is_held, self.may_go = is_held, may_go = threading.Event(), threading.Event()
 
         class Handler(http.server.SimpleHTTPRequestHandler):
@@ -80,6 +81,9 @@ class Browser:
         threading.Thread(target=server.serve_forever, daemon=True).start()
         self.url = f"http://127.0.0.1:{server.server_port}"
         self.folder = tempfile.TemporaryDirectory(ignore_cleanup_errors=True)
+        profile = pathlib.Path(self.folder.name, "Default")
+        profile.mkdir()
+        (profile / "Preferences").write_text(json.dumps(preferences or {}))
         self.sent, self.unread, self.replies = 0, b"", {}
 
         # Chromium takes its commands on descriptor 3, and answers on 4.
@@ -202,10 +206,10 @@ class Tab:
         return self.browser.holding(lambda: self.send("Runtime.evaluate", expression=script))
 
 
-def run_cases(cases):
+def run_cases(cases, preferences=None):
     """Each case is a function and its choices. It's given two fresh tabs of the site in SITE."""
     failures = 0
-    with Browser(os.environ["SITE"]) as browser:
+    with Browser(os.environ["SITE"], preferences) as browser:
         for case, *choices in cases:
             with browser.tabs(2) as tabs:
                 try:
