@@ -1,6 +1,6 @@
 .page { max-width: 1560px; margin: auto; padding: 0 20px 16px; background: none }
 
-/* These hold still for a save, as `game.next_frame` does. */
+/* These hold still for a save, as `animation.next_frame` does. */
 .saving :global(:is(.confetti, .medal, .jaw)) { animation-play-state: paused !important }
 
 header {

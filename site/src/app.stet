@@ -11,6 +11,7 @@ import ./friendly { longest_record }
 import ./game
 import ./help { Help }
 import ./keys
+import ./playback
 import ./replay { Replay }
 import ./round_list { RoundList }
 import ./save_warning { SaveWarning }
@@ -66,12 +67,12 @@ view Page() {
       </div>
     </header>
     <main tabindex="-1" class="sky-{game.fixture.sky.name}">
-      if game.replayed is some(attempt) {
+      if playback.tape is some(tape) {
         <Replay
-          attempt={attempt}
+          attempt={tape.attempt}
           rival={game.rival?.plan.size}
-          is_rivals={game.is_rivals_replay}
-          on.close={game.end_replay()}
+          is_rivals={tape.is_rivals}
+          on.close={playback.end()}
         />
       } else {
         <Live/>

@@ -3,6 +3,7 @@ import icons { Icon }
 import ./field { Camel, Field }
 import ./game
 import ./medals { Medal }
+import ./playback
 import ./teams { team }
 import ./words
 
@@ -33,7 +34,7 @@ view NextCrossing() {
 view Result(medal: Medal) {
   <div class="previews"><p class="prompt" id="verdict">{verdict(medal)}</p></div>
   <div class="onward">
-    <button class="big" on.click={game.replay()}>
+    <button class="big" on.click={playback.begin(game.attempt)}>
       <Icon name={icons.clapperboard}/>"Slow replay"
     </button>
     <button class="primary big" autofocus aria-describedby="verdict" on.click={game.open_next()}>
@@ -49,7 +50,11 @@ view Tools() {
       <Icon name={icons.rotate_ccw}/>"Start over"
     </button>
     if not game.is_won {
-      <button class="ghost small" disabled={game.attempt.plan.is_empty()} on.click={game.replay()}>
+      <button
+        class="ghost small"
+        disabled={game.attempt.plan.is_empty()}
+        on.click={playback.begin(game.attempt)}
+      >
         <Icon name={icons.clapperboard}/>"Slow replay"
       </button>
       <button
@@ -60,12 +65,12 @@ view Tools() {
         <Icon name={icons.compass}/>"Ask the guide"
       </button>
     } else if game.attempt.plan.size > game.attempt.round.record() {
-      <button class="ghost small end" on.click={game.replay_record()}>
+      <button class="ghost small end" on.click={playback.begin(game.record_run)}>
         <Icon name={icons.trophy}/>"Watch the record run"
       </button>
     }
-    if game.is_won and game.rival is not none {
-      <button class="ghost small end" on.click={game.replay_rival()}>
+    if game.is_won and game.rival is some(theirs) {
+      <button class="ghost small end" on.click={playback.begin(theirs, is_rivals: true)}>
         <Icon name={icons.swords}/>"Watch their run"
       </button>
     }

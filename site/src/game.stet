@@ -1,20 +1,19 @@
 // The state of the game in progress.
 import widgets/toasts
+import ./animation
 import ./championship { Fixture, fixtures }
 import ./commentary
 import ./entry { Entry }
 import ./field { Camel, Crossing, Field }
 import ./friendly
-import ./layout { Toss }
 import ./logbook { Bookmark }
 import ./medals { Medal }
 import ./picks { Picks }
+import ./playback
 import ./round { Round }
 import ./run { Run }
 import ./saves
 import ./wild_card { CaravanCount, Seed, first_fresh_seed, seed_count }
-
-const toss_milliseconds = 700.0
 
 // What the commentator is talking about.
 type Topic = play | undo | comeback | directions(crossings_left: Int) | lost
@@ -26,16 +25,11 @@ pub var entered = if @last_fixture is none { Entry.championship(0) } else { save
 pub var fixture = @last_fixture else fixtures[0]
 pub var attempt = run.following(@fixture.round(), saves.runs.bookmark(@entered).plan)
 var run_picks = Picks()
-pub var toss: Toss? = none
 pub var was_guided = saves.runs.bookmark(@entered).was_guided
 var topic = Topic.play
 
 // The run that Start over erased, for as long as Undo will bring it back.
 pub var offer: Bookmark? = none
-
-// The run that's being shown in place of the live picture.
-pub var replayed: Run? = none
-pub var is_rivals_replay = false
 
 // The walk of a round that's being set. It has the dunes, and the run in play waits untouched.
 pub var setting: Run? = none
@@ -47,6 +41,8 @@ live saved_bookmark = saves.runs.bookmark(@entered)
 // This is by itself so that a move doesn't play the rival's run through again.
 live round_in_play = @attempt.round
 pub live rival: Run? = if @setting is none { saves.rival(@entered, @round_in_play) } else { none }
+
+pub live record_run = run.following(@round_in_play, @round_in_play.record_plan)
 
 pub live on_dunes = @setting else @attempt
 pub live picked = if @setting is none { @run_picks } else { @setting_picks }
@@ -162,7 +158,7 @@ pub fn cross() {
 
 fn show_trade(crossing: Crossing) {
   clear_picks()
-  toss_slabs(crossing)
+  animation.toss_slabs(crossing)
 }
 
 pub fn undo() {
@@ -195,7 +191,7 @@ pub fn open(chosen: Entry) {
     return
   }
 
-  end_replay()
+  playback.end()
   end_setting()
   if @is_won {
     resume(Bookmark { entered: @entered })
@@ -210,7 +206,7 @@ pub fn open(chosen: Entry) {
 // Going back to the round in play isn't moving on, so it keeps its run, even a won one.
 pub fn go_back_to(chosen: Entry) {
   if chosen != @entered { return open(chosen) }
-  end_replay()
+  playback.end()
   end_setting()
 }
 
@@ -243,8 +239,8 @@ fn fresh_seed() -> Seed {
 }
 
 pub fn begin_setting(start: Field) {
-  end_replay()
-  drop_toss()
+  playback.end()
+  animation.drop_toss()
   @setting = run.walk_from(start)
   clear_picks()
 }
@@ -252,7 +248,7 @@ pub fn begin_setting(start: Field) {
 pub fn make_orders() { go_back_to(entry.of(@proposed else return)) }
 
 pub fn end_setting() {
-  if @setting.take() is not none { drop_toss() }
+  if @setting.take() is not none { animation.drop_toss() }
 }
 
 pub fn start_over() {
@@ -280,57 +276,11 @@ fn resume(from: Bookmark) {
   @was_guided = from.was_guided
   @topic = :play
   @run_picks = Picks()
-  drop_toss()
-}
-
-fn drop_toss() {
-  toss_slabs.stop()
-  @toss = none
-}
-
-pub fn replay() {
-  if not @attempt.plan.is_empty() { @replayed = @attempt }
-}
-
-pub fn replay_record() {
-  @replayed = run.following(@attempt.round, @attempt.round.record_plan)
-}
-
-pub fn replay_rival() {
-  @replayed = @rival
-  @is_rivals_replay = true
-}
-
-pub fn end_replay() {
-  @replayed = none
-  @is_rivals_replay = false
+  animation.drop_toss()
 }
 
 // Saves a move or a change of round, either of which ends an offer.
 fn save() {
   @offer = none
   saves.note(@bookmark)
-}
-
-pub fn prefers_stillness() -> Bool { Window.matches_media("(prefers-reduced-motion: reduce)") }
-
-// A save waits for a quiet moment, and a slow device has none while it's animating.
-pub fn next_frame() -> F64 {
-  await until not saves.is_saving
-  await Window.next_frame()
-}
-
-// This is only for show. The crossing has been made already, so play can go on meanwhile.
-action toss_slabs(crossing: Crossing) {
-  restart if running
-
-  @toss = Toss { crossing, progress: 0.0 }
-  start = await next_frame()
-  while not prefers_stillness() {
-    progress = (await next_frame() - start) / toss_milliseconds
-    if progress >= 1.0 { break }
-    @toss = Toss { crossing, progress }
-  }
-
-  @toss = none
 }

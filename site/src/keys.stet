@@ -2,6 +2,7 @@
 import widgets/shortcuts { Command }
 import ./field { Camel, Caravan, Place }
 import ./game
+import ./playback
 import ./teams { team }
 
 pub type Shortcut = choose(Caravan) | slide(places: Int) | cross | clear | undo | guide | end_replay
@@ -28,7 +29,7 @@ pub fn commands() -> List<Command<Shortcut>> {
 // A replay takes only Escape, so the arrows reach its slider and the run behind it can't change.
 pub fn available() -> List<Command<Shortcut>> {
   if game.setting is not none { return commands().filter(command => command.id != :guide) }
-  if game.replayed is none { return commands() }
+  if playback.tape is none { return commands() }
   [Command { id: Shortcut.end_replay, label: "Back to live", keys: "escape" }]
 }
 
@@ -40,7 +41,7 @@ pub fn run(shortcut: Shortcut) {
     :clear => game.clear_picks()
     :undo => game.undo()
     :guide => game.ask_guide()
-    :end_replay => game.end_replay()
+    :end_replay => playback.end()
   }
 }
 

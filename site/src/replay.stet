@@ -1,10 +1,10 @@
 // The slow replay of a run, which takes the place of the live picture.
 import icons { Icon }
+import ./animation
 import ./booth { Booth }
 import ./commentary
 import ./field { Camel, Caravan, Field }
 import ./footage
-import ./game
 import ./journey
 import ./layout
 import ./picture { Picture }
@@ -39,9 +39,9 @@ pub view Replay(attempt: Run, rival: Int?, is_rivals: Bool, on.close) {
   task roll {
     run while @is_playing
 
-    var last_frame = await game.next_frame()
+    var last_frame = await animation.next_frame()
     while @time < @length {
-      now = await game.next_frame()
+      now = await animation.next_frame()
 
       // A hidden tab gets no frames, and shouldn't miss the replay.
       @time = min(@time + min(now - last_frame, 250.0) / milliseconds_a_crossing, @length)

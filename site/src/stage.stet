@@ -1,4 +1,5 @@
 // The live picture, in which camels are picked and caravans are slid along their routes.
+import ./animation
 import ./ceremony { Ceremony }
 import ./field { Camel, camel_at }
 import ./game
@@ -19,15 +20,15 @@ pub view Stage() {
   var was_dragged = false
 
   live targets = destinations(@grip)
-  live scene = Scene { field: game.carried, poses: @poses, toss: game.toss }
+  live scene = Scene { field: game.carried, poses: @poses, toss: animation.toss }
 
   task walk {
     run while @poses != @targets
 
-    var last_frame = await game.next_frame()
+    var last_frame = await animation.next_frame()
     loop {
-      now = await game.next_frame()
-      @poses = if game.prefers_stillness() {
+      now = await animation.next_frame()
+      @poses = if animation.prefers_stillness() {
         @targets
       } else {
         layout.walked(@poses, @targets, (now - last_frame) / 1000.0)
@@ -108,7 +109,7 @@ pub view Stage() {
 // Where the caravans are walking to.
 fn destinations(grip: Grip?) -> List<Pose> {
   count = game.carried.caravan_count()
-  if game.toss is some(toss) and game.picked.camels.is_empty() {
+  if animation.toss is some(toss) and game.picked.camels.is_empty() {
     return layout.lined_up(count, [toss.crossing.first, toss.crossing.second])
   }
 
