@@ -7,7 +7,7 @@ import widgets/tooltips
 import ./booth { Booth }
 import ./desk { Desk }
 import ./drafts
-import ./friendly { longest_record }
+import ./dunes
 import ./game
 import ./help { Help }
 import ./keys
@@ -45,13 +45,7 @@ view Page() {
     <header>
       <hgroup>
         <h1>"Trading Letters " <em>"on the Dunes"</em></h1>
-        <p id="fixture">
-          if game.setting is none {
-            "{game.entered.title()} · {game.fixture.venue}"
-          } else {
-            "Setting a round"
-          }
-        </p>
+        <p id="fixture">{dunes.coverage.title}</p>
       </hgroup>
       <div class="row">
         <button class="ghost small" on.click={@shows_rounds = true}>
@@ -94,27 +88,18 @@ view Page() {
 view Live() {
   <div class="arena">
     <ScoreStrip
-      carried={game.carried}
-      orders={game.orders}
-      crossings={game.on_dunes.plan.size}
-      record={game.record}
-      rival={game.rival?.plan.size}
+      carried={dunes.carried}
+      orders={dunes.coverage.orders}
+      crossings={dunes.attempt.plan.size}
+      record={dunes.coverage.record}
+      rival={dunes.coverage.rival}
     />
     <div class="screen">
-      <Stage key={(game.entered, game.setting?.round.start)}/>
+      <Stage key={dunes.course}/>
       <SaveWarning/>
-      if game.setting is not none { <p id="prospect" role="status">{prospect()}</p> }
+      if dunes.coverage.prospect is some(prospect) { <p id="prospect" role="status">{prospect}</p> }
     </div>
     <Desk/>
   </div>
-  <Booth remark={game.remark} attempt={game.on_dunes} shown={game.on_dunes.plan.size}/>
-}
-
-// Why the words now carried can or can't be the orders.
-fn prospect() -> Text {
-  match game.record {
-    none => "Too far: these would take more than {longest_record} crossings."
-    some(0) => "These are the starting words. Cross to change them."
-    some(record) => "As orders, these would take {record.with_noun("crossing", "crossings")}."
-  }
+  <Booth remark={dunes.coverage.remark} attempt={dunes.attempt} shown={dunes.attempt.plan.size}/>
 }

@@ -1,32 +1,34 @@
 // The controls under the picture: the preview of a crossing, and the buttons.
 import icons { Icon }
+import ./dunes
 import ./field { Camel, Field }
 import ./game
 import ./medals { Medal }
 import ./playback
+import ./setting
 import ./teams { team }
 import ./words
 
 pub view Desk() {
   <section class="desk" aria-label="Controls">
     <div class="planning">
-      if game.medal is some(medal) { <Result medal={medal}/> } else { <NextCrossing/> }
+      if dunes.coverage.medal is some(medal) { <Result medal={medal}/> } else { <NextCrossing/> }
     </div>
-    if game.setting is none { <Tools/> } else { <SettingTools/> }
+    if setting.walk is none { <Tools/> } else { <SettingTools/> }
   </section>
 }
 
 view NextCrossing() {
   <div class="previews" role="status">
-    if game.picked.crossing() is some(crossing) {
-      next = game.carried.after(crossing)
+    if dunes.picked.crossing() is some(crossing) {
+      next = dunes.carried.after(crossing)
       <Preview camel={crossing.first} next={next}/>
       <Preview camel={crossing.second} next={next}/>
     } else {
       <p class="prompt">{prompt()}</p>
     }
   </div>
-  <button class="primary big" disabled={not game.can_cross} on.click={game.cross()}>
+  <button class="primary big" disabled={not dunes.can_cross} on.click={dunes.make(:cross)}>
     <Icon name={icons.shuffle}/>"Cross"
   </button>
 }
@@ -80,12 +82,12 @@ view Tools() {
 view SettingTools() {
   <div class="row tools">
     <UndoButton/>
-    <button class="ghost small" on.click={game.end_setting()}>
+    <button class="ghost small" on.click={setting.end()}>
       <Icon name={icons.x}/>"Cancel"
     </button>
     <button
       class="small end"
-      disabled={game.proposed is none}
+      disabled={setting.proposed is none}
       aria-describedby="prospect"
       on.click={game.make_orders()}
     >
@@ -95,7 +97,7 @@ view SettingTools() {
 }
 
 view UndoButton() {
-  <button class="ghost small" disabled={not game.can_undo} on.click={game.undo()}>
+  <button class="ghost small" disabled={not dunes.coverage.can_undo} on.click={dunes.make(:undo)}>
     <Icon name={icons.undo_2}/>"Undo"
   </button>
 }
@@ -115,21 +117,11 @@ fn against_rival(crossings: Int) -> Text {
 }
 
 fn prompt() -> Text {
-  is_idle_in_play = game.setting is none and game.picked.camels.is_empty()
-  if game.offer is some(erased) and is_idle_in_play {
-    crossings = erased.plan.size.with_noun("crossing", "crossings")
-    return "You've started over. Undo will bring back your run of {crossings}."
-  }
-
-  is_first_move = game.entered == :championship(0) and game.attempt.plan.is_empty()
-  if is_first_move and is_idle_in_play {
-    return "The market wants MALT. Pick the S of SALT and the M of MOLE, and cross them."
-  }
-
-  camel = game.picked.camels.last()
+  if dunes.picked.camels.is_empty() and dunes.coverage.hint is some(hint) { return hint }
+  camel = dunes.picked.camels.last()
     else return "Pick a camel, then one from another caravan, to trade their letters."
-  letter = Char(game.carried.letter(camel))
-  if game.partners.is_empty() {
+  letter = Char(dunes.carried.letter(camel))
+  if dunes.partners.is_empty() {
     return "No trade of this {letter} makes two new words yet. Try another camel."
   }
 
@@ -141,7 +133,7 @@ view Preview(camel: Camel, next: Field) {
   live is_listed = words.is_listed(next.word(camel.caravan))
 
   <p class="preview" class.refused={not @is_listed} style.border-color={team(camel.caravan).color}>
-    <span class="was">"{game.carried.text(camel.caravan)} → "</span>
+    <span class="was">"{dunes.carried.text(camel.caravan)} → "</span>
     <b>
       for place, letter in next.word(camel.caravan) key place {
         <span class.traded={place == camel.place}>"{Char(letter)}"</span>

@@ -1,5 +1,6 @@
 // The keyboard's shortcuts.
 import widgets/shortcuts { Command }
+import ./dunes
 import ./field { Camel, Caravan, Place }
 import ./game
 import ./playback
@@ -8,7 +9,7 @@ import ./teams { team }
 pub type Shortcut = choose(Caravan) | slide(places: Int) | cross | clear | undo | guide | end_replay
 
 pub fn commands() -> List<Command<Shortcut>> {
-  choices = List.filled_by(game.carried.caravan_count(), caravan => {
+  choices = List.filled_by(dunes.carried.caravan_count(), caravan => {
     Command {
       id: Shortcut.choose(caravan),
       label: "Choose {team(caravan).title}",
@@ -28,18 +29,20 @@ pub fn commands() -> List<Command<Shortcut>> {
 
 // A replay takes only Escape, so the arrows reach its slider and the run behind it can't change.
 pub fn available() -> List<Command<Shortcut>> {
-  if game.setting is not none { return commands().filter(command => command.id != :guide) }
-  if playback.tape is none { return commands() }
-  [Command { id: Shortcut.end_replay, label: "Back to live", keys: "escape" }]
+  if playback.tape is not none {
+    return [Command { id: Shortcut.end_replay, label: "Back to live", keys: "escape" }]
+  }
+
+  commands().filter(command => command.id != :guide or dunes.coverage.has_guide)
 }
 
 pub fn run(shortcut: Shortcut) {
   match shortcut {
     :choose(caravan) => choose(caravan)
     :slide(places) => slide(places)
-    :cross => game.cross()
-    :clear => game.clear_picks()
-    :undo => game.undo()
+    :cross => dunes.make(:cross)
+    :clear => dunes.make(:clear_picks)
+    :undo => dunes.make(:undo)
     :guide => game.ask_guide()
     :end_replay => playback.end()
   }
@@ -47,12 +50,12 @@ pub fn run(shortcut: Shortcut) {
 
 // A caravan that's already at the gate stays as it is, and becomes the one that the arrows slide.
 fn choose(caravan: Caravan) {
-  at_gate = game.picked.camels.first_where(camel => camel.caravan == caravan)
-  game.pick(at_gate else Camel { caravan, place: 0 })
+  at_gate = dunes.picked.camels.first_where(camel => camel.caravan == caravan)
+  dunes.make(:pick(at_gate else Camel { caravan, place: 0 }))
 }
 
 fn slide(places: Int) {
-  camel = game.picked.camels.last() else return
+  camel = dunes.picked.camels.last() else return
   place = Place.of(camel.place + places) else return
-  game.pick(Camel { ..camel, place })
+  dunes.make(:pick(Camel { ..camel, place }))
 }

@@ -4,6 +4,7 @@ import icons { Icon }
 import router
 import widgets/dialog
 import widgets/toasts
+import ./dunes
 import ./game
 import ./link
 import ./saves
@@ -63,7 +64,7 @@ pub view Share() {
     }
   }
 
-  <button class="ghost small" disabled={game.setting is not none} on.click={share()}>
+  <button class="ghost small" disabled={not dunes.coverage.can_share} on.click={share()}>
     <Icon name={icons.share_2}/>"Share"
   </button>
   if @uncopied is some(address) {

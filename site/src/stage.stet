@@ -1,8 +1,8 @@
 // The live picture, in which camels are picked and caravans are slid along their routes.
 import ./animation
 import ./ceremony { Ceremony }
+import ./dunes
 import ./field { Camel, camel_at }
-import ./game
 import ./layout { Point, Pose, Scene }
 import ./picture { Picture }
 import ./teams { team }
@@ -15,12 +15,12 @@ const drag_threshold = 15.0
 data Grip { camel: Camel, pointer: Int, pressed_x: F64, leader_x: F64, slid_to: F64? = none }
 
 pub view Stage() {
-  var poses = layout.setting_out(game.carried.caravan_count())
+  var poses = layout.setting_out(dunes.carried.caravan_count())
   var grip: Grip? = none
   var was_dragged = false
 
   live targets = destinations(@grip)
-  live scene = Scene { field: game.carried, poses: @poses, toss: animation.toss }
+  live scene = Scene { field: dunes.carried, poses: @poses, toss: animation.toss }
 
   task walk {
     run while @poses != @targets
@@ -40,7 +40,7 @@ pub view Stage() {
 
   // A key can make a crossing, or take one back, while a caravan is being held.
   task end_drag {
-    restart on game.on_dunes.plan.size
+    restart on dunes.attempt.plan.size
 
     @grip = none
   }
@@ -64,7 +64,7 @@ pub view Stage() {
     }
 
     x = layout.within_reach(held.leader_x + moved * layout.height / event.height)
-    game.pick(Camel { caravan: held.camel.caravan, place: layout.place_at_gate(x) })
+    dunes.make(:pick(Camel { caravan: held.camel.caravan, place: layout.place_at_gate(x) }))
     @grip = Grip { ..held, slid_to: x }
     @was_dragged = true
   }
@@ -75,7 +75,7 @@ pub view Stage() {
 
   // The browser sends a click at the end of a drag too, which mustn't undo the slide.
   fn click(camel: Camel) {
-    if not @was_dragged { game.toggle(camel) }
+    if not @was_dragged { dunes.make(:toggle(camel)) }
     @was_dragged = false
   }
 
@@ -88,11 +88,11 @@ pub view Stage() {
     on.pointerup={let_go(event)}
     on.pointercancel={let_go(event)}
   >
-    <g aria-hidden="true"><Picture scene={@scene} orders={game.orders}/></g>
-    if game.medal is some(medal) {
-      <Ceremony medal={medal} crossings={game.attempt.plan.size}/>
+    <g aria-hidden="true"><Picture scene={@scene} orders={dunes.coverage.orders}/></g>
+    if dunes.coverage.medal is some(medal) {
+      <Ceremony medal={medal} crossings={dunes.attempt.plan.size}/>
     } else {
-      for index in 0..game.carried.letters.size {
+      for index in 0..dunes.carried.letters.size {
         camel = camel_at(index)
         <Handle
           camel={camel}
@@ -108,21 +108,21 @@ pub view Stage() {
 
 // Where the caravans are walking to.
 fn destinations(grip: Grip?) -> List<Pose> {
-  count = game.carried.caravan_count()
-  if animation.toss is some(toss) and game.picked.camels.is_empty() {
+  count = dunes.carried.caravan_count()
+  if animation.toss is some(toss) and dunes.picked.camels.is_empty() {
     return layout.lined_up(count, [toss.crossing.first, toss.crossing.second])
   }
 
-  if game.is_won { return layout.at_market(count) }
-  var poses = layout.lined_up(count, game.picked.camels)
+  if dunes.coverage.medal is not none { return layout.at_market(count) }
+  var poses = layout.lined_up(count, dunes.picked.camels)
   if grip is some(held) and held.slid_to is some(x) { poses[held.camel.caravan].x = x }
   poses
 }
 
 view Handle(camel: Camel, center: Point, ...g) {
-  live is_partner = game.partners.has(camel)
+  live is_partner = dunes.partners.has(camel)
   live name =
-    "{Char(game.carried.letter(camel))}, {team(camel.caravan).title} camel {camel.place + 1}"
+    "{Char(dunes.carried.letter(camel))}, {team(camel.caravan).title} camel {camel.place + 1}"
 
   <g
     id="camel-{camel.caravan}-{camel.place}"
@@ -132,9 +132,9 @@ view Handle(camel: Camel, center: Point, ...g) {
     role="button"
     tabindex="0"
     aria-label={if @is_partner { "{@name}, can trade" } else { @name }}
-    aria-pressed={game.picked.camels.has(camel)}
-    on.keydown.enter={if not event.repeat { game.toggle(camel) }}
-    on.keydown.space.prevent={if not event.repeat { game.toggle(camel) }}
+    aria-pressed={dunes.picked.camels.has(camel)}
+    on.keydown.enter={if not event.repeat { dunes.make(:toggle(camel)) }}
+    on.keydown.space.prevent={if not event.repeat { dunes.make(:toggle(camel)) }}
     ...
   >
     <rect class="reach" x="-64" y="-38" width={layout.camel_spacing} height="128"/>

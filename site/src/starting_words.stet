@@ -2,6 +2,7 @@
 import widgets/dialog
 import ./friendly
 import ./game
+import ./setting
 
 pub view StartingWords(on.close) {
   var typed = game.fixture.start.spelled(" ")
@@ -13,7 +14,7 @@ pub view StartingWords(on.close) {
       return
     }
 
-    game.begin_setting(start)
+    setting.begin(start)
     on.close()
   }
 
