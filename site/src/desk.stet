@@ -4,6 +4,7 @@ import ./dunes
 import ./field { Camel, Field }
 import ./game
 import ./medals { Medal }
+import ./opening { open_next, open_proposed }
 import ./playback
 import ./setting
 import ./teams { team }
@@ -39,7 +40,7 @@ view Result(medal: Medal) {
     <button class="big" on.click={playback.begin(game.attempt)}>
       <Icon name={icons.clapperboard}/>"Slow replay"
     </button>
-    <button class="primary big" autofocus aria-describedby="verdict" on.click={game.open_next()}>
+    <button class="primary big" autofocus aria-describedby="verdict" on.click={open_next()}>
       "Next round"<Icon name={icons.arrow_right}/>
     </button>
   </div>
@@ -89,7 +90,7 @@ view SettingTools() {
       class="small end"
       disabled={setting.proposed is none}
       aria-describedby="prospect"
-      on.click={game.make_orders()}
+      on.click={open_proposed()}
     >
       <Icon name={icons.flag}/>"Make these the orders"
     </button>

@@ -1,20 +1,15 @@
 // The round in play and its run, which is saved at each move and shared with other tabs.
-import widgets/toasts
 import ./animation
 import ./board { Board, Move }
 import ./championship { Fixture, fixtures }
 import ./commentary
 import ./entry { Entry }
 import ./field { Crossing }
-import ./friendly
 import ./logbook { Bookmark }
 import ./medals { Medal }
-import ./playback
 import ./round { Round }
 import ./run { Run }
 import ./saves
-import ./setting
-import ./wild_card { CaravanCount, Seed, first_fresh_seed, seed_count }
 
 // What the commentator is talking about.
 type Topic = play | undo | comeback | directions(crossings_left: Int) | lost
@@ -104,61 +99,19 @@ fn bring_back(erased: Bookmark) {
   @topic = :comeback
 }
 
-// A run waits in the logbook until the player comes back to it, unless it's been won.
-pub fn open(chosen: Entry) {
-  billed = chosen.fixture() else {
-    toasts.show("That friendly can't be played with today's word list.", kind: :warning)
-    return
-  }
-
-  playback.end()
-  setting.end()
-  if @is_won {
-    resume(Bookmark { entered: @entered })
-    save()
-  }
-
-  if chosen == @entered { return }
-  enter(chosen, billed, billed.round())
+pub fn clear_any_win() {
+  if not @is_won { return }
+  resume(Bookmark { entered: @entered })
   save()
 }
 
-// Going back to the round in play isn't moving on, so it keeps its run, even a won one.
-pub fn go_back_to(chosen: Entry) {
-  if chosen != @entered { return open(chosen) }
-  playback.end()
-  setting.end()
-}
-
-// Opens a link's round. That isn't moving on from a win, so every run stays as it is.
-pub fn visit(linked: Round) {
-  chosen = entry.of(linked)
-  billed = if chosen is :championship(index) {
-    fixtures[index]
-  } else {
-    friendly.fixture_of(linked)
-  }
-
-  enter(chosen, billed, linked)
-  saves.visit(chosen)
-}
-
-fn enter(chosen: Entry, billed: Fixture, solved: Round) {
+// Makes a round the one in play, with any run that it has. opening.stet decides what's then saved.
+pub fn enter(chosen: Entry, billed: Fixture, solved: Round) {
   @entered = chosen
   @fixture = billed
   @board = Board(Run(solved))
   resume(@saved_bookmark)
 }
-
-pub fn open_next() { open(@entered.next(fresh_seed())) }
-
-pub fn open_wild_card(caravans: CaravanCount) { open(:wild_card(fresh_seed(), caravans)) }
-
-fn fresh_seed() -> Seed {
-  first_fresh_seed + Random.below(seed_count - first_fresh_seed)
-}
-
-pub fn make_orders() { go_back_to(entry.of(setting.proposed else return)) }
 
 pub fn start_over() {
   resume(Bookmark { entered: @entered })
@@ -188,7 +141,7 @@ fn resume(from: Bookmark) {
 }
 
 // Saves a move or a change of round, either of which ends an offer.
-fn save() {
+pub fn save() {
   @offer = none
   saves.note(@bookmark)
 }

@@ -4,6 +4,7 @@ import widgets/dialog
 import ./championship { Fixture, fixtures }
 import ./friendly { Friendly }
 import ./game
+import ./opening { open_clearing_win, open_clearing_win_elsewhere, open_wild_card }
 import ./save_warning { SaveWarning }
 import ./saves
 import ./wild_card
@@ -27,7 +28,7 @@ pub view RoundList(on.close, on.set) {
           number={index + 1}
           fixture={fixture}
           on.choose={
-            game.open(:championship(index))
+            open_clearing_win(:championship(index))
             on.close()
           }
         />
@@ -38,7 +39,7 @@ pub view RoundList(on.close, on.set) {
       for caravans in 3..=4 {
         <button
           on.click={
-            game.open_wild_card(caravans)
+            open_wild_card(caravans)
             on.close()
           }
         >
@@ -50,7 +51,7 @@ pub view RoundList(on.close, on.set) {
         <button
           class="small unfinished"
           on.click={
-            game.go_back_to(saved.entered)
+            open_clearing_win_elsewhere(saved.entered)
             on.close()
           }
         >
@@ -74,7 +75,7 @@ pub view RoundList(on.close, on.set) {
         <FriendlyCard
           own={own}
           on.choose={
-            game.open(:friendly(own))
+            open_clearing_win(:friendly(own))
             on.close()
           }
         />

@@ -7,6 +7,7 @@ import widgets/toasts
 import ./dunes
 import ./game
 import ./link
+import ./opening { open_keeping_win }
 import ./saves
 
 task open_link {
@@ -18,7 +19,7 @@ task open_link {
   }
 
   round = linked else return
-  game.visit(round)
+  open_keeping_win(round)
   if link.crossings_in(query) is some(crossings)
       and not saves.meet_rival(game.entered, round, crossings) {
     warn("The run in that link was dropped, since it isn't a win in this round.")
