@@ -15,12 +15,17 @@ import ./saves
 type Topic = play | undo | comeback | directions(crossings_left: Int) | lost
 
 // If the round last played is a friendly that can't be played, the page opens at the first round.
-var last_fixture = saves.runs.last_played.fixture()
+var last_fixture = saves.logbook.last_played.fixture()
 
-pub var entered = if @last_fixture is none { Entry.championship(0) } else { saves.runs.last_played }
+pub var entered = if @last_fixture is none {
+  Entry.championship(0)
+} else {
+  saves.logbook.last_played
+}
+
 pub var fixture = @last_fixture else fixtures[0]
-pub var board = Board(run.following(@fixture.round(), saves.runs.bookmark(@entered).plan))
-pub var was_guided = saves.runs.bookmark(@entered).was_guided
+pub var board = Board(run.following(@fixture.round(), saves.logbook.bookmark(@entered).plan))
+pub var was_guided = saves.logbook.bookmark(@entered).was_guided
 var topic = Topic.play
 
 // The run that Start over erased, for as long as Undo will bring it back.
@@ -31,7 +36,7 @@ pub live is_won = @attempt.is_won()
 pub live medal: Medal? = @attempt.medal(@was_guided)
 
 live bookmark = Bookmark { entered: @entered, plan: @attempt.plan, was_guided: @was_guided }
-live saved_bookmark = saves.runs.bookmark(@entered)
+live saved_bookmark = saves.logbook.bookmark(@entered)
 
 // This is by itself so that a move doesn't play the rival's run through again.
 live round_in_play = @attempt.round

@@ -2,6 +2,7 @@
 import icons { Icon }
 import widgets/dialog
 import ./championship { Fixture, fixtures }
+import ./entry { Entry, RoundIndex }
 import ./friendly { Friendly }
 import ./game
 import ./opening { open_clearing_win, open_clearing_win_elsewhere, open_wild_card }
@@ -10,7 +11,8 @@ import ./saves
 import ./wild_card
 
 pub view RoundList(on.close, on.set) {
-  live medals = fixtures.filter_map(fixture => saves.medal_at(fixture.venue))
+  live medals =
+    List.filled_by(fixtures.size, index => saves.medal(:championship(index))).filter_map(won => won)
 
   <dialog.Dialog class="wide-dialog" aria-label="The championship" on.close={on.close()}>
     <header>
@@ -25,7 +27,7 @@ pub view RoundList(on.close, on.set) {
     <div class="rounds">
       for index, fixture in fixtures key index {
         <RoundCard
-          number={index + 1}
+          index={index}
           fixture={fixture}
           on.choose={
             open_clearing_win(:championship(index))
@@ -46,7 +48,7 @@ pub view RoundList(on.close, on.set) {
           <Icon name={icons.dices}/>"Draw {caravans} caravans"
         </button>
       }
-      for saved in saves.runs.begun.reversed() key saved.entered {
+      for saved in saves.logbook.begun.reversed() key saved.entered {
         :wild_card(seed, caravans) = saved.entered else continue
         <button
           class="small unfinished"
@@ -71,7 +73,7 @@ pub view RoundList(on.close, on.set) {
       </button>
     </div>
     <div class="friendlies" tabindex="-1" role="group" aria-label="Friendlies">
-      for own in saves.runs.friendlies.reversed() key own {
+      for own in saves.logbook.friendlies.reversed() key own {
         <FriendlyCard
           own={own}
           on.choose={
@@ -85,16 +87,16 @@ pub view RoundList(on.close, on.set) {
   </dialog.Dialog>
 }
 
-view RoundCard(number: Int, fixture: Fixture, on.choose) {
+view RoundCard(index: RoundIndex, fixture: Fixture, on.choose) {
   <button
-    id="round-{number}"
+    id="round-{index + 1}"
     class="plain round sky-{fixture.sky.name}"
-    aria-current={fixture.venue == game.fixture.venue}
+    aria-current={game.entered == :championship(index)}
     on.click={on.choose()}
   >
     <span class="postcard">
-      <span class="numeral">"{number}"</span>
-      <BestMedal medal_key={fixture.venue}/>
+      <span class="numeral">"{index + 1}"</span>
+      <BestMedal entered={:championship(index)}/>
     </span>
     <b>{fixture.venue}</b>
     <small>"{fixture.start.caravan_count()} caravans · record {fixture.record}"</small>
@@ -108,7 +110,7 @@ view FriendlyCard(own: Friendly, on.choose) {
     <button class="plain round" aria-current={@is_open} on.click={on.choose()}>
       <b>"{own.start.spelled(" ")} "<span>"→ {own.orders.spelled(" ")}"</span></b>
       <small>"record {own.record}"</small>
-      <BestMedal medal_key={own.name()}/>
+      <BestMedal entered={:friendly(own)}/>
     </button>
     <button
       class="ghost icon"
@@ -135,8 +137,8 @@ action ask_to_remove(own: Friendly) {
   }
 }
 
-view BestMedal(medal_key: Str) {
-  if saves.medal_at(medal_key) is some(medal) {
+view BestMedal(entered: Entry) {
+  if saves.medal(entered) is some(medal) {
     <span class="won" style.background-color={medal.color}>{medal.title}</span>
   }
 }
