@@ -6,11 +6,11 @@ import widgets/toasts
 import widgets/tooltips
 import ./booth { Booth }
 import ./desk { Desk }
-import ./drafts
 import ./dunes
 import ./game
 import ./help { Help }
 import ./keys
+import ./overwriting
 import ./playback
 import ./replay { Replay }
 import ./round_list { RoundList }
@@ -24,7 +24,7 @@ import ./starting_words { StartingWords }
 with Copier = BrowserCopier {}
 
 // No save is written over unless it's been compared, by a tab that has heard from the others.
-claim before Storage.set_if_unchanged(_, _, _, _) { drafts.hear_other_tabs returned _ }
+claim before Storage.set_if_unchanged(_, _, _, _) { overwriting.hear_other_tabs returned _ }
 
 view Page() {
   var shows_rounds = false
