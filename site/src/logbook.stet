@@ -185,6 +185,19 @@ pub fn Logbook.merged(self, base: Logbook, theirs: Logbook) -> Logbook? {
   }
 
   var both = theirs
+  @add_new_friendlies(base, edit both)
+  if not @add_runs(base, theirs, edit both) { return none }
+  @drop_removed_friendlies(base, theirs, edit both)
+  both.last_played = @merged_last_played(base, theirs, both)
+  both
+}
+
+// In each step of a merge, `self` is this tab's logbook and `both` is the merge so far.
+fn Logbook.add_new_friendlies(self, base: Logbook, edit both: Logbook) {
+  claim both.begun == old both.begun
+  claim every own in old both.friendlies { both.friendlies.has(own) }
+  claim every own in @friendlies { base.friendlies.has(own) or both.friendlies.has(own) }
+
   for at, own in @friendlies {
     invariant every added in @friendlies[..at] {
       base.friendlies.has(added) or both.friendlies.has(added)
@@ -192,34 +205,70 @@ pub fn Logbook.merged(self, base: Logbook, theirs: Logbook) -> Logbook? {
 
     if not base.friendlies.has(own) { both.visit(:friendly(own)) }
   }
+}
+
+// Adds each run that this tab has changed. Returns false if one clashes.
+fn Logbook.add_runs(self, base: Logbook, theirs: Logbook, edit both: Logbook) -> Bool {
+  claim every own in old both.friendlies { both.friendlies.has(own) }
+  claim if not result {
+    any round: Entry { @merged_run(base, theirs, round) is none }
+  }
+
+  claim if result {
+    every round: Entry {
+      if @bookmark(round) != base.bookmark(round) {
+        @merged_run(base, theirs, round) == both.bookmark(round)
+      } else {
+        both.bookmark(round) == (old both).bookmark(round)
+      }
+    }
+  }
 
   moved = (base.begun + @begun)
     .map(saved => saved.entered)
     .filter(entered => @bookmark(entered) != base.bookmark(entered))
-  spec all_listed = both.friendlies
   for at, entered in moved {
-    invariant every own in all_listed { both.friendlies.has(own) }
+    invariant every own in old both.friendlies { both.friendlies.has(own) }
     invariant every round: Entry {
       if moved[..at].has(round) {
         @merged_run(base, theirs, round) == both.bookmark(round)
       } else {
-        both.bookmark(round) == theirs.bookmark(round)
+        both.bookmark(round) == (old both).bookmark(round)
       }
     }
 
-    kept = try @merged_run(base, theirs, entered)
+    kept = @merged_run(base, theirs, entered) else return false
     if kept != both.bookmark(entered) { both.note(kept) }
   }
 
+  true
+}
+
+fn Logbook.merged_run(self, base: Logbook, theirs: Logbook, entered: Entry) -> Bookmark? {
+  (mine, was, newer) = (@bookmark(entered), base.bookmark(entered), theirs.bookmark(entered))
+  if not theirs.has_changed(base, entered) { return mine }
+
+  // Any help that this tab has had was for a run that the other has moved on from.
+  if mine.plan == was.plan or mine.plan == newer.plan { return newer }
+  has_only_asked = newer == Bookmark { ..was, was_guided: true }
+  if has_only_asked { Bookmark { ..mine, was_guided: true } } else { none }
+}
+
+// A friendly that this tab has removed stays if the other has played it since.
+fn Logbook.drop_removed_friendlies(self, base: Logbook, theirs: Logbook, edit both: Logbook) {
   both.friendlies.retain(own => {
     not @has_removed(base, :friendly(own)) or theirs.has_changed(base, :friendly(own))
   })
+}
 
-  has_played = @last_played != base.last_played or moved.has(@last_played)
-  is_mine_last = (has_played and not both.has_removed(base, @last_played))
-    or both.has_removed(base, theirs.last_played)
-  both.last_played = if is_mine_last { @last_played } else { theirs.last_played }
-  both
+// This tab is saving later than the other, so its round is the one last played if it has opened
+// that round or moved in it. But the page mustn't open at a friendly that has been removed.
+fn Logbook.merged_last_played(self, base: Logbook, theirs: Logbook, both: Logbook) -> Entry {
+  if both.has_removed(base, theirs.last_played) { return @last_played }
+  if both.has_removed(base, @last_played) { return theirs.last_played }
+  has_opened = @last_played != base.last_played
+  has_moved = @bookmark(@last_played) != base.bookmark(@last_played)
+  if has_opened or has_moved { @last_played } else { theirs.last_played }
 }
 
 spec fn Logbook.survives_merging(
@@ -238,16 +287,6 @@ spec fn Logbook.survives_merging(
     // So do this tab's, and all of its run if the other tab has left that round alone.
     and (if mine.plan != was.plan { kept.plan == mine.plan })
     and (if not theirs.has_changed(base, entered) { kept == mine })
-}
-
-fn Logbook.merged_run(self, base: Logbook, theirs: Logbook, entered: Entry) -> Bookmark? {
-  (mine, was, newer) = (@bookmark(entered), base.bookmark(entered), theirs.bookmark(entered))
-  if not theirs.has_changed(base, entered) { return mine }
-
-  // Any help that this tab has had was for a run that the other has moved on from.
-  if mine.plan == was.plan or mine.plan == newer.plan { return newer }
-  has_only_asked = newer == Bookmark { ..was, was_guided: true }
-  if has_only_asked { Bookmark { ..mine, was_guided: true } } else { none }
 }
 
 fn Logbook.has_changed(self, base: Logbook, entered: Entry) -> Bool {

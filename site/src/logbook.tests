@@ -39,3 +39,19 @@ test "a friendly that was listed under two records is listed once, with its late
     word_count: 1931,
   }
 }
+
+test "a merge opens at this tab's round if it has played there, but never at a removed friendly" {
+  own = Friendly { start: Field("GOLD SAND TENT"), orders: Field("SOLD TANG DENT"), record: 3 }
+  (first, second) = (Entry.championship(0), Entry.championship(1))
+  base = Logbook { friendlies: [own] }
+  (at_second, at_friendly) =
+    (Logbook { ..base, last_played: second }, Logbook { ..base, last_played: :friendly(own) })
+  (mine, theirs, opens_at) = each(
+    (base, at_second, second),
+    (Logbook { ..base, begun: [Bookmark { was_guided: true }] }, at_second, first),
+    (at_friendly, at_second, Entry.friendly(own)),
+    (at_friendly, Logbook { last_played: second }, second),
+    (Logbook {}, at_friendly, first),
+  )
+  expect mine.merged(base, theirs)?.last_played == opens_at
+}
