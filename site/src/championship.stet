@@ -1,7 +1,7 @@
 // The championship's rounds. They're solved as the page is built, so one that couldn't be won would
 // stop the build, and no record is written by hand.
 import ./field { Field }
-import ./round { Round }
+import ./round { Round, longest_record }
 
 pub type Sky = dawn | noon | dusk | night
 
@@ -42,8 +42,6 @@ fn Fixture.solve_again(self) -> Round? {
   again = try round.solve(@start, @orders, @record)
   if again.record() == @record { again } else { none }
 }
-
-const longest_record = 8
 
 pub const fixtures: List<Fixture> = [
   fixture("The Salt Mine Gate", :dawn, "SALT MOLE ROPE", "MALT POLE ROSE"),

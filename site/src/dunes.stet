@@ -3,9 +3,9 @@
 import ./board { Move }
 import ./commentary
 import ./field { Camel, Field }
-import ./friendly { longest_record }
 import ./game
 import ./medals { Medal }
+import ./round { longest_record }
 import ./setting
 
 // What the page says and offers around a board.

@@ -2,7 +2,7 @@
 import json { Json }
 import ./championship { Fixture, fixtures }
 import ./friendly { Friendly }
-import ./round { Round }
+import ./round { Round, longest_record }
 import ./wild_card { CaravanCount, Seed }
 
 // An Entry is saved, so this is written out, to keep its layout from depending on the word list.
@@ -21,7 +21,7 @@ pub Entry is Json
 
 // A round that's set or linked is a friendly, unless it's one of the championship's.
 pub fn of(solved: Round) -> Entry {
-  require 1 <= solved.record() <= friendly.longest_record
+  require 1 <= solved.record() <= longest_record
 
   spec start = solved.start
   spec orders = solved.orders

@@ -2,11 +2,9 @@
 import json { Json }
 import ./championship { Fixture, Sky }
 import ./field { Field }
-import ./round { Round }
+import ./round { Round, longest_record }
 import ./solver
 import ./words
-
-pub const longest_record = 8
 
 // A link's "word" can be any text, and shouldn't fill the screen.
 const longest_quote = 30

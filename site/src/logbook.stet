@@ -64,12 +64,12 @@ pub fn Logbook.restated(self) -> Logbook {
   if @word_count == words.all().size { return self }
 
   // A tab that was left open on an earlier list may have listed a friendly again. The two merge.
-  var runs = Logbook()
-  for own in @friendlies { runs.visit(:friendly(own.restated())) }
-  for saved in @begun { runs.note(saved.restated()) }
+  var book = Logbook()
+  for own in @friendlies { book.visit(:friendly(own.restated())) }
+  for saved in @begun { book.note(saved.restated()) }
 
-  runs.last_played = @last_played.restated()
-  runs
+  book.last_played = @last_played.restated()
+  book
 }
 
 pub spec fn is_rounds_latest(begun: [Bookmark], index: Int) -> Bool {
@@ -78,6 +78,8 @@ pub spec fn is_rounds_latest(begun: [Bookmark], index: Int) -> Bool {
   }
 }
 
+// Entries can be compared by `==` here, record and all, because a logbook is restated as it's read.
+// So each friendly in it has today's record, as does any that's set or linked.
 pub fn Logbook.bookmark(self, entered: Entry) -> Bookmark {
   claim result.entered == entered
 
@@ -299,15 +301,15 @@ fn Logbook.has_removed(self, base: Logbook, entered: Entry) -> Bool {
 
 // Erasing a run and bringing it back leaves every round with the crossings and the help that it
 // had.
-pub proof fn erased_run_comes_back(runs: Logbook, entered: Entry) {
+pub proof fn erased_run_comes_back(book: Logbook, entered: Entry) {
   claim every round: Entry {
-    erased_and_brought_back(runs, entered).bookmark(round) == runs.bookmark(round)
+    erased_and_brought_back(book, entered).bookmark(round) == book.bookmark(round)
   }
 }
 
 // A claim can't call those two itself, since they edit.
-fn erased_and_brought_back(take runs: Logbook, entered: Entry) -> Logbook {
-  erased = runs.erase(entered)
-  _ = runs.bring_back(erased)
-  runs
+fn erased_and_brought_back(take book: Logbook, entered: Entry) -> Logbook {
+  erased = book.erase(entered)
+  _ = book.bring_back(erased)
+  book
 }

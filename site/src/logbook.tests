@@ -19,11 +19,11 @@ test "an erased run comes back, unless its round has a newer one" {
     (Bookmark { was_guided: true }, false),
     (Bookmark { plan: [between((1, 1), (2, 1))] }, false),
   )
-  var runs = Logbook { begun: [first] }
-  expect runs.erase(first.entered) == first and runs.begun == []
-  runs.note(newer)
-  expect runs.bring_back(first) == comes_back
-  expect runs.bookmark(first.entered) == if comes_back { first } else { newer }
+  var book = Logbook { begun: [first] }
+  expect book.erase(first.entered) == first and book.begun == []
+  book.note(newer)
+  expect book.bring_back(first) == comes_back
+  expect book.bookmark(first.entered) == if comes_back { first } else { newer }
 }
 
 test "a friendly that was listed under two records is listed once, with its later run" {
@@ -31,8 +31,8 @@ test "a friendly that was listed under two records is listed once, with its late
   stale = Friendly { ..own, record: 5 }
   earlier = Bookmark { entered: :friendly(own), plan: [between((0, 0), (1, 0))] }
   later = Bookmark { entered: :friendly(stale), plan: [between((0, 3), (1, 2))] }
-  runs = Logbook { last_played: later.entered, begun: [earlier, later], friendlies: [own, stale] }
-  expect runs.restated() == Logbook {
+  book = Logbook { last_played: later.entered, begun: [earlier, later], friendlies: [own, stale] }
+  expect book.restated() == Logbook {
     last_played: :friendly(own),
     begun: [Bookmark { ..later, entered: :friendly(own) }],
     friendlies: [own],

@@ -7,6 +7,8 @@ import ./round { Round }
 import ./run { Run }
 
 // A run is saved as its link wrote it, which is compact, and is checked again whenever it's shown.
+// Rivals aren't restated as a logbook is, so `entered` may have an earlier word list's record, and
+// has to be compared by `is_same_round`.
 data Challenge { entered: Entry, crossings: Text }
 Challenge is Json
 

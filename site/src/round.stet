@@ -2,6 +2,9 @@
 import ./field { Crossing, Field }
 import ./solver
 
+// No round has a longer record than this, since the search gets slow as it gets deep.
+pub const longest_record = 8
+
 // Only `solve` can make one, so these claims hold for any round that the page shows.
 pub type Round {
   pub readonly start: Field,

@@ -51,7 +51,7 @@
   font-weight: 800;
 }
 
-.wild-cards p { flex: 1 1 16rem; margin: 0 }
+.other-rounds p { flex: 1 1 16rem; margin: 0 }
 
 .friendlies { display: grid; gap: 8px; outline: none }
 .friendlies:empty { display: none }

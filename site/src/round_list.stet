@@ -36,7 +36,7 @@ pub view RoundList(on.close, on.set) {
         />
       }
     </div>
-    <div class="row wild-cards">
+    <div class="row other-rounds">
       <p><b>"Wild cards. "</b>"A freshly drawn round, just for the glory."</p>
       for caravans in 3..=4 {
         <button
@@ -51,7 +51,7 @@ pub view RoundList(on.close, on.set) {
       for saved in saves.logbook.begun.reversed() key saved.entered {
         :wild_card(seed, caravans) = saved.entered else continue
         <button
-          class="small unfinished"
+          class="small back-to"
           on.click={
             open_clearing_win_elsewhere(saved.entered)
             on.close()
@@ -61,7 +61,7 @@ pub view RoundList(on.close, on.set) {
         </button>
       }
     </div>
-    <div class="row wild-cards">
+    <div class="row other-rounds">
       <p><b>"Friendlies. "</b>"Rounds that you've set, or opened from a link."</p>
       <button
         on.click={

@@ -186,11 +186,11 @@ test "a listed friendly that can't be played says so, and costs no run" {
   expect notice(tab).contains("can't be played") and slabs(tab) == "MALT POLE ROSE"
 }
 
-test "a wild card that was begun can be gone back to, until it's been won" {
+test "a wild card that was begun can be gone back to, until the player moves on from its win" {
   tab = open_tab("/")
   for _ in 0..2 {
     tab.click("Rounds")
-    expect tab.count(css(".unfinished")) == 0
+    expect tab.count(css(".back-to")) == 0
     tab.click("Draw 3 caravans")
   }
 
@@ -205,7 +205,7 @@ test "a wild card that was begun can be gone back to, until it's been won" {
   for key in ["g", "c", "g", "c", "g", "c", "g", "c"] { tab.press(key) }
   tab.click("Next round")
   tab.click("Rounds")
-  expect tab.count(css(".unfinished")) == 0
+  expect tab.count(css(".back-to")) == 0
 }
 
 test "Back to shows a won wild card as it was, until the player moves on" {
@@ -227,7 +227,7 @@ test "Back to shows a won wild card as it was, until the player moves on" {
   expect tab.copied() == link and tab.is_visible("Replay · crossing 1 of {medal[1]}")
 
   for label in ["Back to live", "Next round", "Rounds"] { tab.click(label) }
-  expect tab.count(css(".unfinished")) == 0
+  expect tab.count(css(".back-to")) == 0
   tab.click(css("#round-1"))
   win_first_round(tab)
   open_round(tab, 1)
@@ -245,11 +245,11 @@ test "going back to one wild card moves on from another's win" {
   }
 
   tab.click("Rounds")
-  expect tab.count(css(".unfinished")) == 2
+  expect tab.count(css(".back-to")) == 2
   tab.click(back)
   expect slabs(tab) == left_as and tab.texts(css("#crossings")) == ["1"]
   tab.click("Rounds")
-  expect tab.texts(css(".unfinished")) == [back]
+  expect tab.texts(css(".back-to")) == [back]
 }
 
 type Detour = nothing | replay | set_a_round | link | reload

@@ -1,6 +1,6 @@
 // The strip above the picture, with each team's word and order, the crossings and the record.
 import ./field { Caravan, Field }
-import ./friendly { longest_record }
+import ./round { longest_record }
 import ./teams { team }
 
 // A round that's being set has no orders, and may have no record within the limit.
