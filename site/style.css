@@ -1,4 +1,5 @@
 @import "stet/look";
+@import "./phones.css";
 
 @palette { color: #ffcd57; gray: cool }
 
@@ -67,16 +68,14 @@ html, body { background: var(--studio) }
 
 /* The picture always fills the stage's height, so that alone gives its scale. */
 .stage {
+  /* The header, the score strip, the desk and the page's padding take 220, and 12 are spare. */
+  --height-of-the-rest: 232px;
+
   display: block;
   width: 100%;
   aspect-ratio: 1100 / 660;
-  max-height: max(360px, 100dvh - 232px);
+  max-height: max(360px, 100dvh - var(--height-of-the-rest));
   user-select: none;
-}
-
-/* A phone leaves out the market, since the score strip has the orders too. */
-@media (width < 760px) {
-  .stage { width: 138%; max-width: none; max-height: none; margin-left: -38% }
 }
 
 button:not(.primary, .ghost, .plain, [role="tab"], [aria-pressed="true"]) {
@@ -91,15 +90,6 @@ button:not(.primary, .ghost, .plain, [role="tab"], [aria-pressed="true"]) {
   padding: 12px 12px 8px;
   border-radius: 0 0 12px 12px;
   background: var(--panel);
-}
-
-/* A phone on its side has the desk beside the picture, under a slim header and score strip. */
-@media (640px <= width < 1100px) and (height <= 500px) {
-  .arena { display: grid; grid-template-columns: 74% 26% }
-  .stage { width: 100%; max-height: max(240px, 100dvh - 66px); margin-left: 0 }
-
-  /* The desk takes the picture's height, so if it has to scroll, the picture stays in sight. */
-  .desk { contain: size; overflow-y: auto; gap: 4px; padding: 6px; border-radius: 0 }
 }
 
 dialog { background: var(--panel) }
@@ -118,7 +108,5 @@ dialog.wide-dialog { width: min(52rem, 100vw - 16px); max-width: none }
   .toast { padding-block: 4px; font-size: 0.85rem; line-height: 1.2 }
 }
 
-@media (640px <= width < 1100px) and (height <= 500px) {
-  .toasts { --toasts-inset: 68px auto auto 4px; width: 72vw; max-width: none }
-  .toasts.under-warning { --toasts-inset: calc(58px + var(--warning-height)) auto auto 4px }
-}
+/* A toast has a margin of 8 pixels above it, so this has it touch the warning about saving. */
+.under-warning { --toasts-drop: calc(var(--warning-height) - 8px) }

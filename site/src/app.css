@@ -32,25 +32,3 @@ main { display: grid; grid-template-columns: minmax(0, 1fr) 300px; gap: 16px; ou
 @media (width < 1100px) {
   main { grid-template-columns: minmax(0, 1fr) }
 }
-
-@media (width < 760px) {
-  .page { padding-inline: 8px }
-  h1 { font-size: 1.3rem }
-  main { gap: 8px }
-  header .row { gap: 0 }
-  header .row > :global(button) { padding-inline: 8px }
-  header .row :global(svg) { display: none }
-  #prospect { padding: 0 6px; font-size: 0.8rem }
-}
-
-/* A phone on its side. */
-@media (640px <= width < 1100px) and (height <= 500px) {
-  .page { padding-inline: 0 }
-  header { flex-wrap: nowrap; height: 32px; padding: 0 8px }
-  header .row > :global(button) { height: 32px; min-height: 0 }
-  header .row { gap: 0 }
-  #prospect { padding: 0 6px; font-size: 0.8rem }
-  hgroup { display: block }
-  h1 { font-size: 0.85rem; line-height: 1.15 }
-  hgroup p { font-size: 0.75rem; line-height: 1.15 }
-}

@@ -42,7 +42,7 @@ view Page() {
       if not event.repeat or shortcut is :slide(_) { keys.run(shortcut) }
     }
   >
-    <header>
+    <header class="masthead">
       <hgroup>
         <h1>"Trading Letters " <em>"on the Dunes"</em></h1>
         <p id="fixture">{dunes.coverage.title}</p>

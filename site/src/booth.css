@@ -72,16 +72,6 @@ ol { display: grid; gap: 5px; padding: 0; counter-reset: play }
   .plays { max-height: none }
 }
 
-/* On a phone, the remark sits beside the portrait, to stay within sight of the picture. */
-@media (width < 760px) {
-  aside { display: grid; grid-template-columns: 48px 1fr; align-items: start; padding: 10px }
-  aside > :nth-child(n + 3) { grid-column: span 2 }
-  h2 { display: none }
-  svg { width: 48px }
-  #remark { padding: 8px 10px; font-size: 0.9rem }
-  #remark::before { top: 17px; left: -5px; width: 10px; height: 10px }
-}
-
 @media (prefers-reduced-motion: no-preference) {
   .jaw { animation: talk 0.16s 10 alternate }
 }

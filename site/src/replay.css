@@ -26,17 +26,3 @@
 .follow button { min-width: 2rem; font-family: var(--font-letters); font-weight: 700 }
 .follow small { color: inherit; font: 600 0.75rem var(--font-sans) }
 .follow button[aria-pressed="true"] { background: #e0106a; color: white }
-
-@media (width < 760px) {
-  .caption { top: 0; left: 0; padding-block: 0; font-size: 0.66rem; transform: none }
-}
-
-/* A phone on its side. */
-@media (640px <= width < 1100px) and (height <= 500px) {
-  .caption { top: 0; left: 0; padding-block: 0; font-size: 0.66rem; transform: none }
-  .desk { align-content: start }
-  .transport { gap: 4px; min-height: auto }
-  .transport input { flex-basis: 100%; min-width: 0 }
-  .transport button { flex: 1 }
-  .follow span { width: 100%; margin: 0 }
-}

@@ -95,7 +95,7 @@ pub view Replay(attempt: Run, rival: Int?, is_rivals: Bool, on.close) {
         " · crossing {@frame.step + 1} of {attempt.plan.size}"
       </p>
     </div>
-    <section class="desk" aria-label="Replay controls">
+    <section class="desk replaying" aria-label="Replay controls">
       <div class="row transport">
         <button class="play" autofocus on.click={play_or_pause()}>
           if @is_playing {

@@ -33,33 +33,3 @@ dd { margin: 0; font-size: 1.45rem; font-weight: 800; line-height: 1.05 }
   li, dl div { padding: 4px 8px }
   li b { font: 700 0.88rem var(--font-sans); letter-spacing: 0 }
 }
-
-@media (width < 760px) {
-  ul { display: grid; grid-template-columns: 1fr 1fr }
-  li:last-child:nth-child(odd) { grid-column: span 2 }
-  dl { display: grid; grid-template-columns: auto }
-  dt { letter-spacing: 0 }
-  dd { font-size: 1.1rem }
-}
-
-/* On an upright phone, three figures take the height of two, to keep the controls in sight. */
-@media (width < 640px), (width < 760px) and (height > 500px) {
-  dl:has(.rival) div { display: flex; gap: 4px; align-items: center; padding: 0 4px }
-  dl:has(.rival) dt { margin-right: auto; font-size: 0.6rem }
-}
-
-/* A phone on its side. */
-@media (640px <= width < 1100px) and (height <= 500px) {
-  .strip { grid-column: span 2; border-radius: 0 }
-  ul, dl { display: flex }
-  li, dl div { min-height: 34px; padding: 0 6px; white-space: nowrap }
-  li.ready { box-shadow: inset 0 -2px var(--gold) }
-  dt { letter-spacing: 0 }
-  dd { font-size: 1.1rem }
-}
-
-/* On a small one, a rival and four wide words need smaller type. */
-@media (640px <= width < 760px) and (height <= 500px) {
-  .strip:has(.rival) :is(li, dl div) { padding-inline: 4px }
-  .strip:has(.rival) li b { font-size: 0.78rem }
-}
