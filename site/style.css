@@ -11,11 +11,6 @@
   --studio: #14122b;
   --panel: #232046;
   --font-letters: Rockwell, "Roboto Slab", Georgia, "DejaVu Serif", serif;
-  --warning-height: 1rem;
-}
-
-@media (width >= 760px) and (height > 500px) {
-  :root { --warning-height: 1.5rem }
 }
 
 html, body { background: var(--studio) }
@@ -63,9 +58,6 @@ html, body { background: var(--studio) }
 
 .screen { position: relative; overflow: clip }
 
-/* A caption in the sky goes under the warning about saving. */
-.save-warning + p { translate: 0 var(--warning-height) }
-
 /* The picture always fills the stage's height, so that alone gives its scale. */
 .stage {
   /* The header, the score strip, the desk and the page's padding take 220, and 12 are spare. */
@@ -107,6 +99,3 @@ dialog.wide-dialog { width: min(52rem, 100vw - 16px); max-width: none }
   .toasts { --toasts-inset: 4px 8px auto auto }
   .toast { padding-block: 4px; font-size: 0.85rem; line-height: 1.2 }
 }
-
-/* A toast has a margin of 8 pixels above it, so this has it touch the warning about saving. */
-.under-warning { --toasts-drop: calc(var(--warning-height) - 8px) }

@@ -14,7 +14,7 @@ import ./overwriting
 import ./playback
 import ./replay { Replay }
 import ./round_list { RoundList }
-import ./save_warning { SaveWarning }
+import ./save_warning { WarningInSky }
 import ./saves
 import ./score_strip { ScoreStrip }
 import ./sharing { BrowserCopier, Copier, Share }
@@ -96,7 +96,7 @@ view Live() {
     />
     <div class="screen">
       <Stage key={dunes.course}/>
-      <SaveWarning/>
+      <WarningInSky/>
       if dunes.coverage.prospect is some(prospect) { <p id="prospect" role="status">{prospect}</p> }
     </div>
     <Desk/>

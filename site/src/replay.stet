@@ -9,7 +9,7 @@ import ./journey
 import ./layout
 import ./picture { Picture }
 import ./run { Run }
-import ./save_warning { SaveWarning }
+import ./save_warning { WarningInSky }
 import ./score_strip { ScoreStrip }
 import ./scribbles { JourneyScribbles, RouteScribbles }
 import ./teams { team }
@@ -89,7 +89,7 @@ pub view Replay(attempt: Run, rival: Int?, is_rivals: Bool, on.close) {
           }
         </Picture>
       </svg>
-      <SaveWarning/>
+      <WarningInSky/>
       <p class="caption" class.theirs={is_rivals}>
         if is_rivals { "Your rival's run" } else { "Replay" }
         " · crossing {@frame.step + 1} of {attempt.plan.size}"

@@ -6,7 +6,7 @@ import ./entry { Entry, RoundIndex }
 import ./friendly { Friendly }
 import ./game
 import ./opening { open_clearing_win, open_clearing_win_elsewhere, open_wild_card }
-import ./save_warning { SaveWarning }
+import ./save_warning { WarningAtFoot }
 import ./saves
 import ./wild_card
 
@@ -83,7 +83,7 @@ pub view RoundList(on.close, on.set) {
         />
       }
     </div>
-    <SaveWarning/>
+    <WarningAtFoot/>
   </dialog.Dialog>
 }
 
