@@ -200,11 +200,7 @@ fn Logbook.add_new_friendlies(self, base: Logbook, edit both: Logbook) {
   claim every own in old both.friendlies { both.friendlies.has(own) }
   claim every own in @friendlies { base.friendlies.has(own) or both.friendlies.has(own) }
 
-  for at, own in @friendlies {
-    invariant every added in @friendlies[..at] {
-      base.friendlies.has(added) or both.friendlies.has(added)
-    }
-
+  for own in @friendlies {
     if not base.friendlies.has(own) { both.visit(:friendly(own)) }
   }
 }
@@ -230,7 +226,6 @@ fn Logbook.add_runs(self, base: Logbook, theirs: Logbook, edit both: Logbook) ->
     .map(saved => saved.entered)
     .filter(entered => @bookmark(entered) != base.bookmark(entered))
   for at, entered in moved {
-    invariant every own in old both.friendlies { both.friendlies.has(own) }
     invariant every round: Entry {
       if moved[..at].has(round) {
         @merged_run(base, theirs, round) == both.bookmark(round)

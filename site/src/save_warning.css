@@ -24,5 +24,5 @@ p {
 /* A caption in the sky goes under it. */
 .sky-top + :global(p) { translate: 0 var(--warning-height) }
 
-/* So do the toasts, where phones.css has them in the sky. Each brings 8 pixels of margin above it. */
+/* So do the toasts, where phones.css has them in the sky. Each has 8 pixels of margin on top. */
 :global(.under-warning) { --toasts-drop: calc(var(--warning-height) - 8px) }
